@@ -1,0 +1,15 @@
+# Notes
+
+## Open questions
+- **Must pins touch each other?** The spec only says that each *added* word crosses the layout. So pins may stand apart, and the crossword may then have several islands.
+- **Is a word that's supplied twice one word or two?** Two here, since a family can have two Annas. A word is known by its position in the list, and each copy is placed once or left out.
+- **What is the score?** The spec doesn't define it. Here more placed words always wins, and crossings and compactness decide between layouts with equally many.
+
+## Rules that must always hold
+1. Whatever I can read in the grid, two symbols or more, across or down, is exactly one entry, and every entry can be read there.
+2. Every word crosses one that was there before it, apart from my pins, or the first word if I pinned none.
+3. None of my words is lost or used twice: each is placed once or listed as left out.
+4. Regrowth never lowers the score.
+5. The grid is never larger than my limits.
+6. A pinned word stays just where I put it. If it can't, I'm told why, and get no crossword.
+7. A word is only left out if the finished layout has no place for it.
