@@ -1,0 +1,193 @@
+// Words on a sheet of squares, laid so that nothing else can be read there.
+
+import ./geometry { Cell, Direction, Place }
+
+// A number that stands for one of the caller's symbols.
+pub type Symbol = Size
+
+// `index` is the word's position in the caller's list.
+pub data Word { index: Size, symbols: List<Symbol> }
+
+pub data Placed { word: Word, place: Place }
+
+pub type Cells = Map<Cell, Symbol>
+
+pub type Board { pub readonly entries: List<Placed>, pub readonly cells: Cells }
+  // Every entry can be read on the board, and no two have the same place.
+  claim every entry in @entries { is_run(@cells, entry) }
+  claim every j in 0..@entries.size {
+    every i in 0..j { @entries[i].place != @entries[j].place }
+  }
+  // Every symbol is part of an entry, and so is every pair of neighbors.
+  claim every cell: Cell {
+    if @cells.has(cell) {
+      any entry in @entries { entry.covers(cell) }
+    }
+  }
+  claim every cell: Cell, next: Cell, direction: Direction {
+    if @cells.has(cell) and @cells.has(next) and cell.is_just_before(next, direction) {
+      is_read(@entries, cell, direction)
+    }
+  }
+
+pub fn Board.new() -> Board {
+  claim result.entries.is_empty()
+
+  Board { entries: [], cells: Map() }
+}
+
+// Returns how many entries the word would cross there, or none if it would spoil the board.
+pub fn Board.crossings_at(self, word: Word, place: Place) -> Size? {
+  claim (result is not none) == fits(@cells, word, place)
+  claim if result is some(count) and count > 0 {
+    any offset in 0..word.symbols.size { @cells.has(place.cell(offset)) }
+  }
+
+  size = word.symbols.size
+  if size < 2 or @cells.has(place.cell(-1)) or @cells.has(place.cell(size)) { return none }
+
+  var crossings: Size = 0
+  for offset, symbol in word.symbols {
+    invariant every earlier in 0..offset { symbol_fits(@cells, word, place, earlier) }
+    invariant if crossings > 0 {
+      any earlier in 0..offset { @cells.has(place.cell(earlier)) }
+    }
+
+    if @cells.get(place.cell(offset)) is some(found) {
+      // Two filled cells in a row belong to an entry that this word would swallow.
+      if found != symbol or @cells.has(place.cell(offset + 1)) { return none }
+      crossings += 1
+    } else {
+      (one, other) = place.flanks(offset)
+      if @cells.has(one) or @cells.has(other) { return none }
+    }
+  }
+
+  crossings
+}
+
+pub fn Board.add(edit self, take entry: Placed) {
+  proved require fits(@cells, entry.word, entry.place)
+  claim @entries == old @entries + [old entry]
+
+  prove every other in @entries { leaves_gaps(entry, other) } by { gaps_stay(@cells, entry, other) }
+  write(edit @cells, entry)
+  @entries.push(entry)
+}
+
+fn write(edit cells: Cells, entry: Placed) {
+  claim every cell: Cell {
+    if entry.covers(cell) {
+      cells.get(cell) == entry.word.symbols[entry.place.offset_of(cell)]
+    } else {
+      cells.get(cell) == (old cells).get(cell)
+    }
+  }
+
+  for offset, symbol in entry.word.symbols {
+    invariant every cell: Cell {
+      if entry.covers(cell) and entry.place.offset_of(cell) < offset {
+        cells.get(cell) == entry.word.symbols[entry.place.offset_of(cell)]
+      } else {
+        cells.get(cell) == (old cells).get(cell)
+      }
+    }
+
+    cells[entry.place.cell(offset)] = symbol
+  }
+}
+
+pub spec fn Placed.covers(self, cell: Cell) -> Bool {
+  @place.is_in_line_with(cell) and 0 <= @place.offset_of(cell) < @word.symbols.size
+}
+
+// Whether the cells spell this word, of two or more symbols, with a gap at each end.
+pub spec fn is_run(cells: Cells, run: Placed) -> Bool {
+  run.word.symbols.size >= 2
+    and not cells.has(run.place.cell(-1))
+    and not cells.has(run.place.cell(run.word.symbols.size))
+    and every cell: Cell {
+      if run.covers(cell) {
+        cells.get(cell) == run.word.symbols[run.place.offset_of(cell)]
+      }
+    }
+}
+
+// Whether some entry passes through the cell in this direction.
+spec fn is_read(entries: [Placed], cell: Cell, direction: Direction) -> Bool {
+  any entry in entries { entry.place.direction == direction and entry.covers(cell) }
+}
+
+pub spec fn fits(cells: Cells, word: Word, place: Place) -> Bool {
+  word.symbols.size >= 2
+    and not cells.has(place.cell(-1))
+    and not cells.has(place.cell(word.symbols.size))
+    and every offset in 0..word.symbols.size { symbol_fits(cells, word, place, offset) }
+}
+
+spec fn symbol_fits(cells: Cells, word: Word, place: Place, offset: Size) -> Bool {
+  if cells.get(place.cell(offset)) is some(found) {
+    word.symbols.get(offset) == found and not cells.has(place.cell(offset + 1))
+  } else {
+    not cells.has(place.flanks(offset).0) and not cells.has(place.flanks(offset).1)
+  }
+}
+
+spec fn leaves_gaps(added: Placed, run: Placed) -> Bool {
+  not added.covers(run.place.cell(-1)) and not added.covers(run.place.cell(run.word.symbols.size))
+}
+
+// A word that fits never fills the gap at either end of a run.
+proof fn gaps_stay(cells: Cells, added: Placed, run: Placed) {
+  require fits(cells, added.word, added.place), is_run(cells, run)
+  claim leaves_gaps(added, run)
+
+  size = run.word.symbols.size
+  prove cells.has(run.place.cell(0)) and cells.has(run.place.cell(1))
+  prove cells.has(run.place.cell(size - 1)) and cells.has(run.place.cell(size - 2))
+  fits_at(cells, added, run.place.cell(-1))
+  fits_at(cells, added, run.place.cell(0))
+  fits_at(cells, added, run.place.cell(size - 2))
+  fits_at(cells, added, run.place.cell(size))
+}
+
+proof fn fits_at(cells: Cells, added: Placed, cell: Cell) {
+  require fits(cells, added.word, added.place)
+  claim if added.covers(cell) {
+    symbol_fits(cells, added.word, added.place, added.place.offset_of(cell))
+  }
+}
+
+// Every run of two or more adjacent symbols, across or down, is exactly one entry.
+pub proof fn every_run_is_one_entry(board: Board, run: Placed) {
+  require is_run(board.cells, run)
+  claim any entry in board.entries {
+    entry.place == run.place and entry.word.symbols == run.word.symbols
+  }
+
+  claim board.entries.count(entry => entry.place == run.place) == 1
+
+  first = run.place.cell(0)
+  prove board.cells.has(first) and board.cells.has(run.place.cell(1))
+  prove first.is_just_before(run.place.cell(1), run.place.direction)
+  prove is_read(board.entries, first, run.place.direction)
+  found = board.entries.first_where(
+    entry => entry.place.direction == run.place.direction and entry.covers(first)
+  )
+  if found is some(entry) { overlapping_runs_are_equal(board.cells, entry, run) }
+}
+
+proof fn overlapping_runs_are_equal(cells: Cells, a: Placed, b: Placed) {
+  require is_run(cells, a), is_run(cells, b)
+  require a.place.direction == b.place.direction, a.covers(b.place.cell(0))
+  claim a.place == b.place and a.word.symbols == b.word.symbols
+
+  prove not a.covers(b.place.cell(-1))
+  prove a.place == b.place
+  prove not a.covers(b.place.cell(b.word.symbols.size))
+  prove not b.covers(a.place.cell(a.word.symbols.size))
+  prove a.word.symbols.size == b.word.symbols.size
+  prove every i in 0..a.word.symbols.size { a.word.symbols[i] == b.word.symbols[i] } by {
+    prove cells.get(a.place.cell(i)) == a.word.symbols[i]
+  }
+}

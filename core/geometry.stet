@@ -1,0 +1,44 @@
+// Positions on an endless sheet of squares. Rows count downward, and columns to the right.
+
+pub type Direction = across | down
+
+pub data Cell { row: Int, column: Int }
+
+// This has room for any grid's size, and leaves room in an Int to add any word's length.
+pub type Coordinate = Int where -(1 << 60) <= it <= 1 << 60
+
+// Where a word starts, and which way it reads.
+pub data Place { row: Coordinate, column: Coordinate, direction: Direction }
+
+// Returns the cell that's `offset` steps from the start. At -1, that's the one before the word.
+pub fn Place.cell(self, offset: Coordinate) -> Cell {
+  match @direction {
+    :across => Cell { row: @row, column: @column + offset }
+    :down => Cell { row: @row + offset, column: @column }
+  }
+}
+
+// Returns the two cells that flank a word's symbol.
+pub fn Place.flanks(self, offset: Coordinate) -> (Cell, Cell) {
+  cell = @cell(offset)
+  match @direction {
+    :across => (Cell { ..cell, row: @row - 1 }, Cell { ..cell, row: @row + 1 })
+    :down => (Cell { ..cell, column: @column - 1 }, Cell { ..cell, column: @column + 1 })
+  }
+}
+
+// How far along the word's direction a cell is from the start.
+pub spec fn Place.offset_of(self, cell: Cell) -> Int {
+  if @direction is :across { cell.column - @column } else { cell.row - @row }
+}
+
+pub spec fn Place.is_in_line_with(self, cell: Cell) -> Bool {
+  if @direction is :across { cell.row == @row } else { cell.column == @column }
+}
+
+pub spec fn Cell.is_just_before(self, next: Cell, direction: Direction) -> Bool {
+  match direction {
+    :across => next.row == @row and next.column == @column + 1
+    :down => next.column == @column and next.row == @row + 1
+  }
+}
