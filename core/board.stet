@@ -39,9 +39,7 @@ pub fn Board.new() -> Board {
 // Returns how many entries the word would cross there, or none if it would spoil the board.
 pub fn Board.crossings_at(self, word: Word, place: Place) -> Size? {
   claim (result is not none) == fits(@cells, word, place)
-  claim if result is some(count) and count > 0 {
-    any offset in 0..word.symbols.size { @cells.has(place.cell(offset)) }
-  }
+  claim if result is some(count) { (count > 0) == meets(@cells, word, place) }
 
   size = word.symbols.size
   if size < 2 or @cells.has(place.cell(-1)) or @cells.has(place.cell(size)) { return none }
@@ -49,9 +47,7 @@ pub fn Board.crossings_at(self, word: Word, place: Place) -> Size? {
   var crossings: Size = 0
   for offset, symbol in word.symbols {
     invariant every earlier in 0..offset { symbol_fits(@cells, word, place, earlier) }
-    invariant if crossings > 0 {
-      any earlier in 0..offset { @cells.has(place.cell(earlier)) }
-    }
+    invariant (crossings > 0) == any earlier in 0..offset { @cells.has(place.cell(earlier)) }
 
     if @cells.get(place.cell(offset)) is some(found) {
       // Two filled cells in a row belong to an entry that this word would swallow.
@@ -69,6 +65,9 @@ pub fn Board.crossings_at(self, word: Word, place: Place) -> Size? {
 pub fn Board.add(edit self, take entry: Placed) {
   proved require fits(@cells, entry.word, entry.place)
   claim @entries == old @entries + [old entry]
+  claim every cell: Cell {
+    @cells.has(cell) == ((old @cells).has(cell) or (old entry).covers(cell))
+  }
 
   prove every other in @entries { leaves_gaps(entry, other) } by { gaps_stay(@cells, entry, other) }
   write(edit @cells, entry)
@@ -101,6 +100,13 @@ pub spec fn Placed.covers(self, cell: Cell) -> Bool {
   @place.is_in_line_with(cell) and 0 <= @place.offset_of(cell) < @word.symbols.size
 }
 
+// Whether one reads across and the other down, through a cell that they share.
+pub spec fn Placed.crosses(self, other: Placed) -> Bool {
+  (across, down) = if @place.direction is :across { (self, other) } else { (other, self) }
+  meeting = Cell { row: across.place.row, column: down.place.column }
+  @place.direction != other.place.direction and @covers(meeting) and other.covers(meeting)
+}
+
 // Whether the cells spell this word, of two or more symbols, with a gap at each end.
 pub spec fn is_run(cells: Cells, run: Placed) -> Bool {
   run.word.symbols.size >= 2
@@ -130,6 +136,32 @@ spec fn symbol_fits(cells: Cells, word: Word, place: Place, offset: Size) -> Boo
     word.symbols.get(offset) == found and not cells.has(place.cell(offset + 1))
   } else {
     not cells.has(place.flanks(offset).0) and not cells.has(place.flanks(offset).1)
+  }
+}
+
+pub spec fn meets(cells: Cells, word: Word, place: Place) -> Bool {
+  any offset in 0..word.symbols.size { cells.has(place.cell(offset)) }
+}
+
+// A word that fits, and shares a cell with the board, crosses one of its entries.
+pub proof fn meeting_is_crossing(board: Board, added: Placed) {
+  require fits(board.cells, added.word, added.place), meets(board.cells, added.word, added.place)
+  claim any entry in board.entries { added.crosses(entry) }
+
+  prove every offset in 0..added.word.symbols.size {
+    every entry in board.entries {
+      if entry.covers(added.place.cell(offset)) { added.crosses(entry) }
+    }
+  } by {
+    prove symbol_fits(board.cells, added.word, added.place, offset)
+    prove if offset > 0 {
+      symbol_fits(board.cells, added.word, added.place, offset - 1)
+    }
+
+    prove if board.cells.has(added.place.cell(offset)) {
+      not board.cells.has(added.place.cell(offset - 1))
+        and not board.cells.has(added.place.cell(offset + 1))
+    }
   }
 }
 

@@ -10,6 +10,10 @@ pub type Coordinate = Int where -(1 << 60) <= it <= 1 << 60
 // Where a word starts, and which way it reads.
 pub data Place { row: Coordinate, column: Coordinate, direction: Direction }
 
+// A rectangle of cells, which stops just short of `bottom` and `right`.
+pub data Bounds { top: Edge, left: Edge, bottom: Edge, right: Edge }
+pub type Edge = Int where -(1 << 61) <= it <= 1 << 61
+
 // Returns the cell that's `offset` steps from the start. At -1, that's the one before the word.
 pub fn Place.cell(self, offset: Coordinate) -> Cell {
   match @direction {
@@ -25,6 +29,30 @@ pub fn Place.flanks(self, offset: Coordinate) -> (Cell, Cell) {
     :across => (Cell { ..cell, row: @row - 1 }, Cell { ..cell, row: @row + 1 })
     :down => (Cell { ..cell, column: @column - 1 }, Cell { ..cell, column: @column + 1 })
   }
+}
+
+// Returns the rectangle that a word of this size fills.
+pub fn Place.bounds(self, size: Size) -> Bounds {
+  last = @cell(size - 1)
+  Bounds { top: @row, left: @column, bottom: last.row + 1, right: last.column + 1 }
+}
+
+pub fn Bounds.rows(self) -> Int { @bottom - @top }
+
+pub fn Bounds.columns(self) -> Int { @right - @left }
+
+// Returns the smallest rectangle that contains both.
+pub fn Bounds.union(self, other: Bounds) -> Bounds {
+  Bounds {
+    top: min(@top, other.top),
+    left: min(@left, other.left),
+    bottom: max(@bottom, other.bottom),
+    right: max(@right, other.right),
+  }
+}
+
+pub spec fn Bounds.contains(self, cell: Cell) -> Bool {
+  @top <= cell.row < @bottom and @left <= cell.column < @right
 }
 
 // How far along the word's direction a cell is from the start.

@@ -1,5 +1,6 @@
 import ./board { Placed, Word }
 import ./geometry { Coordinate, Place }
+import ./layout { Layout, Limits }
 
 pub fn word(text: Str, index: Size = 0) -> Word {
   Word { index, symbols: text.bytes.map(byte => Size(byte)) }
@@ -11,4 +12,15 @@ pub fn across(text: Str, row: Coordinate, column: Coordinate) -> Placed {
 
 pub fn down(text: Str, row: Coordinate, column: Coordinate) -> Placed {
   Placed { word: word(text), place: Place { row, column, direction: :down } }
+}
+
+// Adds the entries in order, and gives each word its position as its index.
+pub fn layout_of(entries: [Placed], limits: Limits = Limits {}) -> Layout {
+  var built = Layout.new(limits)
+  for index, entry in entries {
+    numbered = Placed { ..entry, word: Word { ..entry.word, index } }
+    if not built.try_add(numbered) { panic("the test's own words don't fit") }
+  }
+
+  built
 }

@@ -1,0 +1,94 @@
+// A board that only grows by crossing itself, stays inside its limits and keeps its score.
+
+import ./board { Board, Placed, Word, fits, meeting_is_crossing, meets }
+import ./geometry { Bounds, Cell, Place }
+
+const unlimited = 1 << 56
+
+// A crossing is worth as much as making the grid this many rows or columns smaller.
+const points_per_crossing = 2
+
+// The most rows and columns that a grid may have. One that's left out is unlimited.
+pub data Limits { rows: Size = unlimited, columns: Size = unlimited }
+
+// How good a layout is. The one with more `words` placed is always the greater, and `points` break
+// a tie: two for each crossing, less one for each row and each column that the words span.
+pub data Score { words: Size, points: Int }
+pub Score is Ordered
+
+// `bounds` is none until the first word is added.
+pub type Layout {
+  pub readonly board: Board,
+  pub readonly limits: Limits,
+  pub readonly bounds: Bounds?,
+  pub readonly crossings: Size,
+}
+  // Every symbol is inside the bounds, which are inside the limits.
+  claim every cell: Cell {
+    if @board.cells.has(cell) { @bounds is some(bounds) and bounds.contains(cell) }
+  }
+  claim if @bounds is some(bounds) {
+    bounds.rows() <= @limits.rows and bounds.columns() <= @limits.columns
+  }
+  // Every word but the first crosses an earlier one.
+  claim every j in 1..@board.entries.size {
+    any i in 0..j { @board.entries[j].crosses(@board.entries[i]) }
+  }
+
+pub fn Layout.new(limits: Limits) -> Layout {
+  Layout { board: Board.new(), limits, bounds: none, crossings: 0 }
+}
+
+pub fn Layout.score(self) -> Score {
+  bounds = @bounds else return Score { words: 0, points: 0 }
+  score_of(@board.entries.size, @crossings, bounds)
+}
+
+// Returns the score that adding the word there would give, or none if it can't go there.
+pub fn Layout.score_with(self, word: Word, place: Place) -> Score? {
+  claim (result is not none) == @accepts(word, place)
+
+  bounds = @bounds_with(word, place)
+  if not @has_room_for(bounds) { return none }
+  crossings = try @board.crossings_at(word, place)
+  if crossings == 0 and not @board.entries.is_empty() { return none }
+  score_of(@board.entries.size + 1, @crossings + crossings, bounds)
+}
+
+// Adds the entry if it can go there, and returns whether it did.
+pub fn Layout.try_add(edit self, entry: Placed) -> Bool {
+  claim result == (old self).accepts(entry.word, entry.place)
+  claim if result {
+    @board.entries == old @board.entries + [entry]
+  } else {
+    identical(self, old self)
+  }
+
+  if @score_with(entry.word, entry.place) is none { return false }
+  proof if not @board.entries.is_empty() { meeting_is_crossing(@board, entry) }
+
+  cells_if_apart = @board.cells.size + entry.word.symbols.size
+  @bounds = @bounds_with(entry.word, entry.place)
+  @board.add(entry)
+  @crossings += cells_if_apart - @board.cells.size
+  true
+}
+
+pub spec fn Layout.accepts(self, word: Word, place: Place) -> Bool {
+  @has_room_for(@bounds_with(word, place))
+    and fits(@board.cells, word, place)
+    and (@board.entries.is_empty() or meets(@board.cells, word, place))
+}
+
+fn Layout.bounds_with(self, word: Word, place: Place) -> Bounds {
+  added = place.bounds(word.symbols.size)
+  if @bounds is some(bounds) { bounds.union(added) } else { added }
+}
+
+fn Layout.has_room_for(self, bounds: Bounds) -> Bool {
+  bounds.rows() <= @limits.rows and bounds.columns() <= @limits.columns
+}
+
+fn score_of(words: Size, crossings: Size, bounds: Bounds) -> Score {
+  Score { words, points: points_per_crossing * crossings - bounds.rows() - bounds.columns() }
+}
