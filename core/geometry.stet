@@ -31,6 +31,17 @@ pub fn Place.flanks(self, offset: Coordinate) -> (Cell, Cell) {
   }
 }
 
+// Returns the place that starts `offset` steps further on.
+pub fn Place.moved(self, offset: Coordinate) -> Place {
+  start = @cell(offset)
+  Place { row: start.row, column: start.column, direction: @direction }
+}
+
+// Returns the place that starts at the same cell, and reads the other way.
+pub fn Place.turned(self) -> Place {
+  Place { ..self, direction: if @direction is :across { :down } else { :across } }
+}
+
 // Returns the rectangle that a word of this size fills.
 pub fn Place.bounds(self, size: Size) -> Bounds {
   last = @cell(size - 1)

@@ -6,12 +6,16 @@ pub fn word(text: Str, index: Size = 0) -> Word {
   Word { index, symbols: text.bytes.map(byte => Size(byte)) }
 }
 
-pub fn across(text: Str, row: Coordinate, column: Coordinate) -> Placed {
-  Placed { word: word(text), place: Place { row, column, direction: :across } }
+pub fn words(texts: [Str]) -> List<Word> {
+  List.filled_by(texts.size, index => word(texts[index], index))
 }
 
-pub fn down(text: Str, row: Coordinate, column: Coordinate) -> Placed {
-  Placed { word: word(text), place: Place { row, column, direction: :down } }
+pub fn across(text: Str, row: Coordinate, column: Coordinate, index: Size = 0) -> Placed {
+  Placed { word: word(text, index), place: Place { row, column, direction: :across } }
+}
+
+pub fn down(text: Str, row: Coordinate, column: Coordinate, index: Size = 0) -> Placed {
+  Placed { word: word(text, index), place: Place { row, column, direction: :down } }
 }
 
 // Adds the entries in order, and gives each word its position as its index.

@@ -22,6 +22,7 @@ pub type Layout {
   pub readonly limits: Limits,
   pub readonly bounds: Bounds?,
   pub readonly crossings: Size,
+  placed_indexes: Set<Size>,
 }
   // Every symbol is inside the bounds, which are inside the limits.
   claim every cell: Cell {
@@ -34,10 +35,16 @@ pub type Layout {
   claim every j in 1..@board.entries.size {
     any i in 0..j { @board.entries[j].crosses(@board.entries[i]) }
   }
+  // No word is placed twice.
+  claim every index: Size {
+    @times_placed(index) == if @placed_indexes.has(index) { 1 } else { 0 }
+  }
 
 pub fn Layout.new(limits: Limits) -> Layout {
-  Layout { board: Board.new(), limits, bounds: none, crossings: 0 }
+  Layout { board: Board.new(), limits, bounds: none, crossings: 0, placed_indexes: Set() }
 }
+
+pub fn Layout.has(self, word: Word) -> Bool { @placed_indexes.has(word.index) }
 
 pub fn Layout.score(self) -> Score {
   bounds = @bounds else return Score { words: 0, points: 0 }
@@ -55,21 +62,22 @@ pub fn Layout.score_with(self, word: Word, place: Place) -> Score? {
   score_of(@board.entries.size + 1, @crossings + crossings, bounds)
 }
 
-// Adds the entry if it can go there, and returns whether it did.
+// Adds the entry if its word is new and can go there, and returns whether it did.
 pub fn Layout.try_add(edit self, entry: Placed) -> Bool {
-  claim result == (old self).accepts(entry.word, entry.place)
+  claim result == (not (old self).has(entry.word) and (old self).accepts(entry.word, entry.place))
   claim if result {
     @board.entries == old @board.entries + [entry]
   } else {
     identical(self, old self)
   }
 
-  if @score_with(entry.word, entry.place) is none { return false }
+  if @has(entry.word) or @score_with(entry.word, entry.place) is none { return false }
   proof if not @board.entries.is_empty() { meeting_is_crossing(@board, entry) }
 
   cells_if_apart = @board.cells.size + entry.word.symbols.size
   @bounds = @bounds_with(entry.word, entry.place)
   @board.add(entry)
+  @placed_indexes.add(entry.word.index)
   @crossings += cells_if_apart - @board.cells.size
   true
 }
@@ -78,6 +86,10 @@ pub spec fn Layout.accepts(self, word: Word, place: Place) -> Bool {
   @has_room_for(@bounds_with(word, place))
     and fits(@board.cells, word, place)
     and (@board.entries.is_empty() or meets(@board.cells, word, place))
+}
+
+pub spec fn Layout.times_placed(self, index: Int) -> Int {
+  @board.entries.count(entry => entry.word.index == index)
 }
 
 fn Layout.bounds_with(self, word: Word, place: Place) -> Bounds {
