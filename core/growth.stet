@@ -32,7 +32,7 @@ pub fn attach_all(edit layout: Layout, words: [Word], edit rng: Rng) {
   for _round in 0..words.size {
     placed_before = layout.board.entries.size
     for word in words {
-      if layout.has(word) { continue }
+      if layout.has(word.index) { continue }
       place = best_place(layout, anchors, word, edit rng) else continue
       entry = Placed { word, place }
       if not layout.try_add(entry) { panic("the layout refused a place that it had scored") }

@@ -44,7 +44,10 @@ pub fn Layout.new(limits: Limits) -> Layout {
   Layout { board: Board.new(), limits, bounds: none, crossings: 0, placed_indexes: Set() }
 }
 
-pub fn Layout.has(self, word: Word) -> Bool { @placed_indexes.has(word.index) }
+pub fn Layout.has(self, index: Size) -> Bool { @placed_indexes.has(index) }
+
+// Returns the part of the sheet that the finished grid shows.
+pub fn Layout.frame(self) -> Bounds { @bounds else Bounds { top: 0, left: 0, bottom: 0, right: 0 } }
 
 pub fn Layout.score(self) -> Score {
   bounds = @bounds else return Score { words: 0, points: 0 }
@@ -64,14 +67,15 @@ pub fn Layout.score_with(self, word: Word, place: Place) -> Score? {
 
 // Adds the entry if its word is new and can go there, and returns whether it did.
 pub fn Layout.try_add(edit self, entry: Placed) -> Bool {
-  claim result == (not (old self).has(entry.word) and (old self).accepts(entry.word, entry.place))
+  claim result
+    == (not (old self).has(entry.word.index) and (old self).accepts(entry.word, entry.place))
   claim if result {
     @board.entries == old @board.entries + [entry]
   } else {
     identical(self, old self)
   }
 
-  if @has(entry.word) or @score_with(entry.word, entry.place) is none { return false }
+  if @has(entry.word.index) or @score_with(entry.word, entry.place) is none { return false }
   proof if not @board.entries.is_empty() { meeting_is_crossing(@board, entry) }
 
   cells_if_apart = @board.cells.size + entry.word.symbols.size

@@ -1,0 +1,131 @@
+// The finished crossword, as the caller sees it.
+
+import ./board { Placed }
+import ./geometry { Bounds, Cell, Direction, Place }
+import ./layout { Layout, Limits, Score }
+
+// A placed word. `word` is its position in the list that was supplied, and `row` and `column` are
+// where it starts, counted from 0. An across and a down entry that start together share a number.
+pub data Entry { number: Size, word: Size, row: Size, column: Size, direction: Direction }
+
+// A word that found no place. `word` is its position in the list that was supplied.
+pub data LeftOut { word: Size, reason: Reason }
+
+pub table Reason | explanation: Str {
+  too_short      | "it has fewer than two symbols"
+  too_long       | "it's longer than the limits allow"
+  no_crossing    | "there's nowhere for it to cross the others"
+}
+
+// A filled square of the grid. It has a number if an entry starts there.
+pub data Square<S: Owned> { symbol: S, number: Size? }
+
+// `entries` is in order of number, with across before down. `left_out` is in the supplied order.
+pub type Crossword<S: Owned + Copy> {
+  pub readonly rows: Size,
+  pub readonly columns: Size,
+  pub readonly entries: List<Entry>,
+  pub readonly left_out: List<LeftOut>,
+  pub readonly crossings: Size,
+  pub readonly score: Score,
+  squares: Map<Cell, Square<S>>,
+}
+
+// Returns none if the square is blank, or outside the grid.
+pub fn Crossword.square(self, row: Int, column: Int) -> read Square<S>? {
+  @squares.get(Cell { row, column })
+}
+
+// Returns the grid row by row, with none for each blank square.
+pub fn Crossword.grid(self) -> List<List<S?>> {
+  List.filled_by(@rows, row => List.filled_by(@columns, column => @square(row, column)?.symbol))
+}
+
+// How often a word appears among the entries and the words that were left out.
+pub spec fn Crossword.times_listed(self, word: Int) -> Int {
+  @entries.count(entry => entry.word == word) + @left_out.count(left => left.word == word)
+}
+
+// `words` is the list that the layout's indexes refer to.
+pub fn finish<S: Owned + Copy>(layout: Layout, words: [List<S>]) -> Crossword<S> {
+  claim every word in 0..words.size { result.times_listed(word) == 1 }
+  claim result.rows <= layout.limits.rows and result.columns <= layout.limits.columns
+
+  frame = layout.frame()
+  entries = numbered_entries(layout.board.entries, frame)
+  Crossword {
+    rows: frame.rows(),
+    columns: frame.columns(),
+    entries,
+    left_out: left_out_words(layout, words),
+    crossings: layout.crossings,
+    score: layout.score(),
+    squares: squares_of(entries, words),
+  }
+}
+
+fn numbered_entries(placed: [Placed], frame: Bounds) -> List<Entry> {
+  claim every word: Size {
+    result.count(entry => entry.word == word) == placed.count(entry => entry.word.index == word)
+  }
+
+  in_reading_order =
+    placed.sorted_by(entry => (entry.place.row, entry.place.column, entry.place.direction is :down))
+  var entries = List<Entry>(), number: Size = 0
+  for at, entry in in_reading_order {
+    invariant every word: Size {
+      entries.count(done => done.word == word)
+        == in_reading_order[..at].count(done => done.word.index == word)
+    }
+
+    place = entry.place
+    if at == 0 or in_reading_order[at - 1].place.cell(0) != place.cell(0) { number += 1 }
+    entries.push(Entry {
+      number,
+      word: entry.word.index,
+      row: place.row - frame.top,
+      column: place.column - frame.left,
+      direction: place.direction,
+    })
+  }
+
+  entries
+}
+
+fn left_out_words<S: Owned>(layout: Layout, words: [List<S>]) -> List<LeftOut> {
+  claim every word in 0..words.size {
+    result.count(left => left.word == word) == if layout.has(word) { 0 } else { 1 }
+  }
+
+  var left_out = List<LeftOut>()
+  for word, symbols in words {
+    invariant every other: Size {
+      left_out.count(left => left.word == other)
+        == if other >= word or layout.has(other) { 0 } else { 1 }
+    }
+
+    if not layout.has(word) {
+      left_out.push(LeftOut { word, reason: reason_for(symbols.size, layout.limits) })
+    }
+  }
+
+  left_out
+}
+
+fn reason_for(size: Size, limits: Limits) -> Reason {
+  if size < 2 { return :too_short }
+  if size > max(limits.rows, limits.columns) { :too_long } else { :no_crossing }
+}
+
+fn squares_of<S: Owned + Copy>(entries: [Entry], words: [List<S>]) -> Map<Cell, Square<S>> {
+  var squares = Map<Cell, Square<S>>()
+  for entry in entries {
+    place = Place { row: entry.row, column: entry.column, direction: entry.direction }
+    for offset, symbol in words[entry.word] {
+      edit square = squares.get_or_insert(place.cell(offset), Square { symbol, number: none })
+      if offset == 0 { square.number = entry.number }
+    }
+  }
+
+  squares
+}

@@ -1,0 +1,66 @@
+import crosswise { Crossword, LeftOut, Limits }
+import random
+import ./model { check_rules, spelled }
+
+// A few symbols and a small grid make for many crossings and near misses.
+type Letter = u8 where 'A' <= it <= 'D'
+type Short = List<Letter> where it.size <= 6
+type Few = List<Short> where it.size <= 12
+type Side = Int where 0 <= it <= 9
+
+fn grown(words: [List<u8>], limits: Limits, seed: Int) -> Crossword<u8> {
+  var rng = random.new(seed)
+  crosswise.grow(words, limits, edit rng)
+}
+
+test "any words keep the rules" (few: Few, rows: Side, columns: Side, seed: Int) {
+  words = few.map(word => word.map(letter => u8(letter)))
+  limits = Limits { rows, columns }
+  check_rules(grown(words, limits, seed), words, limits)
+}
+
+test "a crowded grid keeps the rules" {
+  seed = each(0..20)
+  var rng = random.new(seed)
+  words = List.filled_by(30, _ => List.filled_by(rng.between(2, 5), _ => u8(rng.below(3))))
+  limits = Limits { rows: 7, columns: 8 }
+  check_rules(grown(words, limits, seed), words, limits)
+}
+
+test "each word that's left out says why" (seed: Int) {
+  words = spelled(["", "CAT", "A", "CATERPILLAR", "TAP", "DOG"])
+  expect grown(words, Limits { rows: 3, columns: 3 }, seed).left_out == [
+    LeftOut { word: 0, reason: :too_short },
+    LeftOut { word: 2, reason: :too_short },
+    LeftOut { word: 3, reason: :too_long },
+    LeftOut { word: 5, reason: :no_crossing },
+  ]
+}
+
+test "no words make an empty grid" {
+  puzzle = grown([], Limits {}, 1)
+  expect puzzle.rows == 0 and puzzle.columns == 0 and puzzle.grid().is_empty()
+  expect puzzle.square(each(Int.min_value(), 0, Int.max_value()), 0) is none
+}
+
+test "two Annas are both placed" {
+  expect grown(spelled(["ANNA", "ANNA"]), Limits {}, 1).entries.size == 2
+}
+
+test "a seed repeats its crossword, and other seeds give others" {
+  words = spelled(["MERCURY", "VENUS", "EARTH", "MARS", "JUPITER", "SATURN", "URANUS", "NEPTUNE"])
+  first = grown(words, Limits {}, 1).entries
+  expect grown(words, Limits {}, 1).entries == first
+  expect [2, 3, 4].any(seed => grown(words, Limits {}, seed).entries != first)
+}
+
+data Note { name: Text, octave: Int }
+
+test "a symbol can be a record" {
+  (low, high) = (Note { name: "C", octave: 3 }, Note { name: "C", octave: 4 })
+  fifth = Note { name: "G", octave: 3 }
+  tunes: List<List<Note>> = [[low, low, fifth], [fifth, high]]
+  var rng = random.new(1)
+  puzzle = crosswise.grow(tunes, Limits { rows: 2 }, edit rng)
+  expect puzzle.grid() == [[low, low, fifth], [none, none, high]]
+}

@@ -1,0 +1,167 @@
+// The rules, written from the spec's words. They judge a crossword as a reader would, by scanning
+// its grid, and share no code with the package.
+
+import crosswise { Crossword, Direction, Entry, Limits }
+
+pub type Sheet = Map<(Int, Int), u8>
+pub data Run { row: Int, column: Int, direction: Direction, symbols: List<u8> }
+
+pub fn spelled(texts: [Str]) -> List<List<u8>> { texts.map(text => copy text.bytes) }
+
+pub fn check_rules(puzzle: Crossword<u8>, words: [List<u8>], limits: Limits) {
+  sheet = sheet_of(puzzle)
+  entries = runs_of(puzzle.entries, words)
+  expect is_exact(sheet, entries)
+  expect is_joined(entries, entries.first_items(1))
+
+  listed =
+    puzzle.entries.map(entry => Int(entry.word)) + puzzle.left_out.map(left => Int(left.word))
+  expect listed.sorted() == List.filled_by(words.size, index => Int(index))
+
+  expect puzzle.rows <= limits.rows and puzzle.columns <= limits.columns
+  expect span(sheet) == (puzzle.rows, puzzle.columns)
+  for left in puzzle.left_out { expect not has_place(words[left.word], entries, limits) }
+
+  check_numbers(puzzle)
+  check_score(puzzle, sheet, entries)
+}
+
+fn check_numbers(puzzle: Crossword<u8>) {
+  var count = 0, in_order = List<Entry>()
+  for row in 0..puzzle.rows {
+    for column in 0..puzzle.columns {
+      starting = puzzle.entries.filter(entry => entry.row == row and entry.column == column)
+      number = puzzle.square(row, column)?.number
+      if starting.is_empty() {
+        expect number is none
+        continue
+      }
+
+      count += 1
+      expect number == count and starting.all(entry => entry.number == count)
+      in_order.append(starting.sorted_by(entry => entry.direction.name))
+    }
+  }
+
+  expect puzzle.entries == in_order
+}
+
+fn check_score(puzzle: Crossword<u8>, sheet: Sheet, entries: [Run]) {
+  crossings = sheet.count((spot, _) => entries.count(entry => spots(entry).has(spot)) == 2)
+  (rows, columns) = span(sheet)
+  expect puzzle.crossings == crossings
+  expect puzzle.score.words == entries.size
+  expect puzzle.score.points == 2 * crossings - rows - columns
+}
+
+fn sheet_of(puzzle: Crossword<u8>) -> Sheet {
+  grid = puzzle.grid()
+  expect grid.size == puzzle.rows and grid.all(line => line.size == puzzle.columns)
+
+  var sheet = Sheet()
+  for row, line in grid {
+    for column, square in line {
+      if square is some(symbol) { sheet[(row, column)] = symbol }
+    }
+  }
+
+  sheet
+}
+
+fn runs_of(entries: [Entry], words: [List<u8>]) -> List<Run> {
+  entries.map(entry => Run {
+    row: entry.row,
+    column: entry.column,
+    direction: entry.direction,
+    symbols: words[entry.word],
+  })
+}
+
+// Whether the entries are just what can be read on the sheet, each once.
+pub fn is_exact(sheet: Sheet, entries: [Run]) -> Bool {
+  runs = readable_runs(sheet)
+  sheet == written(entries) and runs.size == entries.size and runs.all(run => entries.has(run))
+}
+
+fn readable_runs(sheet: Sheet) -> List<Run> {
+  var runs = List<Run>()
+  for (row, column), _ in sheet {
+    for direction in Direction.all {
+      if sheet.has(step(row, column, direction, -1)) { continue }
+      var symbols = List<u8>()
+      while sheet.get(step(row, column, direction, symbols.size)) is some(symbol) {
+        symbols.push(symbol)
+      }
+
+      if symbols.size >= 2 { runs.push(Run { row, column, direction, symbols }) }
+    }
+  }
+
+  runs
+}
+
+// Whether every entry can be reached from the roots, by way of shared squares.
+fn is_joined(entries: [Run], roots: [Run]) -> Bool {
+  var reached = copy roots
+  for _ in entries {
+    sheet = written(reached)
+    reached = entries.filter(entry => spots(entry).any(spot => sheet.has(spot)))
+  }
+
+  reached.size == entries.size
+}
+
+// Tries the word at every position near the entries.
+fn has_place(symbols: [u8], entries: List<Run>, limits: Limits) -> Bool {
+  sheet = written(entries)
+  (rows, columns) = span(sheet)
+  for row in -symbols.size..=rows {
+    for column in -symbols.size..=columns {
+      for direction in Direction.all {
+        added = Run { row, column, direction, symbols }
+        if not entries.is_empty() and not spots(added).any(spot => sheet.has(spot)) { continue }
+        grown = entries + [added]
+        (height, width) = span(written(grown))
+        if height <= limits.rows and width <= limits.columns and is_exact(written(grown), grown) {
+          return true
+        }
+      }
+    }
+  }
+
+  false
+}
+
+pub fn written(runs: [Run]) -> Sheet {
+  var sheet = Sheet()
+  for run in runs {
+    for at, spot in spots(run) { sheet[spot] = run.symbols[at] }
+  }
+
+  sheet
+}
+
+fn spots(run: Run) -> List<(Int, Int)> {
+  List.filled_by(run.symbols.size, at => step(run.row, run.column, run.direction, at))
+}
+
+fn step(row: Int, column: Int, direction: Direction, steps: Int) -> (Int, Int) {
+  if direction is :across { (row, column + steps) } else { (row + steps, column) }
+}
+
+fn span(sheet: Sheet) -> (Int, Int) {
+  (extent(sheet.map((spot, _) => spot.0)), extent(sheet.map((spot, _) => spot.1)))
+}
+
+fn extent(positions: [Int]) -> Int {
+  if positions.min() is some(low) and positions.max() is some(high) { high - low + 1 } else { 0 }
+}
+
+test "the model notices a stray run, a repeat, an island and a missed place" {
+  cat = Run { row: 0, column: 0, direction: :across, symbols: copy "CAT".bytes }
+  expect is_exact(written([cat]), [cat])
+  expect not is_exact(written([cat]), [cat, cat])
+  expect not is_exact(written([cat, Run { ..cat, row: 1 }]), [cat, Run { ..cat, row: 1 }])
+  expect not is_joined([cat, Run { ..cat, row: 2 }], [cat])
+  expect has_place("BAD", [cat], Limits {}) and not has_place("BAD", [cat], Limits { rows: 2 })
+}
