@@ -4,42 +4,77 @@
 pub module
 
 import random { Rng }
-import ./core/board { Symbol, Word }
+import ./core/board { Placed, Symbol, Word }
 import ./core/crossword
-import ./core/geometry
+import ./core/geometry { Place }
 import ./core/growth
 import ./core/layout { Layout }
+import ./core/pin
 
 pub type Crossword<S: Owned + Copy> = crossword.Crossword<S>
 pub type Direction = geometry.Direction
 pub type Entry = crossword.Entry
 pub type LeftOut = crossword.LeftOut
 pub type Limits = layout.Limits
+pub type Pin = pin.Pin
+pub type PinError = pin.PinError
+pub type PinProblem = pin.PinProblem
 pub type Reason = crossword.Reason
 pub type Score = layout.Score
 pub type Square<S: Owned> = crossword.Square<S>
 
 // Grows a crossword from the words. A symbol can be of any type that a Map takes as its key. The
-// same arguments, with `rng` in the same state, give the same crossword.
+// same arguments, with `rng` in the same state, give the same crossword. It fails only if a pin
+// can't stay where it was put.
 pub fn grow<S: Key + Owned + Copy>(
   words: [List<S>],
   limits: Limits,
   edit rng: Rng,
-) -> Crossword<S> {
+  pins: [Pin] = [],
+) -> Crossword<S> fails PinError {
+  claim if pins.is_empty() { succeeds }
+
   // Every word is either placed once or listed once as left out.
-  claim every word in 0..words.size { result.times_listed(word) == 1 }
+  claim if succeeds {
+    every word in 0..words.size { result.times_listed(word) == 1 }
+  }
 
   // The grid is never larger than the limits.
-  claim result.rows <= limits.rows and result.columns <= limits.columns
+  claim if succeeds {
+    result.rows <= limits.rows and result.columns <= limits.columns
+  }
 
-  var grown = Layout.new(limits), queue = encode(words)
+  // A pinned word stays where it was put.
+  claim if succeeds {
+    every wanted in pins {
+      any entry in result.entries {
+        entry.word == wanted.word
+          and entry.row == wanted.row
+          and entry.column == wanted.column
+          and entry.direction == wanted.direction
+      }
+    }
+  }
+
+  var queue = encode(words)
+  var grown = Layout.new(limits, pins.map(wanted => resolve(wanted, queue)))
   growth.sort_most_crossable_first(edit queue, edit rng)
   growth.attach_all(edit grown, queue, edit rng)
   crossword.finish(grown, words)
 }
 
+fn resolve(wanted: Pin, words: [Word]) -> Placed fails PinError {
+  word = words.get(wanted.word) else fail PinError { word: wanted.word, problem: :no_such_word }
+  outside = PinError { word: wanted.word, problem: :outside_limits }
+  row = Size.of(wanted.row) else fail outside
+  column = Size.of(wanted.column) else fail outside
+  Placed { word, place: Place { row, column, direction: wanted.direction } }
+}
+
 // Numbers the symbols, so that the search costs the same whatever their type.
 fn encode<S: Key + Owned + Copy>(words: [List<S>]) -> List<Word> {
+  claim every index, word in result { word.index == index }
+
   var codes = Map<S, Symbol>()
   List.filled_by(words.size, index => {
     Word { index, symbols: words[index].map(symbol => codes.get_or_insert(symbol, codes.size)) }

@@ -1,6 +1,9 @@
 // Words on a sheet of squares, laid so that nothing else can be read there.
 
+part pinning
+
 import ./geometry { Cell, Direction, Place }
+import ./pin { PinError }
 
 // A number that stands for one of the caller's symbols.
 pub type Symbol = Size
@@ -29,12 +32,6 @@ pub type Board { pub readonly entries: List<Placed>, pub readonly cells: Cells }
       is_read(@entries, cell, direction)
     }
   }
-
-pub fn Board.new() -> Board {
-  claim result.entries.is_empty()
-
-  Board { entries: [], cells: Map() }
-}
 
 // Returns how many entries the word would cross there, or none if it would spoil the board.
 pub fn Board.crossings_at(self, word: Word, place: Place) -> Size? {

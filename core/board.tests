@@ -1,7 +1,7 @@
 import ./helpers { across, down }
 
 fn crossings(existing: [Placed], added: Placed) -> Size? {
-  var board = Board.new()
+  var board = Board.new([])
   for entry in existing {
     _ = board.crossings_at(entry.word, entry.place) else panic("the test's own words don't fit")
     board.add(entry)

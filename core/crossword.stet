@@ -46,10 +46,21 @@ pub spec fn Crossword.times_listed(self, word: Int) -> Int {
   @entries.count(entry => entry.word == word) + @left_out.count(left => left.word == word)
 }
 
+// Whether this is the placed word, in a grid whose first row and column are `top` and `left`.
+spec fn Entry.shows(self, placed: Placed, top: Int, left: Int) -> Bool {
+  @word == placed.word.index
+    and @direction == placed.place.direction
+    and @row == placed.place.row - top
+    and @column == placed.place.column - left
+}
+
 // `words` is the list that the layout's indexes refer to.
 pub fn finish<S: Owned + Copy>(layout: Layout, words: [List<S>]) -> Crossword<S> {
   claim every word in 0..words.size { result.times_listed(word) == 1 }
   claim result.rows <= layout.limits.rows and result.columns <= layout.limits.columns
+  claim every pin in layout.pins {
+    any entry in result.entries { entry.shows(pin, 0, 0) }
+  }
 
   frame = layout.frame()
   entries = numbered_entries(layout.board.entries, frame)
@@ -69,6 +80,10 @@ fn numbered_entries(placed: [Placed], frame: Bounds) -> List<Entry> {
     result.count(entry => entry.word == word) == placed.count(entry => entry.word.index == word)
   }
 
+  claim every original in placed {
+    any entry in result { entry.shows(original, frame.top, frame.left) }
+  }
+
   in_reading_order =
     placed.sorted_by(entry => (entry.place.row, entry.place.column, entry.place.direction is :down))
   var entries = List<Entry>(), number: Size = 0
@@ -77,6 +92,9 @@ fn numbered_entries(placed: [Placed], frame: Bounds) -> List<Entry> {
       entries.count(done => done.word == word)
         == in_reading_order[..at].count(done => done.word.index == word)
     }
+
+    invariant entries.size == at
+    invariant every i in 0..at { entries[i].shows(in_reading_order[i], frame.top, frame.left) }
 
     place = entry.place
     if at == 0 or in_reading_order[at - 1].place.cell(0) != place.cell(0) { number += 1 }

@@ -14,6 +14,10 @@ pub data Place { row: Coordinate, column: Coordinate, direction: Direction }
 pub data Bounds { top: Edge, left: Edge, bottom: Edge, right: Edge }
 pub type Edge = Int where -(1 << 61) <= it <= 1 << 61
 
+pub fn Direction.turned(self) -> Direction {
+  if self is :across { :down } else { :across }
+}
+
 // Returns the cell that's `offset` steps from the start. At -1, that's the one before the word.
 pub fn Place.cell(self, offset: Coordinate) -> Cell {
   match @direction {
@@ -38,9 +42,7 @@ pub fn Place.moved(self, offset: Coordinate) -> Place {
 }
 
 // Returns the place that starts at the same cell, and reads the other way.
-pub fn Place.turned(self) -> Place {
-  Place { ..self, direction: if @direction is :across { :down } else { :across } }
-}
+pub fn Place.turned(self) -> Place { Place { ..self, direction: @direction.turned() } }
 
 // Returns the rectangle that a word of this size fills.
 pub fn Place.bounds(self, size: Size) -> Bounds {

@@ -2,6 +2,7 @@
 
 import ./board { Board, Placed, Word, fits, meeting_is_crossing, meets }
 import ./geometry { Bounds, Cell, Place }
+import ./pin { PinError }
 
 const unlimited = 1 << 56
 
@@ -16,10 +17,12 @@ pub data Limits { rows: Size = unlimited, columns: Size = unlimited }
 pub data Score { words: Size, points: Int }
 pub Score is Ordered
 
-// `bounds` is none until the first word is added.
+// With pins, the grid starts at row 0 and column 0. Without, it's wherever the words have grown.
+// `bounds` is none until there's a word.
 pub type Layout {
   pub readonly board: Board,
   pub readonly limits: Limits,
+  pub readonly pins: List<Placed>,
   pub readonly bounds: Bounds?,
   pub readonly crossings: Size,
   placed_indexes: Set<Size>,
@@ -31,8 +34,10 @@ pub type Layout {
   claim if @bounds is some(bounds) {
     bounds.rows() <= @limits.rows and bounds.columns() <= @limits.columns
   }
-  // Every word but the first crosses an earlier one.
-  claim every j in 1..@board.entries.size {
+  claim if not @pins.is_empty() and @bounds is some(bounds) { @limits.enclose(bounds) }
+  // The pins come first, and every word after them, or after the first, crosses an earlier one.
+  claim @pins.is_prefix_of(@board.entries)
+  claim every j in max(@pins.size, 1)..@board.entries.size {
     any i in 0..j { @board.entries[j].crosses(@board.entries[i]) }
   }
   // No word is placed twice.
@@ -40,14 +45,44 @@ pub type Layout {
     @times_placed(index) == if @placed_indexes.has(index) { 1 } else { 0 }
   }
 
-pub fn Layout.new(limits: Limits) -> Layout {
-  Layout { board: Board.new(), limits, bounds: none, crossings: 0, placed_indexes: Set() }
+pub fn Layout.new(limits: Limits, pins: [Placed] = []) -> Layout fails PinError {
+  claim if pins.is_empty() { succeeds }
+  claim if succeeds { result.limits == limits and result.pins == pins }
+
+  var bounds: Bounds? = none, placed_indexes = Set<Size>()
+  for at, pin in pins {
+    invariant if bounds is some(so_far) { limits.enclose(so_far) }
+    invariant every done in pins[..at] {
+      every cell: Cell {
+        if done.covers(cell) { bounds is some(so_far) and so_far.contains(cell) }
+      }
+    }
+
+    invariant every index: Size {
+      pins[..at].count(entry => entry.word.index == index)
+        == if placed_indexes.has(index) { 1 } else { 0 }
+    }
+
+    word = pin.word.index
+    added = pin.place.bounds(pin.word.symbols.size)
+    if placed_indexes.has(word) { fail PinError { word, problem: :pinned_twice } }
+    if not limits.enclose(added) { fail PinError { word, problem: :outside_limits } }
+    placed_indexes.add(word)
+    bounds = added.union(bounds else added)
+  }
+
+  pinned = Board.new(pins)
+  crossings = pins.sum(pin => pin.word.symbols.size) - pinned.cells.size
+  Layout { board: pinned, limits, pins, bounds, crossings, placed_indexes }
 }
 
 pub fn Layout.has(self, index: Size) -> Bool { @placed_indexes.has(index) }
 
 // Returns the part of the sheet that the finished grid shows.
-pub fn Layout.frame(self) -> Bounds { @bounds else Bounds { top: 0, left: 0, bottom: 0, right: 0 } }
+pub fn Layout.frame(self) -> Bounds {
+  bounds = @bounds else Bounds { top: 0, left: 0, bottom: 0, right: 0 }
+  if @pins.is_empty() { bounds } else { Bounds { ..bounds, top: 0, left: 0 } }
+}
 
 pub fn Layout.score(self) -> Score {
   bounds = @bounds else return Score { words: 0, points: 0 }
@@ -98,11 +133,16 @@ pub spec fn Layout.times_placed(self, index: Int) -> Int {
 
 fn Layout.bounds_with(self, word: Word, place: Place) -> Bounds {
   added = place.bounds(word.symbols.size)
-  if @bounds is some(bounds) { bounds.union(added) } else { added }
+  added.union(@bounds else added)
 }
 
 fn Layout.has_room_for(self, bounds: Bounds) -> Bool {
+  if not @pins.is_empty() { return @limits.enclose(bounds) }
   bounds.rows() <= @limits.rows and bounds.columns() <= @limits.columns
+}
+
+fn Limits.enclose(self, bounds: Bounds) -> Bool {
+  bounds.top >= 0 and bounds.left >= 0 and bounds.bottom <= @rows and bounds.right <= @columns
 }
 
 fn score_of(words: Size, crossings: Size, bounds: Bounds) -> Score {

@@ -1,26 +1,31 @@
 // The rules, written from the spec's words. They judge a crossword as a reader would, by scanning
 // its grid, and share no code with the package.
 
-import crosswise { Crossword, Direction, Entry, Limits }
+import crosswise { Crossword, Direction, Entry, Limits, Pin }
 
 pub type Sheet = Map<(Int, Int), u8>
 pub data Run { row: Int, column: Int, direction: Direction, symbols: List<u8> }
 
 pub fn spelled(texts: [Str]) -> List<List<u8>> { texts.map(text => copy text.bytes) }
 
-pub fn check_rules(puzzle: Crossword<u8>, words: [List<u8>], limits: Limits) {
+pub fn check_rules(puzzle: Crossword<u8>, words: [List<u8>], limits: Limits, pins: [Pin] = []) {
   sheet = sheet_of(puzzle)
   entries = runs_of(puzzle.entries, words)
   expect is_exact(sheet, entries)
-  expect is_joined(entries, entries.first_items(1))
+
+  pinned = pinned_runs(pins, words)
+  expect pinned.all(run => entries.has(run))
+  expect is_joined(entries, if pins.is_empty() { entries.first_items(1) } else { pinned[..] })
 
   listed =
     puzzle.entries.map(entry => Int(entry.word)) + puzzle.left_out.map(left => Int(left.word))
   expect listed.sorted() == List.filled_by(words.size, index => Int(index))
 
   expect puzzle.rows <= limits.rows and puzzle.columns <= limits.columns
-  expect span(sheet) == (puzzle.rows, puzzle.columns)
-  for left in puzzle.left_out { expect not has_place(words[left.word], entries, limits) }
+  if pins.is_empty() { expect span(sheet) == (puzzle.rows, puzzle.columns) }
+  for left in puzzle.left_out {
+    expect not has_place(words[left.word], entries, limits, not pins.is_empty())
+  }
 
   check_numbers(puzzle)
   check_score(puzzle, sheet, entries)
@@ -77,6 +82,24 @@ fn runs_of(entries: [Entry], words: [List<u8>]) -> List<Run> {
   })
 }
 
+pub fn pinned_runs(pins: [Pin], words: [List<u8>]) -> List<Run> {
+  pins.map(pin => Run {
+    row: pin.row,
+    column: pin.column,
+    direction: pin.direction,
+    symbols: words[pin.word],
+  })
+}
+
+pub fn is_within(sheet: Sheet, limits: Limits, is_pinned: Bool) -> Bool {
+  if is_pinned {
+    return sheet.all((spot, _) => 0 <= spot.0 < limits.rows and 0 <= spot.1 < limits.columns)
+  }
+
+  (rows, columns) = span(sheet)
+  rows <= limits.rows and columns <= limits.columns
+}
+
 // Whether the entries are just what can be read on the sheet, each once.
 pub fn is_exact(sheet: Sheet, entries: [Run]) -> Bool {
   runs = readable_runs(sheet)
@@ -112,17 +135,17 @@ fn is_joined(entries: [Run], roots: [Run]) -> Bool {
 }
 
 // Tries the word at every position near the entries.
-fn has_place(symbols: [u8], entries: List<Run>, limits: Limits) -> Bool {
+fn has_place(symbols: [u8], entries: List<Run>, limits: Limits, is_pinned: Bool = false) -> Bool {
   sheet = written(entries)
-  (rows, columns) = span(sheet)
-  for row in -symbols.size..=rows {
-    for column in -symbols.size..=columns {
+  last_row = sheet.map((spot, _) => spot.0).max() else 0
+  last_column = sheet.map((spot, _) => spot.1).max() else 0
+  for row in -symbols.size..=last_row {
+    for column in -symbols.size..=last_column {
       for direction in Direction.all {
         added = Run { row, column, direction, symbols }
         if not entries.is_empty() and not spots(added).any(spot => sheet.has(spot)) { continue }
         grown = entries + [added]
-        (height, width) = span(written(grown))
-        if height <= limits.rows and width <= limits.columns and is_exact(written(grown), grown) {
+        if is_within(written(grown), limits, is_pinned) and is_exact(written(grown), grown) {
           return true
         }
       }

@@ -1,0 +1,94 @@
+import crosswise { Crossword, Direction, Limits, Pin, PinError }
+import random
+import ./model { check_rules, is_exact, is_within, pinned_runs, spelled, written }
+
+const small = Limits { rows: 5, columns: 6 }
+
+fn across(word: Int, row: Int, column: Int) -> Pin { Pin { word, row, column, direction: :across } }
+
+fn down(word: Int, row: Int, column: Int) -> Pin { Pin { word, row, column, direction: :down } }
+
+fn grown(texts: [Str], pins: [Pin]) -> Crossword<u8> {
+  var rng = random.new(1)
+  puzzle = crosswise.grow(spelled(texts), small, edit rng, pins)
+  check_rules(puzzle, spelled(texts), small, pins)
+  puzzle
+}
+
+test "a pin keeps its row and column, with blank squares before it" {
+  puzzle = grown(["TOP", "CAT"], [across(1, 2, 1)])
+  expect puzzle.rows == 5 and puzzle.columns == 4
+  expect puzzle.square(2, 1)?.symbol == 'C' and puzzle.square(4, 3)?.symbol == 'P'
+}
+
+test "nothing grows past the edge that a pin lies on" {
+  expect grown(["CAT", "HOT"], [each(across(0, 0, 0), down(0, 0, 0))]).left_out.size == 1
+}
+
+test "pins may stand apart, and a word joins them if it can" {
+  expect grown(["CAT", "DOG"], [across(0, 0, 0), across(1, 2, 0)]).crossings == 0
+  expect grown(["CAT", "DOG", "TAG"], [across(0, 0, 0), across(1, 2, 0)]).crossings == 2
+}
+
+test "a word square can be pinned" {
+  pins = [across(0, 0, 0), across(1, 1, 0), down(2, 0, 0), down(3, 0, 1)]
+  expect grown(["AT", "NO", "AN", "TO"], pins).crossings == 4
+  expect grown(["AT", "NO", "AN", "TO"], pins[..3]) fails PinError { word: 0, problem: :stray_run }
+}
+
+test "a pin outside the limits is refused" {
+  pin = each(
+    across(0, 0, 4),
+    down(0, 3, 0),
+    across(0, 5, 0),
+    down(0, 0, -1),
+    across(0, Int.max_value(), 0),
+    down(0, Int.min_value(), 0),
+  )
+  expect grown(["CAT"], [pin]) fails PinError { word: 0, problem: :outside_limits }
+}
+
+test "a refusal names the word and the problem" {
+  words = ["CAT", "TO", "A"]
+  cat = across(0, 0, 0)
+  expect grown(words, [across(3, 0, 0)]) fails PinError { word: 3, problem: :no_such_word }
+  expect grown(words, [across(-1, 0, 0)]) fails PinError { word: -1, problem: :no_such_word }
+  expect grown(words, [cat, down(0, 0, 0)]) fails PinError { word: 0, problem: :pinned_twice }
+  expect grown(words, [across(2, 0, 0)]) fails PinError { word: 2, problem: :too_short }
+  expect grown(words, [cat, across(1, 0, 2)]) fails PinError { word: 1, problem: :overlap }
+  expect grown(words, [cat, down(1, 0, 1)]) fails PinError { word: 0, problem: :mismatch }
+  expect grown(words, [cat, across(1, 0, 3)]) fails PinError { word: 0, problem: :stray_run }
+  expect "{PinError { word: 2, problem: :pinned_twice }}"
+    == "word 2 can't be pinned: it's already pinned"
+}
+
+test "pins that are far apart cost nothing for the space between them" {
+  var rng = random.new(1)
+  far = 1 << 55
+  pins = [across(0, 0, 0), across(1, far, far)]
+  puzzle = crosswise.grow(spelled(["CAT", "DOG", "GNU"]), Limits {}, edit rng, pins)
+  expect puzzle.square(far + 2, far + 2)?.symbol == 'U'
+}
+
+test "pins are accepted exactly when they keep the rules" {
+  var rng = random.new(1), accepted = 0
+  for _ in 0..2000 {
+    words = List.filled_by(7, _ => List.filled_by(rng.between(2, 3), _ => u8(rng.below(2))))
+    pins = List.filled_by(rng.between(1, 4), word => {
+      Pin { word, row: rng.below(4), column: rng.below(5), direction: Direction.all[rng.below(2)] }
+    })
+
+    runs = pinned_runs(pins, words)
+    is_sound = is_exact(written(runs), runs) and is_within(written(runs), small, true)
+    puzzle = crosswise.grow(words, small, edit rng, pins) catch _ {
+      expect not is_sound
+      continue
+    }
+
+    expect is_sound
+    check_rules(puzzle, words, small, pins)
+    accepted += 1
+  }
+
+  expect accepted > 400
+}
