@@ -10,6 +10,9 @@ import ./core/geometry { Place }
 import ./core/growth
 import ./core/layout { Layout }
 import ./core/pin
+import ./core/regrowth
+
+pub const default_budget = 500
 
 pub type Crossword<S: Owned + Copy> = crossword.Crossword<S>
 pub type Direction = geometry.Direction
@@ -23,14 +26,17 @@ pub type Reason = crossword.Reason
 pub type Score = layout.Score
 pub type Square<S: Owned> = crossword.Square<S>
 
-// Grows a crossword from the words. A symbol can be of any type that a Map takes as its key. The
-// same arguments, with `rng` in the same state, give the same crossword. It fails only if a pin
-// can't stay where it was put.
+// Grows a crossword from the words. A symbol can be of any type that a Map takes as its key.
+// `budget` is how many times to try cutting off weak branches and growing them again.
+//
+// The same arguments, with `rng` in the same state, give the same crossword, and a larger budget
+// never gives a lower score. It fails only if a pin can't stay where it was put.
 pub fn grow<S: Key + Owned + Copy>(
   words: [List<S>],
   limits: Limits,
   edit rng: Rng,
   pins: [Pin] = [],
+  budget: Size = default_budget,
 ) -> Crossword<S> fails PinError {
   claim if pins.is_empty() { succeeds }
 
@@ -60,6 +66,7 @@ pub fn grow<S: Key + Owned + Copy>(
   var grown = Layout.new(limits, pins.map(wanted => resolve(wanted, queue)))
   growth.sort_most_crossable_first(edit queue, edit rng)
   growth.attach_all(edit grown, queue, edit rng)
+  regrowth.improve(edit grown, queue, budget, edit rng)
   crossword.finish(grown, words)
 }
 

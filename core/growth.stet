@@ -9,7 +9,12 @@ import ./layout { Layout, Score }
 type Anchors = Map<Symbol, List<Place>>
 
 // The best place that has been considered so far, out of `ties` that are equally good.
-type Choice { place: Place? = none, score: Score = Score { words: 0, points: 0 }, ties: Size = 0 }
+type Choice {
+  jitter: Size,
+  place: Place? = none,
+  score: Score = Score { words: 0, points: 0 },
+  ties: Size = 0,
+}
 
 // Puts first the words that others can cross at the most positions. Those are mostly the long ones,
 // but a long word that shares no symbol would be a dead end to start from.
@@ -25,7 +30,8 @@ pub fn sort_most_crossable_first(edit words: List<Word>, edit rng: Rng) {
 
 // Attaches the words that aren't placed yet, in order, each where it scores best. One that has no
 // place is held back for another round, since a later word may give it something to cross.
-pub fn attach_all(edit layout: Layout, words: [Word], edit rng: Rng) {
+// Each place gets up to `jitter` extra points at random, so that a slightly worse one can win.
+pub fn attach_all(edit layout: Layout, words: [Word], edit rng: Rng, jitter: Size = 0) {
   var anchors = Anchors()
   for entry in layout.board.entries { add_anchors(edit anchors, entry) }
 
@@ -33,7 +39,7 @@ pub fn attach_all(edit layout: Layout, words: [Word], edit rng: Rng) {
     placed_before = layout.board.entries.size
     for word in words {
       if layout.has(word.index) { continue }
-      place = best_place(layout, anchors, word, edit rng) else continue
+      place = best_place(layout, anchors, word, jitter, edit rng) else continue
       entry = Placed { word, place }
       if not layout.try_add(entry) { panic("the layout refused a place that it had scored") }
       add_anchors(edit anchors, entry)
@@ -49,8 +55,8 @@ fn add_anchors(edit anchors: Anchors, entry: Placed) {
   }
 }
 
-fn best_place(layout: Layout, anchors: Anchors, word: Word, edit rng: Rng) -> Place? {
-  var choice = Choice {}
+fn best_place(layout: Layout, anchors: Anchors, word: Word, jitter: Size, edit rng: Rng) -> Place? {
+  var choice = Choice { jitter }
   if layout.board.entries.is_empty() {
     for direction in Direction.all {
       choice.consider(layout, word, Place { row: 0, column: 0, direction }, edit rng)
@@ -68,9 +74,10 @@ fn best_place(layout: Layout, anchors: Anchors, word: Word, edit rng: Rng) -> Pl
 }
 
 fn Choice.consider(edit self, layout: Layout, word: Word, place: Place, edit rng: Rng) {
-  score = layout.score_with(word, place) else return
+  var score = layout.score_with(word, place) else return
+  score.points += rng.between(0, @jitter)
   if score > @score {
-    self = Choice { place, score, ties: 1 }
+    self = Choice { ..self, place, score, ties: 1 }
   } else if score == @score {
     // This leaves each of the ties with the same chance.
     @ties += 1

@@ -5,6 +5,7 @@ import ./geometry { Bounds, Cell, Place }
 import ./pin { PinError }
 
 const unlimited = 1 << 56
+const no_bounds = Bounds { top: 0, left: 0, bottom: 0, right: 0 }
 
 // A crossing is worth as much as making the grid this many rows or columns smaller.
 const points_per_crossing = 2
@@ -78,15 +79,17 @@ pub fn Layout.new(limits: Limits, pins: [Placed] = []) -> Layout fails PinError 
 
 pub fn Layout.has(self, index: Size) -> Bool { @placed_indexes.has(index) }
 
+// Returns the entries that aren't pinned, in the order that they were added.
+pub fn Layout.added(self) -> [Placed] { @board.entries[@pins.size..] }
+
 // Returns the part of the sheet that the finished grid shows.
 pub fn Layout.frame(self) -> Bounds {
-  bounds = @bounds else Bounds { top: 0, left: 0, bottom: 0, right: 0 }
+  bounds = @bounds else no_bounds
   if @pins.is_empty() { bounds } else { Bounds { ..bounds, top: 0, left: 0 } }
 }
 
 pub fn Layout.score(self) -> Score {
-  bounds = @bounds else return Score { words: 0, points: 0 }
-  score_of(@board.entries.size, @crossings, bounds)
+  score_of(@board.entries.size, @crossings, @bounds else no_bounds)
 }
 
 // Returns the score that adding the word there would give, or none if it can't go there.

@@ -7,16 +7,21 @@ type Letter = u8 where 'A' <= it <= 'D'
 type Short = List<Letter> where it.size <= 6
 type Few = List<Short> where it.size <= 12
 type Side = Int where 0 <= it <= 9
+type Budget = Int where 0 <= it <= 10
 
-fn grown(words: [List<u8>], limits: Limits, seed: Int) -> Crossword<u8> {
+const planets: [Str] = [
+  "MERCURY", "VENUS", "EARTH", "MARS", "JUPITER", "SATURN", "URANUS", "NEPTUNE",
+]
+
+fn grown(words: [List<u8>], limits: Limits, seed: Int, budget: Size = 0) -> Crossword<u8> {
   var rng = random.new(seed)
-  crosswise.grow(words, limits, edit rng)
+  crosswise.grow(words, limits, edit rng, budget: budget)
 }
 
-test "any words keep the rules" (few: Few, rows: Side, columns: Side, seed: Int) {
+test "any words keep the rules" (few: Few, rows: Side, columns: Side, seed: Int, budget: Budget) {
   words = few.map(word => word.map(letter => u8(letter)))
   limits = Limits { rows, columns }
-  check_rules(grown(words, limits, seed), words, limits)
+  check_rules(grown(words, limits, seed, budget), words, limits)
 }
 
 test "a crowded grid keeps the rules" {
@@ -24,7 +29,7 @@ test "a crowded grid keeps the rules" {
   var rng = random.new(seed)
   words = List.filled_by(30, _ => List.filled_by(rng.between(2, 5), _ => u8(rng.below(3))))
   limits = Limits { rows: 7, columns: 8 }
-  check_rules(grown(words, limits, seed), words, limits)
+  check_rules(grown(words, limits, seed, budget: each(0, 20)), words, limits)
 }
 
 test "each word that's left out says why" (seed: Int) {
@@ -48,10 +53,31 @@ test "two Annas are both placed" {
 }
 
 test "a seed repeats its crossword, and other seeds give others" {
-  words = spelled(["MERCURY", "VENUS", "EARTH", "MARS", "JUPITER", "SATURN", "URANUS", "NEPTUNE"])
+  words = spelled(planets)
   first = grown(words, Limits {}, 1).entries
   expect grown(words, Limits {}, 1).entries == first
   expect [2, 3, 4].any(seed => grown(words, Limits {}, seed).entries != first)
+}
+
+test "a larger budget never gives a lower score" {
+  (seed, side) = (each(0..4), each(7, 20))
+  limits = Limits { rows: side, columns: side }
+  expect List
+    .filled_by(15, budget => grown(spelled(planets), limits, seed, budget).score)
+    .is_sorted()
+}
+
+test "regrowth finds room for words that were left out" {
+  limits = Limits { rows: 10, columns: 10 }
+  seeds = [1, 2, 3, 4, 5]
+  expect seeds.any(seed => not grown(spelled(planets), limits, seed).left_out.is_empty())
+  expect seeds.all(seed => grown(spelled(planets), limits, seed, budget: 500).left_out.is_empty())
+}
+
+test "regrowth gives up a group of words for a larger one that can't cross it" {
+  words = spelled(List.filled(7, "ABABABA") + List.filled(12, "XYXYX"))
+  expect grown(words, Limits {}, 1).entries.size == 7
+  expect grown(words, Limits {}, 1, budget: 100).entries.size == 12
 }
 
 data Note { name: Text, octave: Int }

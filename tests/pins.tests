@@ -80,7 +80,7 @@ test "pins are accepted exactly when they keep the rules" {
 
     runs = pinned_runs(pins, words)
     is_sound = is_exact(written(runs), runs) and is_within(written(runs), small, true)
-    puzzle = crosswise.grow(words, small, edit rng, pins) catch _ {
+    puzzle = crosswise.grow(words, small, edit rng, pins, budget: accepted % 4) catch _ {
       expect not is_sound
       continue
     }

@@ -1,0 +1,104 @@
+// Improves a layout by cutting off weak branches and growing them again.
+
+import random { Rng }
+import ./board { Placed, Word }
+import ./geometry { Bounds }
+import ./growth
+import ./layout { Layout }
+
+const most_weak_words_per_cut = 5
+const chance_to_trim_a_side = 0.3
+const chance_to_start_over = 0.1
+
+// Without any jitter, a word that's cut mostly grows straight back to where it was.
+const most_jitter = 8
+
+type Side = top | left | bottom | right
+
+// Makes `budget` attempts, and keeps each one that scores no worse. Keeping a tie lets the search
+// drift to a layout that's easier to improve.
+pub fn improve(edit layout: Layout, take words: List<Word>, budget: Size, edit rng: Rng) {
+  // Regrowth never lowers the score, and so never costs the layout a word.
+  claim layout.score() >= (old layout).score()
+  claim layout.board.entries.size >= old layout.board.entries.size
+  claim layout.limits == old layout.limits and layout.pins == old layout.pins
+
+  for _attempt in 0..budget {
+    if layout.added().is_empty() { return }
+    var regrown = pruned(layout, choose_cut(layout, words.size, edit rng))
+    rng.shuffle(edit words)
+    growth.attach_all(edit regrown, words, edit rng, jitter: rng.between(0, most_jitter))
+    if regrown.score() >= layout.score() { layout = regrown }
+  }
+}
+
+// Returns the indexes of the words to take out.
+fn choose_cut(layout: Layout, word_count: Size, edit rng: Rng) -> Set<Size> {
+  // If most words are left out, the layout may have grown from a group that they can't cross.
+  if 2 * layout.board.entries.size < word_count and rng.chance(chance_to_start_over) {
+    return Set.of(layout.added().map(entry => entry.word.index))
+  }
+
+  if rng.chance(chance_to_trim_a_side) {
+    return outermost(layout, Side.all[rng.below(Side.all.size)])
+  }
+
+  Set.of(List.filled_by(rng.between(1, most_weak_words_per_cut), _ => weak_word(layout, edit rng)))
+}
+
+// The grid only shrinks once every word that reaches one of its sides has gone.
+fn outermost(layout: Layout, side: Side) -> Set<Size> {
+  bounds = layout.bounds else panic("only a layout with words is cut")
+  reaching = layout.added()
+    .filter(entry => edge(entry.place.bounds(entry.word.symbols.size), side) == edge(bounds, side))
+  Set.of(reaching.map(entry => entry.word.index))
+}
+
+fn edge(bounds: Bounds, side: Side) -> Int {
+  match side {
+    :top => bounds.top
+    :left => bounds.left
+    :bottom => bounds.bottom
+    :right => bounds.right
+  }
+}
+
+// Draws two words at random, and returns the index of the one with fewer crossings.
+fn weak_word(layout: Layout, edit rng: Rng) -> Size {
+  added = layout.added()
+  one = added[rng.below(added.size)]
+  other = added[rng.below(added.size)]
+  if crossings_of(layout, one) <= crossings_of(layout, other) { return one.word.index }
+  other.word.index
+}
+
+fn crossings_of(layout: Layout, entry: Placed) -> Int {
+  var crossings = 0
+  for offset in 0..entry.word.symbols.size {
+    (one, other) = entry.place.flanks(offset)
+    if layout.board.cells.has(one) or layout.board.cells.has(other) { crossings += 1 }
+  }
+
+  crossings
+}
+
+// Returns the layout without the cut words and the branches that hung on them. It lays the others
+// again in place of erasing, since two words may touch only while a third runs through both.
+fn pruned(layout: Layout, cut: Set<Size>) -> Layout {
+  claim result.limits == layout.limits and result.pins == layout.pins
+
+  var kept = Layout.new(layout.limits, layout.pins) catch _ {
+    panic("these pins were accepted before")
+  }
+
+  for _round in layout.added() {
+    placed_before = kept.board.entries.size
+    for entry in layout.added() {
+      if not cut.has(entry.word.index) { _ = kept.try_add(entry) }
+    }
+
+    if kept.board.entries.size == placed_before { break }
+  }
+
+  kept
+}
