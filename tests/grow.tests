@@ -32,6 +32,16 @@ test "a crowded grid keeps the rules" {
   check_rules(grown(words, limits, seed, budget: each(0, 20)), words, limits)
 }
 
+test "a hundred words make a compact grid that keeps the rules" {
+  var rng = random.new(1)
+  words = List.filled_by(100, _ => List.filled_by(rng.between(3, 10), _ => u8(rng.below(16))))
+  puzzle = grown(words, Limits {}, 1, budget: 20)
+  check_rules(puzzle, words, Limits {})
+
+  // It takes only 99 crossings to join them, and they have about 650 symbols.
+  expect puzzle.crossings > 105 and puzzle.rows * puzzle.columns < 3 * 650
+}
+
 test "each word that's left out says why" (seed: Int) {
   words = spelled(["", "CAT", "A", "CATERPILLAR", "TAP", "DOG"])
   expect grown(words, Limits { rows: 3, columns: 3 }, seed).left_out == [
