@@ -13,3 +13,9 @@
 5. The grid is never larger than my limits.
 6. A pinned word stays just where I put it. If it can't, I'm told why, and get no crossword.
 7. A word is only left out if the finished layout has no place for it.
+
+## Other rules
+- Pins are judged by themselves. Two that touch are refused even if an unpinned word could have covered the run that they make.
+- Of several bad pins, one is reported. When two pins clash, the error names only one of them.
+- A word never lies along another: CAT isn't hidden inside CATS.
+- Since more words always wins, a tight grid may leave out one long word to fit two short ones. Pin a word that has to be in.
