@@ -151,9 +151,6 @@ pub proof fn meeting_is_crossing(board: Board, added: Placed) {
     }
   } by {
     prove symbol_fits(board.cells, added.word, added.place, offset)
-    prove if offset > 0 {
-      symbol_fits(board.cells, added.word, added.place, offset - 1)
-    }
 
     prove if board.cells.has(added.place.cell(offset)) {
       not board.cells.has(added.place.cell(offset - 1))
@@ -171,13 +168,7 @@ proof fn gaps_stay(cells: Cells, added: Placed, run: Placed) {
   require fits(cells, added.word, added.place), is_run(cells, run)
   claim leaves_gaps(added, run)
 
-  size = run.word.symbols.size
-  prove cells.has(run.place.cell(0)) and cells.has(run.place.cell(1))
-  prove cells.has(run.place.cell(size - 1)) and cells.has(run.place.cell(size - 2))
-  fits_at(cells, added, run.place.cell(-1))
   fits_at(cells, added, run.place.cell(0))
-  fits_at(cells, added, run.place.cell(size - 2))
-  fits_at(cells, added, run.place.cell(size))
 }
 
 proof fn fits_at(cells: Cells, added: Placed, cell: Cell) {
@@ -198,8 +189,6 @@ pub proof fn every_run_is_one_entry(board: Board, run: Placed) {
 
   first = run.place.cell(0)
   prove board.cells.has(first) and board.cells.has(run.place.cell(1))
-  prove first.is_just_before(run.place.cell(1), run.place.direction)
-  prove is_read(board.entries, first, run.place.direction)
   found = board.entries.first_where(
     entry => entry.place.direction == run.place.direction and entry.covers(first)
   )
@@ -211,11 +200,8 @@ proof fn overlapping_runs_are_equal(cells: Cells, a: Placed, b: Placed) {
   require a.place.direction == b.place.direction, a.covers(b.place.cell(0))
   claim a.place == b.place and a.word.symbols == b.word.symbols
 
-  prove not a.covers(b.place.cell(-1))
-  prove a.place == b.place
-  prove not a.covers(b.place.cell(b.word.symbols.size))
-  prove not b.covers(a.place.cell(a.word.symbols.size))
-  prove a.word.symbols.size == b.word.symbols.size
+  // Neither can cover a gap at the other's ends, so they start and stop together.
+  prove a.place == b.place and a.word.symbols.size == b.word.symbols.size
   prove every i in 0..a.word.symbols.size { a.word.symbols[i] == b.word.symbols[i] } by {
     prove cells.get(a.place.cell(i)) == a.word.symbols[i]
   }

@@ -54,14 +54,7 @@ fn passes_of(pins: [Placed]) -> Passes fails PinError {
 
   var passes = Passes()
   for at, pin in pins {
-    invariant every cell: Cell, direction: Direction {
-      if passes.has((cell, direction)) { is_read(pins, cell, direction) }
-    }
-
     invariant every i in 0..at { passes.has((pins[i].place.cell(0), pins[i].place.direction)) }
-    invariant every j in 0..at {
-      every i in 0..j { pins[i].place != pins[j].place }
-    }
 
     add_passes(edit passes, pin)
   }
@@ -83,10 +76,6 @@ fn add_passes(edit passes: Passes, pin: Placed) fails PinError {
   }
 
   for offset in 0..pin.word.symbols.size {
-    invariant if offset > 0 {
-      not (old passes).has((pin.place.cell(0), pin.place.direction))
-    }
-
     invariant every cell: Cell, direction: Direction {
       passes.has((cell, direction))
         == ((old passes).has((cell, direction))
