@@ -132,7 +132,8 @@ fn left_out_words<S: Owned>(layout: Layout, words: [List<S>]) -> List<LeftOut> {
 
 fn reason_for(size: Size, limits: Limits) -> Reason {
   if size < 2 { return :too_short }
-  if size > max(limits.rows, limits.columns) { :too_long } else { :no_crossing }
+  has_squares = limits.rows > 0 and limits.columns > 0
+  if not has_squares or size > max(limits.rows, limits.columns) { :too_long } else { :no_crossing }
 }
 
 fn squares_of<S: Owned + Copy>(entries: [Entry], words: [List<S>]) -> Map<Cell, Square<S>> {

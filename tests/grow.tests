@@ -52,6 +52,11 @@ test "each word that's left out says why" (seed: Int) {
   ]
 }
 
+test "any word is too long for a grid with no squares" {
+  puzzle = grown(spelled(["CAT"]), each(Limits { rows: 0 }, Limits { columns: 0 }), 1)
+  expect puzzle.left_out == [LeftOut { word: 0, reason: :too_long }]
+}
+
 test "no words make an empty grid" {
   puzzle = grown([], Limits {}, 1)
   expect puzzle.rows == 0 and puzzle.columns == 0 and puzzle.grid().is_empty()
