@@ -1,5 +1,6 @@
+import random
 import ./helpers { across, down, layout_of }
-import ./layout { Limits }
+import ./layout { Limits, Score }
 
 fn left_after(layout: Layout, cut: [Size]) -> List<Size> {
   pruned(layout, Set.of(cut)).board.entries.map(entry => entry.word.index)
@@ -29,4 +30,42 @@ test "a cut leaves no two words touching" {
 test "trimming a side takes every word that reaches it" {
   expect outermost(layout_of(hook()), :right).keys() == [0, 2]
   expect outermost(layout_of(hook()), :bottom).keys() == [1, 2]
+}
+
+test "a word with fewer crossings is likelier to be cut" {
+  layout = layout_of(hook())
+  expect layout.added().map(entry => crossings_of(layout, entry)) == [1, 2, 1]
+
+  // COD is only cut when both draws are COD, which is one time in nine. The others share the rest.
+  var rng = random.new(1), cuts = [0; 3]
+  for _ in 0..9000 { cuts[weak_word(layout, edit rng)] += 1 }
+  expect 900 < cuts[1] < 1100 and cuts[0] > 3800 and cuts[2] > 3800
+}
+
+fn improved(start: Layout, seed: Int) -> Layout {
+  var layout = start, rng = random.new(seed)
+  improve(edit layout, start.board.entries.map(entry => entry.word), 200, edit rng)
+  layout
+}
+
+test "regrowth makes a grid smaller, with the same words and crossings" {
+  sprawling = layout_of([across("ABC", 0, 0), down("ADE", 0, 0), down("CXC", -2, 2)])
+  expect sprawling.score() == Score { words: 3, points: 2 * 2 - 5 - 3 }
+  expect improved(sprawling, each(0..5)).score() == Score { words: 3, points: 2 * 2 - 3 - 3 }
+}
+
+test "regrowth finds another crossing, with the same words and size" {
+  // The last word hangs from the end of GHIJK, and could join that to the end of ABCDK.
+  sides = [across("ABCDK", 0, 0), down("AFGLM", 0, 0), across("GHIJK", 2, 0)]
+  loose = layout_of(sides + [down("KNK", 2, 4)])
+  expect loose.score() == Score { words: 4, points: 2 * 3 - 5 - 5 }
+  expect improved(loose, each(0..5)).score() == Score { words: 4, points: 2 * 4 - 5 - 5 }
+}
+
+test "regrowth drifts among layouts that score the same" {
+  // These cross in two ways, and either may read across, always in a grid of the same size.
+  start = layout_of([across("ABA", 0, 0), down("ACD", 0, 0)])
+  ends = List.filled_by(10, seed => improved(start, seed))
+  expect ends.all(layout => layout.score() == start.score())
+  expect ends.any(layout => layout.board.entries != start.board.entries)
 }

@@ -1,4 +1,4 @@
-import crosswise { Crossword, LeftOut, Limits }
+import crosswise { Crossword, LeftOut, Limits, Pin }
 import random
 import ./model { check_rules, spelled }
 
@@ -13,9 +13,15 @@ const planets: [Str] = [
   "MERCURY", "VENUS", "EARTH", "MARS", "JUPITER", "SATURN", "URANUS", "NEPTUNE",
 ]
 
-fn grown(words: [List<u8>], limits: Limits, seed: Int, budget: Size = 0) -> Crossword<u8> {
+fn grown(
+  words: [List<u8>],
+  limits: Limits,
+  seed: Int,
+  budget: Size = 0,
+  pins: [Pin] = [],
+) -> Crossword<u8> {
   var rng = random.new(seed)
-  crosswise.grow(words, limits, edit rng, budget: budget)
+  crosswise.grow(words, limits, edit rng, pins, budget)
 }
 
 test "any words keep the rules" (few: Few, rows: Side, columns: Side, seed: Int, budget: Budget) {
@@ -87,6 +93,24 @@ test "regrowth finds room for words that were left out" {
   seeds = [1, 2, 3, 4, 5]
   expect seeds.any(seed => not grown(spelled(planets), limits, seed).left_out.is_empty())
   expect seeds.all(seed => grown(spelled(planets), limits, seed, budget: 500).left_out.is_empty())
+}
+
+test "regrowth tightens a grid that already has every word, with a pin or without" {
+  pins = [Pin { word: 3, row: 20, column: 20, direction: :across }].first_items(each(0, 1))
+  words = spelled(["EASTERN", "SENATOR", "TREASON", "ORANGES", "RESTORE", "ANOTHER", "STATION"])
+  seed = each(0..3)
+  first = grown(words, Limits {}, seed, 0, pins)
+  regrown = grown(words, Limits {}, seed, 500, pins)
+  check_rules(regrown, words, Limits {}, pins)
+  expect first.left_out.is_empty() and regrown.score.points > first.score.points
+}
+
+test "regrowth finds room around a pin" {
+  (words, limits) = (spelled(planets), Limits { rows: 12, columns: 12 })
+  pins = [Pin { word: 0, row: 4, column: 2, direction: :across }]
+  seeds = [1, 2, 3, 4, 5]
+  expect seeds.any(seed => not grown(words, limits, seed, 0, pins).left_out.is_empty())
+  expect seeds.all(seed => grown(words, limits, seed, 500, pins).left_out.is_empty())
 }
 
 test "regrowth gives up a group of words for a larger one that can't cross it" {
