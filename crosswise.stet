@@ -45,6 +45,13 @@ pub fn grow<S: Key + Owned + Copy>(
     every word in 0..words.size { result.times_listed(word) == 1 }
   }
 
+  // A word that's left out is given the right reason.
+  claim if succeeds {
+    every left in result.left_out {
+      left.word < words.size and left.reason.is_right_for(words[left.word].size, limits)
+    }
+  }
+
   // The grid is never larger than the limits.
   claim if succeeds {
     result.rows <= limits.rows and result.columns <= limits.columns

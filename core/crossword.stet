@@ -1,5 +1,7 @@
 // The finished crossword, as the caller sees it.
 
+part rules
+
 import ./board { Placed }
 import ./geometry { Bounds, Cell, Direction, Place }
 import ./layout { Layout, Limits, Score }
@@ -41,11 +43,6 @@ pub fn Crossword.grid(self) -> List<List<S?>> {
   List.filled_by(@rows, row => List.filled_by(@columns, column => @square(row, column)?.symbol))
 }
 
-// How often a word appears among the entries and the words that were left out.
-pub spec fn Crossword.times_listed(self, word: Int) -> Int {
-  @entries.count(entry => entry.word == word) + @left_out.count(left => left.word == word)
-}
-
 // Whether this is the placed word, in a grid whose first row and column are `top` and `left`.
 spec fn Entry.shows(self, placed: Placed, top: Int, left: Int) -> Bool {
   @word == placed.word.index
@@ -57,6 +54,10 @@ spec fn Entry.shows(self, placed: Placed, top: Int, left: Int) -> Bool {
 // `words` is the list that the layout's indexes refer to.
 pub fn finish<S: Owned + Copy>(layout: Layout, words: [List<S>]) -> Crossword<S> {
   claim every word in 0..words.size { result.times_listed(word) == 1 }
+  claim every left in result.left_out {
+    left.word < words.size and left.reason.is_right_for(words[left.word].size, layout.limits)
+  }
+
   claim result.rows <= layout.limits.rows and result.columns <= layout.limits.columns
   claim every pin in layout.pins {
     any entry in result.entries { entry.shows(pin, 0, 0) }
@@ -113,6 +114,10 @@ fn numbered_entries(placed: [Placed], frame: Bounds) -> List<Entry> {
 fn left_out_words<S: Owned>(layout: Layout, words: [List<S>]) -> List<LeftOut> {
   claim every word in 0..words.size {
     result.count(left => left.word == word) == if layout.has(word) { 0 } else { 1 }
+  }
+
+  claim every left in result {
+    left.word < words.size and left.reason.is_right_for(words[left.word].size, layout.limits)
   }
 
   var left_out = List<LeftOut>()

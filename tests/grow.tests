@@ -58,6 +58,17 @@ test "each word that's left out says why" (seed: Int) {
   ]
 }
 
+test "a word is only too long if it fits neither across nor down" {
+  limits = each(Limits { rows: 3, columns: 10 }, Limits { rows: 10, columns: 3 })
+  words = spelled(["CAT", "TAP", "MOOSE", "WILDERNESS", "WONDERFULLY"])
+  pin = Pin { word: 0, row: 0, column: 0, direction: :across }
+  expect grown(words, limits, 1, pins: [pin]).left_out == [
+    LeftOut { word: 2, reason: :no_crossing },
+    LeftOut { word: 3, reason: :no_crossing },
+    LeftOut { word: 4, reason: :too_long },
+  ]
+}
+
 test "any word is too long for a grid with no squares" {
   puzzle = grown(spelled(["CAT"]), each(Limits { rows: 0 }, Limits { columns: 0 }), 1)
   expect puzzle.left_out == [LeftOut { word: 0, reason: :too_long }]

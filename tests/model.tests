@@ -1,7 +1,7 @@
 // The rules, written from the spec's words. They judge a crossword as a reader would, by scanning
 // its grid, and share no code with the package.
 
-import crosswise { Crossword, Direction, Entry, Limits, Pin }
+import crosswise { Crossword, Direction, Entry, Limits, Pin, Reason }
 
 pub type Sheet = Map<(Int, Int), u8>
 pub data Run { row: Int, column: Int, direction: Direction, symbols: List<u8> }
@@ -25,10 +25,19 @@ pub fn check_rules(puzzle: Crossword<u8>, words: [List<u8>], limits: Limits, pin
   if pins.is_empty() { expect span(sheet) == (puzzle.rows, puzzle.columns) }
   for left in puzzle.left_out {
     expect not has_place(words[left.word], entries, limits, not pins.is_empty())
+    expect left.reason == reason_for(words[left.word], limits)
   }
 
   check_numbers(puzzle)
   check_score(puzzle, sheet, entries)
+}
+
+fn reason_for(symbols: [u8], limits: Limits) -> Reason {
+  if symbols.size < 2 { return :too_short }
+  fits_alone = Direction.all.any(
+    direction => is_within(written([Run { row: 0, column: 0, direction, symbols }]), limits, false)
+  )
+  if fits_alone { :no_crossing } else { :too_long }
 }
 
 fn check_numbers(puzzle: Crossword<u8>) {
