@@ -1,6 +1,6 @@
 // Words on a sheet of squares, laid so that nothing else can be read there.
 
-part pinning
+part counting, pinning
 
 import ./geometry { Cell, Direction, Place }
 import ./pin { PinError }
@@ -96,6 +96,8 @@ fn write(edit cells: Cells, entry: Placed) {
 pub spec fn Placed.covers(self, cell: Cell) -> Bool {
   @place.is_in_line_with(cell) and 0 <= @place.offset_of(cell) < @word.symbols.size
 }
+
+pub spec fn Placed.last_cell(self) -> Cell { @place.cell(@word.symbols.size - 1) }
 
 // Whether one reads across and the other down, through a cell that they share.
 pub spec fn Placed.crosses(self, other: Placed) -> Bool {

@@ -1,6 +1,8 @@
 // A board that only grows by crossing itself, stays inside its limits and keeps its score.
 
-import ./board { Board, Placed, Word, fits, meeting_is_crossing, meets }
+import ./board {
+  Board, Placed, Word, each_crossing_saves_a_cell, symbols_in, fits, meeting_is_crossing, meets,
+}
 import ./geometry { Bounds, Cell, Place }
 import ./pin { PinError }
 
@@ -36,6 +38,13 @@ pub type Layout {
     bounds.rows() <= @limits.rows and bounds.columns() <= @limits.columns
   }
   claim if not @pins.is_empty() and @bounds is some(bounds) { @limits.enclose(bounds) }
+  // The bounds are tight, and the crossings are those on the board.
+  claim if @bounds is some(bounds) {
+    reach_each_side(@board.entries, bounds)
+  } else {
+    @board.entries.is_empty()
+  }
+  claim @crossings == @board.crossings()
   // The pins come first, and every word after them, or after the first, crosses an earlier one.
   claim @pins.is_prefix_of(@board.entries)
   claim every j in max(@pins.size, 1)..@board.entries.size {
@@ -53,6 +62,7 @@ pub fn Layout.new(limits: Limits, pins: [Placed] = []) -> Layout fails PinError 
   var bounds: Bounds? = none, placed_indexes = Set<Size>()
   for at, pin in pins {
     invariant if bounds is some(so_far) { limits.enclose(so_far) }
+    invariant if bounds is some(so_far) { reach_each_side(pins[..at], so_far) } else { at == 0 }
     invariant every done in pins[..at] {
       every cell: Cell {
         if done.covers(cell) { bounds is some(so_far) and so_far.contains(cell) }
@@ -73,6 +83,7 @@ pub fn Layout.new(limits: Limits, pins: [Placed] = []) -> Layout fails PinError 
   }
 
   pinned = Board.new(pins)
+  proof each_crossing_saves_a_cell(pinned)
   crossings = pins.sum(pin => pin.word.symbols.size) - pinned.cells.size
   Layout { board: pinned, limits, pins, bounds, crossings, placed_indexes }
 }
@@ -118,7 +129,9 @@ pub fn Layout.try_add(edit self, entry: Placed) -> Bool {
 
   cells_if_apart = @board.cells.size + entry.word.symbols.size
   @bounds = @bounds_with(entry.word, entry.place)
+  proof each_crossing_saves_a_cell(@board)
   @board.add(entry)
+  proof each_crossing_saves_a_cell(@board)
   @placed_indexes.add(entry.word.index)
   @crossings += cells_if_apart - @board.cells.size
   true
@@ -132,6 +145,13 @@ pub spec fn Layout.accepts(self, word: Word, place: Place) -> Bool {
 
 pub spec fn Layout.times_placed(self, index: Int) -> Int {
   @board.entries.count(entry => entry.word.index == index)
+}
+
+pub spec fn reach_each_side(entries: [Placed], bounds: Bounds) -> Bool {
+  (any entry in entries { entry.place.row == bounds.top })
+    and (any entry in entries { entry.place.column == bounds.left })
+    and (any entry in entries { entry.last_cell().row == bounds.bottom - 1 })
+    and (any entry in entries { entry.last_cell().column == bounds.right - 1 })
 }
 
 fn Layout.bounds_with(self, word: Word, place: Place) -> Bounds {
