@@ -1,8 +1,10 @@
 // Chooses where each word goes. This only proposes places, and the Layout enforces the rules.
 
+part anchoring
+
 import random { Rng }
-import ./board { Placed, Symbol, Word }
-import ./geometry { Direction, Place }
+import ./board { Placed, Symbol, Word, meeting_is_crossing }
+import ./geometry { Cell, Direction, Place }
 import ./layout { Layout, Score }
 
 // For each symbol, the places from which a new word could cross the layout at that symbol.
@@ -15,6 +17,7 @@ type Choice {
   score: Score = Score { words: 0, points: 0 },
   ties: Size = 0,
 }
+  claim if @place is none { @score.words == 0 }
 
 // Puts first the words that others can cross at the most positions. Those are mostly the long ones,
 // but a long word that shares no symbol would be a dead end to start from.
@@ -32,12 +35,35 @@ pub fn sort_most_crossable_first(edit words: List<Word>, edit rng: Rng) {
 // place is held back for another round, since a later word may give it something to cross.
 // Each place gets up to `jitter` extra points at random, so that a slightly worse one can win.
 pub fn attach_all(edit layout: Layout, words: [Word], edit rng: Rng, jitter: Size = 0) {
-  var anchors = Anchors()
-  for entry in layout.board.entries { add_anchors(edit anchors, entry) }
+  claim layout.is_full(words)
+  claim layout.limits == old layout.limits and layout.pins == old layout.pins
 
-  for _round in 0..words.size {
+  var anchors = Anchors()
+  for at, entry in layout.board.entries {
+    invariant every done in layout.board.entries[..at] { is_anchored(anchors, done) }
+
+    add_anchors(edit anchors, entry)
+  }
+
+  for round in 0..words.size {
+    invariant every entry in layout.board.entries { is_anchored(anchors, entry) }
+    invariant words.count(word => layout.has(word.index)) >= round
+
     placed_before = layout.board.entries.size
-    for word in words {
+    spec before = layout
+    for at, word in words {
+      invariant every entry in layout.board.entries { is_anchored(anchors, entry) }
+      invariant layout.board.entries.size >= placed_before
+      invariant every index: Size {
+        if before.has(index) { layout.has(index) }
+      }
+
+      invariant if layout.board.entries.size == placed_before {
+        identical(layout, before) and layout.is_full(words[..at])
+      } else {
+        any other in words { layout.has(other.index) and not before.has(other.index) }
+      }
+
       if layout.has(word.index) { continue }
       place = best_place(layout, anchors, word, jitter, edit rng) else continue
       entry = Placed { word, place }
@@ -50,12 +76,32 @@ pub fn attach_all(edit layout: Layout, words: [Word], edit rng: Rng, jitter: Siz
 }
 
 fn add_anchors(edit anchors: Anchors, entry: Placed) {
+  claim is_anchored(anchors, entry)
+  claim keeps_anchors(old anchors, anchors)
+
   for offset, symbol in entry.word.symbols {
+    invariant keeps_anchors(old anchors, anchors)
+    invariant every done in 0..offset {
+      has_anchor(
+        anchors,
+        entry.word.symbols[done],
+        entry.place.cell(done),
+        entry.place.direction.turned(),
+      )
+    }
+
     anchors.get_or_insert(symbol, []).push(entry.place.moved(offset).turned())
   }
 }
 
 fn best_place(layout: Layout, anchors: Anchors, word: Word, jitter: Size, edit rng: Rng) -> Place? {
+  proved require every entry in layout.board.entries { is_anchored(anchors, entry) }
+  claim if result is some(place) {
+    layout.accepts(word, place)
+  } else {
+    not layout.has_place_for(word)
+  }
+
   var choice = Choice { jitter }
   if layout.board.entries.is_empty() {
     for direction in Direction.all {
@@ -63,10 +109,40 @@ fn best_place(layout: Layout, anchors: Anchors, word: Word, jitter: Size, edit r
     }
   }
 
+  spec at_origin = choice.place
+  prove if layout.board.entries.is_empty() and at_origin is none { not layout.has_place_for(word) }
   for offset, symbol in word.symbols {
+    invariant if choice.place is some(place) {
+      layout.accepts(word, place)
+    } else {
+      at_origin is none and every done in 0..offset { refuses_anchors(layout, anchors, word, done) }
+    }
+
     matching = anchors.get(symbol) else continue
-    for anchor in matching {
+    for at, anchor in matching {
+      invariant if choice.place is some(place) {
+        layout.accepts(word, place)
+      } else {
+        at_origin is none
+          and (every done in 0..offset { refuses_anchors(layout, anchors, word, done) })
+          and every tried in matching[..at] {
+            every place: Place {
+              if place.cell(offset) == tried.cell(0) and place.direction == tried.direction {
+                not layout.accepts(word, place)
+              }
+            }
+          }
+      }
+
       choice.consider(layout, word, anchor.moved(-offset), edit rng)
+    }
+  }
+
+  prove every place: Place {
+    if choice.place is none { not layout.accepts(word, place) }
+  } by {
+    if not layout.board.entries.is_empty() and layout.accepts(word, place) {
+      places_are_anchored(layout, anchors, word, place)
     }
   }
 
@@ -74,6 +150,12 @@ fn best_place(layout: Layout, anchors: Anchors, word: Word, jitter: Size, edit r
 }
 
 fn Choice.consider(edit self, layout: Layout, word: Word, place: Place, edit rng: Rng) {
+  claim if layout.accepts(word, place) {
+    @place == place or (@place is not none and @place == old @place)
+  } else {
+    @place == old @place
+  }
+
   var score = layout.score_with(word, place) else return
   score.points += rng.between(0, @jitter)
   if score > @score {

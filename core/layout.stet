@@ -106,6 +106,7 @@ pub fn Layout.score(self) -> Score {
 // Returns the score that adding the word there would give, or none if it can't go there.
 pub fn Layout.score_with(self, word: Word, place: Place) -> Score? {
   claim (result is not none) == @accepts(word, place)
+  claim if result is some(score) { score.words == @board.entries.size + 1 }
 
   bounds = @bounds_with(word, place)
   if not @has_room_for(bounds) { return none }
@@ -118,6 +119,10 @@ pub fn Layout.score_with(self, word: Word, place: Place) -> Score? {
 pub fn Layout.try_add(edit self, entry: Placed) -> Bool {
   claim result
     == (not (old self).has(entry.word.index) and (old self).accepts(entry.word, entry.place))
+  claim every index: Size {
+    @has(index) == ((old self).has(index) or (result and index == entry.word.index))
+  }
+
   claim if result {
     @board.entries == old @board.entries + [entry]
   } else {
@@ -141,6 +146,15 @@ pub spec fn Layout.accepts(self, word: Word, place: Place) -> Bool {
   @has_room_for(@bounds_with(word, place))
     and fits(@board.cells, word, place)
     and (@board.entries.is_empty() or meets(@board.cells, word, place))
+}
+
+// Whether each of the words is placed, or else has nowhere to go.
+pub spec fn Layout.is_full(self, words: [Word]) -> Bool {
+  every word in words { @has(word.index) or not @has_place_for(word) }
+}
+
+pub spec fn Layout.has_place_for(self, word: Word) -> Bool {
+  any place: Place { @accepts(word, place) }
 }
 
 pub spec fn Layout.times_placed(self, index: Int) -> Int {

@@ -22,8 +22,12 @@ pub fn improve(edit layout: Layout, take words: List<Word>, budget: Size, edit r
   claim layout.score() >= (old layout).score()
   claim layout.board.entries.size >= old layout.board.entries.size
   claim layout.limits == old layout.limits and layout.pins == old layout.pins
+  claim if (old layout).is_full(old words) { layout.is_full(old words) }
 
   for _attempt in 0..budget {
+    invariant is_permutation(words, old words)
+    invariant if (old layout).is_full(old words) { layout.is_full(old words) }
+
     if layout.added().is_empty() { return }
     var regrown = pruned(layout, choose_cut(layout, words.size, edit rng))
     rng.shuffle(edit words)
