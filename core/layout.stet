@@ -1,7 +1,8 @@
 // A board that only grows by crossing itself, stays inside its limits and keeps its score.
 
 import ./board {
-  Board, Placed, Word, each_crossing_saves_a_cell, symbols_in, fits, meeting_is_crossing, meets,
+  Board, Placed, Word, each_crossing_saves_a_cell, symbols_in, fits, make_a_board,
+  meeting_is_crossing, meets,
 }
 import ./geometry { Bounds, Cell, Place }
 import ./pin { PinError }
@@ -45,6 +46,8 @@ pub type Layout {
     @board.entries.is_empty()
   }
   claim @crossings == @board.crossings()
+  // The pins could start another layout.
+  claim can_start(@limits, @pins)
   // The pins come first, and every word after them, or after the first, crosses an earlier one.
   claim @pins.is_prefix_of(@board.entries)
   claim every j in max(@pins.size, 1)..@board.entries.size {
@@ -56,7 +59,7 @@ pub type Layout {
   }
 
 pub fn Layout.new(limits: Limits, pins: [Placed] = []) -> Layout fails PinError {
-  claim if pins.is_empty() { succeeds }
+  claim succeeds == can_start(limits, pins)
   claim if succeeds { result.limits == limits and result.pins == pins }
 
   var bounds: Bounds? = none, placed_indexes = Set<Size>()
@@ -73,6 +76,9 @@ pub fn Layout.new(limits: Limits, pins: [Placed] = []) -> Layout fails PinError 
       pins[..at].count(entry => entry.word.index == index)
         == if placed_indexes.has(index) { 1 } else { 0 }
     }
+
+    invariant pins[..at].all_distinct(done => done.word.index)
+    invariant every done in pins[..at] { limits.enclose(done.place.bounds(done.word.symbols.size)) }
 
     word = pin.word.index
     added = pin.place.bounds(pin.word.symbols.size)
@@ -140,6 +146,13 @@ pub fn Layout.try_add(edit self, entry: Placed) -> Bool {
   @placed_indexes.add(entry.word.index)
   @crossings += cells_if_apart - @board.cells.size
   true
+}
+
+// Whether a layout can start from these pins.
+pub spec fn can_start(limits: Limits, pins: [Placed]) -> Bool {
+  make_a_board(pins)
+    and pins.all_distinct(pin => pin.word.index)
+    and every pin in pins { limits.enclose(pin.place.bounds(pin.word.symbols.size)) }
 }
 
 pub spec fn Layout.accepts(self, word: Word, place: Place) -> Bool {

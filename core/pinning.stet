@@ -7,14 +7,18 @@ type Passes = Set<(Cell, Direction)>
 
 // The pins are judged together, since a block such as a word square is only sound once it's whole.
 pub fn Board.new(pins: [Placed]) -> Board fails PinError {
-  claim if pins.is_empty() { succeeds }
+  claim succeeds == make_a_board(pins)
   claim if succeeds { result.entries == pins }
 
   var cells = Cells()
   for at, pin in pins {
     invariant every cell: Cell {
-      if cells.has(cell) {
-        any done in pins[..at] { done.covers(cell) }
+      if cells.get(cell) is some(symbol) {
+        any done in pins[..at] {
+          done.covers(cell) and done.word.symbols[done.place.offset_of(cell)] == symbol
+        }
+      } else {
+        every done in pins[..at] { not done.covers(cell) }
       }
     }
 
@@ -28,6 +32,7 @@ pub fn Board.new(pins: [Placed]) -> Board fails PinError {
       is_run(cells, done) and flanks_are_read(cells, passes, done)
     }
 
+    proof if make_a_board(pins) { sound_pin_is_clear(pins, cells, passes, pin) }
     if not spells(cells, pin) { fail PinError { word: pin.word.index, problem: :mismatch } }
     if makes_stray_run(cells, passes, pin) {
       fail PinError { word: pin.word.index, problem: :stray_run }
@@ -39,10 +44,10 @@ pub fn Board.new(pins: [Placed]) -> Board fails PinError {
 
 fn passes_of(pins: [Placed]) -> Passes fails PinError {
   proved require every pin in pins { pin.word.symbols.size >= 2 }
-  claim if pins.is_empty() { succeeds }
+  claim succeeds == lie_apart(pins)
   claim if succeeds {
     every cell: Cell, direction: Direction {
-      if result.has((cell, direction)) { is_read(pins, cell, direction) }
+      result.has((cell, direction)) == is_read(pins, cell, direction)
     }
   }
 
@@ -54,17 +59,22 @@ fn passes_of(pins: [Placed]) -> Passes fails PinError {
 
   var passes = Passes()
   for at, pin in pins {
-    invariant every i in 0..at { passes.has((pins[i].place.cell(0), pins[i].place.direction)) }
+    invariant every cell: Cell, direction: Direction {
+      passes.has((cell, direction)) == is_read(pins[..at], cell, direction)
+    }
+
+    invariant lie_apart(pins[..at])
 
     add_passes(edit passes, pin)
   }
 
+  prove every pin in pins { pin.covers(pin.place.cell(0)) }
   passes
 }
 
 fn add_passes(edit passes: Passes, pin: Placed) fails PinError {
-  claim if succeeds and pin.word.symbols.size > 0 {
-    not (old passes).has((pin.place.cell(0), pin.place.direction))
+  claim fails == any cell: Cell {
+    pin.covers(cell) and (old passes).has((cell, pin.place.direction))
   }
 
   claim if succeeds {
@@ -84,6 +94,12 @@ fn add_passes(edit passes: Passes, pin: Placed) fails PinError {
             and pin.place.offset_of(cell) < offset))
     }
 
+    invariant every cell: Cell {
+      if pin.covers(cell) and pin.place.offset_of(cell) < offset {
+        not (old passes).has((cell, pin.place.direction))
+      }
+    }
+
     pass = (pin.place.cell(offset), pin.place.direction)
     if passes.has(pass) { fail PinError { word: pin.word.index, problem: :overlap } }
     passes.add(pass)
@@ -91,13 +107,7 @@ fn add_passes(edit passes: Passes, pin: Placed) fails PinError {
 }
 
 fn spells(cells: Cells, entry: Placed) -> Bool {
-  claim if result {
-    every cell: Cell {
-      if entry.covers(cell) {
-        cells.get(cell) == entry.word.symbols[entry.place.offset_of(cell)]
-      }
-    }
-  }
+  claim result == is_written(cells, entry)
 
   for offset, symbol in entry.word.symbols {
     invariant every cell: Cell {
@@ -113,6 +123,7 @@ fn spells(cells: Cells, entry: Placed) -> Bool {
 }
 
 fn makes_stray_run(cells: Cells, passes: Passes, entry: Placed) -> Bool {
+  claim result == not is_clear(cells, passes, entry)
   claim if not result { flanks_are_read(cells, passes, entry) }
 
   (place, size) = (entry.place, entry.word.symbols.size)
@@ -140,6 +151,96 @@ spec fn flanks_are_read(cells: Cells, passes: Passes, entry: Placed) -> Bool {
   every cell: Cell, next: Cell {
     if entry.covers(cell) and cells.has(next) and cell.is_just_before(next, sideways) {
       passes.has((cell, sideways))
+    }
+  }
+}
+
+// Whether the pins keep the board's rules by themselves.
+pub spec fn make_a_board(pins: [Placed]) -> Bool {
+  (every pin in pins { pin.word.symbols.size >= 2 })
+    and lie_apart(pins)
+    and (every a in pins {
+      every b in pins { agree(a, b) and leaves_gaps(a, b) }
+    })
+    and every cell: Cell, next: Cell, direction: Direction {
+      if is_covered(pins, cell)
+          and is_covered(pins, next)
+          and cell.is_just_before(next, direction) {
+        is_read(pins, cell, direction)
+      }
+    }
+}
+
+// Whether no pin runs along another.
+spec fn lie_apart(pins: [Placed]) -> Bool {
+  every j in 0..pins.size {
+    every i in 0..j {
+      every cell: Cell {
+        if pins[i].covers(cell) and pins[j].covers(cell) {
+          pins[i].place.direction != pins[j].place.direction
+        }
+      }
+    }
+  }
+}
+
+spec fn agree(a: Placed, b: Placed) -> Bool {
+  every cell: Cell {
+    if a.covers(cell) and b.covers(cell) {
+      a.word.symbols[a.place.offset_of(cell)] == b.word.symbols[b.place.offset_of(cell)]
+    }
+  }
+}
+
+spec fn is_covered(entries: [Placed], cell: Cell) -> Bool {
+  any entry in entries { entry.covers(cell) }
+}
+
+spec fn is_written(cells: Cells, entry: Placed) -> Bool {
+  every cell: Cell {
+    if entry.covers(cell) {
+      cells.get(cell) == entry.word.symbols[entry.place.offset_of(cell)]
+    }
+  }
+}
+
+// Whether the entry has a gap at each end, and is crossed wherever a symbol flanks it.
+spec fn is_clear(cells: Cells, passes: Passes, entry: Placed) -> Bool {
+  place = entry.place
+  not cells.has(place.cell(-1))
+    and not cells.has(place.cell(entry.word.symbols.size))
+    and every offset in 0..entry.word.symbols.size {
+      if cells.has(place.flanks(offset).0) or cells.has(place.flanks(offset).1) {
+        passes.has((place.cell(offset), place.direction.turned()))
+      }
+    }
+}
+
+proof fn sound_pin_is_clear(pins: [Placed], cells: Cells, passes: Passes, pin: Placed) {
+  require make_a_board(pins), pins.has(pin)
+  require every cell: Cell { cells.has(cell) == is_covered(pins, cell) }
+  require every cell: Cell, direction: Direction {
+    passes.has((cell, direction)) == is_read(pins, cell, direction)
+  }
+
+  claim is_clear(cells, passes, pin)
+
+  sideways = pin.place.direction.turned()
+  prove every offset in 0..pin.word.symbols.size {
+    if cells.has(pin.place.flanks(offset).0) or cells.has(pin.place.flanks(offset).1) {
+      passes.has((pin.place.cell(offset), sideways))
+    }
+  } by {
+    cell = pin.place.cell(offset)
+    (one, other) = pin.place.flanks(offset)
+    prove is_covered(pins, cell)
+    prove one.is_just_before(cell, sideways) and cell.is_just_before(other, sideways)
+    prove if cells.has(other) { is_read(pins, cell, sideways) }
+    prove if cells.has(one) { is_read(pins, one, sideways) }
+    prove every b in pins {
+      if b.place.direction == sideways and b.covers(one) { b.covers(cell) }
+    } by {
+      prove leaves_gaps(pin, b)
     }
   }
 }

@@ -89,6 +89,7 @@ fn crossings_of(layout: Layout, entry: Placed) -> Int {
 // Returns the layout without the cut words and the branches that hung on them. It lays the others
 // again in place of erasing, since two words may touch only while a third runs through both.
 fn pruned(layout: Layout, cut: Set<Size>) -> Layout {
+  claim never panics
   claim result.limits == layout.limits and result.pins == layout.pins
 
   var kept = Layout.new(layout.limits, layout.pins) catch _ {
