@@ -13,6 +13,21 @@ spec fn keeps_anchors(before: Anchors, after: Anchors) -> Bool {
   }
 }
 
+spec fn adds_only(before: Anchors, after: Anchors, entry: Placed) -> Bool {
+  every symbol: Symbol, cell: Cell, direction: Direction {
+    if has_anchor(after, symbol, cell, direction) {
+      has_anchor(before, symbol, cell, direction) or entry.covers(cell)
+    }
+  }
+}
+
+// Whether every anchor is at one of the layout's symbols.
+spec fn are_on(anchors: Anchors, layout: Layout) -> Bool {
+  every symbol: Symbol, cell: Cell, direction: Direction {
+    if has_anchor(anchors, symbol, cell, direction) { layout.board.cells.has(cell) }
+  }
+}
+
 // Whether there's an anchor at each of the entry's symbols.
 spec fn is_anchored(anchors: Anchors, entry: Placed) -> Bool {
   every offset in 0..entry.word.symbols.size {

@@ -37,6 +37,7 @@ pub type Board { pub readonly entries: List<Placed>, pub readonly cells: Cells }
 pub fn Board.crossings_at(self, word: Word, place: Place) -> Size? {
   claim (result is not none) == fits(@cells, word, place)
   claim if result is some(count) { (count > 0) == meets(@cells, word, place) }
+  claim if result is some(count) { count <= word.symbols.size }
 
   size = word.symbols.size
   if size < 2 or @cells.has(place.cell(-1)) or @cells.has(place.cell(size)) { return none }

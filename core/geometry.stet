@@ -37,12 +37,21 @@ pub fn Place.flanks(self, offset: Coordinate) -> (Cell, Cell) {
 
 // Returns the place that starts `offset` steps further on.
 pub fn Place.moved(self, offset: Coordinate) -> Place {
+  proved require @is_far_from_edge() and offset.abs() <= 1 << 56
+
   start = @cell(offset)
   Place { row: start.row, column: start.column, direction: @direction }
 }
 
 // Returns the place that starts at the same cell, and reads the other way.
 pub fn Place.turned(self) -> Place { Place { ..self, direction: @direction.turned() } }
+
+// Returns the same place, counted from the frame's top left corner.
+pub fn Place.within(self, frame: Bounds) -> Place {
+  proved require frame.contains(@cell(0)) and frame.rows() <= 1 << 56 and frame.columns() <= 1 << 56
+
+  Place { ..self, row: @row - frame.top, column: @column - frame.left }
+}
 
 // Returns the rectangle that a word of this size fills.
 pub fn Place.bounds(self, size: Size) -> Bounds {
@@ -66,6 +75,12 @@ pub fn Bounds.union(self, other: Bounds) -> Bounds {
 
 pub spec fn Bounds.contains(self, cell: Cell) -> Bool {
   @top <= cell.row < @bottom and @left <= cell.column < @right
+}
+
+pub spec fn Place.is_near_origin(self) -> Bool { 0 <= @row <= 1 << 56 and 0 <= @column <= 1 << 56 }
+
+pub spec fn Place.is_far_from_edge(self) -> Bool {
+  @row.abs() <= 1 << 59 and @column.abs() <= 1 << 59
 }
 
 // How far along the word's direction a cell is from the start.

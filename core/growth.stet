@@ -22,8 +22,15 @@ type Choice {
 // Puts first the words that others can cross at the most positions. Those are mostly the long ones,
 // but a long word that shares no symbol would be a dead end to start from.
 pub fn sort_most_crossable_first(edit words: List<Word>, edit rng: Rng) {
+  claim is_permutation(words, old words)
+  claim never panics
+
   var words_with = Map<Symbol, Int>()
-  for word in words {
+  for at, word in words {
+    invariant every done in words[..at] {
+      every symbol in done.symbols { words_with.has(symbol) }
+    }
+
     for symbol in Set.of(word.symbols) { words_with.increment(symbol) }
   }
 
@@ -36,23 +43,27 @@ pub fn sort_most_crossable_first(edit words: List<Word>, edit rng: Rng) {
 // Each place gets up to `jitter` extra points at random, so that a slightly worse one can win.
 pub fn attach_all(edit layout: Layout, words: [Word], edit rng: Rng, jitter: Size = 0) {
   claim layout.is_full(words)
+  claim never panics
   claim layout.limits == old layout.limits and layout.pins == old layout.pins
 
   var anchors = Anchors()
   for at, entry in layout.board.entries {
     invariant every done in layout.board.entries[..at] { is_anchored(anchors, done) }
+    invariant are_on(anchors, layout)
 
     add_anchors(edit anchors, entry)
   }
 
   for round in 0..words.size {
     invariant every entry in layout.board.entries { is_anchored(anchors, entry) }
+    invariant are_on(anchors, layout)
     invariant words.count(word => layout.has(word.index)) >= round
 
     placed_before = layout.board.entries.size
     spec before = layout
     for at, word in words {
       invariant every entry in layout.board.entries { is_anchored(anchors, entry) }
+      invariant are_on(anchors, layout)
       invariant layout.board.entries.size >= placed_before
       invariant every index: Size {
         if before.has(index) { layout.has(index) }
@@ -76,11 +87,14 @@ pub fn attach_all(edit layout: Layout, words: [Word], edit rng: Rng, jitter: Siz
 }
 
 fn add_anchors(edit anchors: Anchors, entry: Placed) {
+  proved require entry.place.is_far_from_edge()
   claim is_anchored(anchors, entry)
+  claim adds_only(old anchors, anchors, entry)
   claim keeps_anchors(old anchors, anchors)
 
   for offset, symbol in entry.word.symbols {
     invariant keeps_anchors(old anchors, anchors)
+    invariant adds_only(old anchors, anchors, entry)
     invariant every done in 0..offset {
       has_anchor(
         anchors,
@@ -96,11 +110,14 @@ fn add_anchors(edit anchors: Anchors, entry: Placed) {
 
 fn best_place(layout: Layout, anchors: Anchors, word: Word, jitter: Size, edit rng: Rng) -> Place? {
   proved require every entry in layout.board.entries { is_anchored(anchors, entry) }
+  proved require are_on(anchors, layout)
   claim if result is some(place) {
     layout.accepts(word, place)
   } else {
     not layout.has_place_for(word)
   }
+
+  claim if result is some(place) and layout.board.entries.is_empty() { place.is_near_origin() }
 
   var choice = Choice { jitter }
   if layout.board.entries.is_empty() {
@@ -134,6 +151,7 @@ fn best_place(layout: Layout, anchors: Anchors, word: Word, jitter: Size, edit r
           }
       }
 
+      prove has_anchor(anchors, symbol, anchor.cell(0), anchor.direction)
       choice.consider(layout, word, anchor.moved(-offset), edit rng)
     }
   }
@@ -161,8 +179,8 @@ fn Choice.consider(edit self, layout: Layout, word: Word, place: Place, edit rng
   if score > @score {
     self = Choice { ..self, place, score, ties: 1 }
   } else if score == @score {
-    // This leaves each of the ties with the same chance.
-    @ties += 1
+    // This leaves each of the ties with the same chance. Any of them will do, so a cap is harmless.
+    @ties.increment_capped()
     if rng.below(@ties) == 0 { @place = place }
   }
 }

@@ -36,9 +36,14 @@ pub type Layout {
     if @board.cells.has(cell) { @bounds is some(bounds) and bounds.contains(cell) }
   }
   claim if @bounds is some(bounds) {
-    bounds.rows() <= @limits.rows and bounds.columns() <= @limits.columns
+    0 < bounds.rows() <= @limits.rows and 0 < bounds.columns() <= @limits.columns
   }
   claim if not @pins.is_empty() and @bounds is some(bounds) { @limits.enclose(bounds) }
+  // It starts near the origin, so no word can grow past the edge of the sheet.
+  claim if @bounds is some(bounds) {
+    bounds.top <= unlimited and bounds.left <= unlimited and bounds.bottom > 0 and bounds.right > 0
+  }
+  claim every entry in @board.entries { entry.place.is_far_from_edge() }
   // The bounds are tight, and the crossings are those on the board.
   claim if @bounds is some(bounds) {
     reach_each_side(@board.entries, bounds)
@@ -59,6 +64,7 @@ pub type Layout {
   }
 
 pub fn Layout.new(limits: Limits, pins: [Placed] = []) -> Layout fails PinError {
+  claim never panics
   claim succeeds == can_start(limits, pins)
   claim if succeeds { result.limits == limits and result.pins == pins }
 
@@ -101,6 +107,11 @@ pub fn Layout.added(self) -> [Placed] { @board.entries[@pins.size..] }
 
 // Returns the part of the sheet that the finished grid shows.
 pub fn Layout.frame(self) -> Bounds {
+  claim 0 <= result.rows() <= @limits.rows and 0 <= result.columns() <= @limits.columns
+  claim every entry in @board.entries {
+    result.contains(entry.place.cell(0)) and result.contains(entry.last_cell())
+  }
+
   bounds = @bounds else no_bounds
   if @pins.is_empty() { bounds } else { Bounds { ..bounds, top: 0, left: 0 } }
 }
@@ -112,10 +123,13 @@ pub fn Layout.score(self) -> Score {
 // Returns the score that adding the word there would give, or none if it can't go there.
 pub fn Layout.score_with(self, word: Word, place: Place) -> Score? {
   claim (result is not none) == @accepts(word, place)
-  claim if result is some(score) { score.words == @board.entries.size + 1 }
+  claim if result is some(score) {
+    score.words == @board.entries.size + 1 and score.points <= 1 << 60
+  }
 
   bounds = @bounds_with(word, place)
   if not @has_room_for(bounds) { return none }
+  proof each_crossing_saves_a_cell(@board)
   crossings = try @board.crossings_at(word, place)
   if crossings == 0 and not @board.entries.is_empty() { return none }
   score_of(@board.entries.size + 1, @crossings + crossings, bounds)
@@ -123,10 +137,15 @@ pub fn Layout.score_with(self, word: Word, place: Place) -> Score? {
 
 // Adds the entry if its word is new and can go there, and returns whether it did.
 pub fn Layout.try_add(edit self, entry: Placed) -> Bool {
+  proved require if @board.entries.is_empty() { entry.place.is_near_origin() }
   claim result
     == (not (old self).has(entry.word.index) and (old self).accepts(entry.word, entry.place))
   claim every index: Size {
     @has(index) == ((old self).has(index) or (result and index == entry.word.index))
+  }
+
+  claim every cell: Cell {
+    @board.cells.has(cell) == ((old self).board.cells.has(cell) or (result and entry.covers(cell)))
   }
 
   claim if result {
@@ -196,5 +215,7 @@ fn Limits.enclose(self, bounds: Bounds) -> Bool {
 }
 
 fn score_of(words: Size, crossings: Size, bounds: Bounds) -> Score {
+  proved require 0 <= bounds.rows() <= unlimited and 0 <= bounds.columns() <= unlimited
+
   Score { words, points: points_per_crossing * crossings - bounds.rows() - bounds.columns() }
 }

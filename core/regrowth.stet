@@ -18,6 +18,8 @@ type Side = top | left | bottom | right
 // Makes `budget` attempts, and keeps each one that scores no worse. Keeping a tie lets the search
 // drift to a layout that's easier to improve.
 pub fn improve(edit layout: Layout, take words: List<Word>, budget: Size, edit rng: Rng) {
+  claim never panics
+
   // Regrowth never lowers the score, and so never costs the layout a word.
   claim layout.score() >= (old layout).score()
   claim layout.board.entries.size >= old layout.board.entries.size
@@ -38,6 +40,9 @@ pub fn improve(edit layout: Layout, take words: List<Word>, budget: Size, edit r
 
 // Returns the indexes of the words to take out.
 fn choose_cut(layout: Layout, word_count: Size, edit rng: Rng) -> Set<Size> {
+  proved require not layout.added().is_empty()
+  claim never panics
+
   // If most words are left out, the layout may have grown from a group that they can't cross.
   if 2 * layout.board.entries.size < word_count and rng.chance(chance_to_start_over) {
     return Set.of(layout.added().map(entry => entry.word.index))
@@ -89,21 +94,34 @@ fn crossings_of(layout: Layout, entry: Placed) -> Int {
 // Returns the layout without the cut words and the branches that hung on them. It lays the others
 // again in place of erasing, since two words may touch only while a third runs through both.
 fn pruned(layout: Layout, cut: Set<Size>) -> Layout {
-  claim never panics
   claim result.limits == layout.limits and result.pins == layout.pins
 
   var kept = Layout.new(layout.limits, layout.pins) catch _ {
     panic("these pins were accepted before")
   }
 
-  for _round in layout.added() {
+  spared = spared_by(cut, layout)
+  for _round in spared {
     placed_before = kept.board.entries.size
-    for entry in layout.added() {
-      if not cut.has(entry.word.index) { _ = kept.try_add(entry) }
-    }
-
+    for entry in spared { _ = kept.try_add(entry) }
     if kept.board.entries.size == placed_before { break }
   }
 
   kept
+}
+
+// Returns the added entries that aren't cut. They're moved back to row 0 and column 0, or cut after
+// cut could walk the layout off the sheet.
+fn spared_by(cut: Set<Size>, layout: Layout) -> List<Placed> {
+  claim every entry in result { entry.place.is_near_origin() }
+
+  frame = layout.frame()
+  var spared = List<Placed>()
+  for entry in layout.added() {
+    if not cut.has(entry.word.index) {
+      spared.push(Placed { ..entry, place: entry.place.within(frame) })
+    }
+  }
+
+  spared
 }

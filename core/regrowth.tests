@@ -18,6 +18,16 @@ test "a word stays if a later one still holds it" {
 
 test "the first word can be cut" { expect left_after(layout_of(hook()), [0]) == [1, 2] }
 
+test "what's spared goes back to the origin, unless there's a pin" {
+  raised = layout_of([across("CAT", 0, 0), down("ARC", -2, 0), across("SEA", -2, -2)])
+  expect pruned(raised, Set.of([0])).board.entries
+    == [down("ARC", 0, 2, index: 1), across("SEA", 0, 0, index: 2)]
+
+  var pinned = Layout.new(Limits {}, [across("CAT", 5, 5, index: 0)])
+  expect pinned.try_add(down("ARC", 3, 5, index: 1))
+  expect pruned(pinned, Set()).board.entries == pinned.board.entries
+}
+
 test "a cut leaves no two words touching" {
   // A pin holds CAT, and another holds OWL, but together they'd still spell TO once it's cut.
   var layout = Layout.new(Limits {}, [down("COD", 0, 0, index: 0), down("LOG", 1, 4, index: 1)])
