@@ -4,8 +4,9 @@
 pub module
 
 import random { Rng }
-import ./core/board { Placed, Symbol, Word }
+import ./core/board { Placed, Word }
 import ./core/crossword
+import ./core/encoding
 import ./core/geometry { Place }
 import ./core/growth
 import ./core/layout { Layout }
@@ -69,12 +70,13 @@ pub fn grow<S: Key + Owned + Copy>(
     }
   }
 
-  var queue = encode(words)
+  var queue = encoding.encode(words)
+  spec coded = queue
   var grown = Layout.new(limits, pins.map(wanted => resolve(wanted, queue)))
   growth.sort_most_crossable_first(edit queue, edit rng)
   growth.attach_all(edit grown, queue, edit rng)
   regrowth.improve(edit grown, queue, budget, edit rng)
-  crossword.finish(grown, words)
+  crossword.finish(grown, words, proof_only(coded))
 }
 
 fn resolve(wanted: Pin, words: [Word]) -> Placed fails PinError {
@@ -83,14 +85,4 @@ fn resolve(wanted: Pin, words: [Word]) -> Placed fails PinError {
   row = Size.of(wanted.row) else fail outside
   column = Size.of(wanted.column) else fail outside
   Placed { word, place: Place { row, column, direction: wanted.direction } }
-}
-
-// Numbers the symbols, so that the search costs the same whatever their type.
-fn encode<S: Key + Owned + Copy>(words: [List<S>]) -> List<Word> {
-  claim every index, word in result { word.index == index }
-
-  var codes = Map<S, Symbol>()
-  List.filled_by(words.size, index => {
-    Word { index, symbols: words[index].map(symbol => codes.get_or_insert(symbol, codes.size)) }
-  })
 }

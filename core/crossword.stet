@@ -2,7 +2,8 @@
 
 part rules
 
-import ./board { Placed }
+import ./board { Placed, Word }
+import ./encoding { encodes }
 import ./geometry { Bounds, Cell, Direction, Place }
 import ./layout { Layout, Limits, Score }
 
@@ -51,8 +52,14 @@ spec fn Entry.shows(self, placed: Placed, top: Int, left: Int) -> Bool {
     and @column == placed.place.column - left
 }
 
-// `words` is the list that the layout's indexes refer to.
-pub fn finish<S: Owned + Copy>(layout: Layout, words: [List<S>]) -> Crossword<S> {
+// `words` is the list that the layout's indexes refer to, and `coded` is how it knows them.
+pub fn finish<S: Key + Owned + Copy>(
+  layout: Layout,
+  words: [List<S>],
+  coded: ProofOnly<List<Word>>,
+) -> Crossword<S> {
+  proved require encodes(coded, words) and layout.is_made_of(coded)
+  claim never panics
   claim every word in 0..words.size { result.times_listed(word) == 1 }
   claim every left in result.left_out {
     left.word < words.size and left.reason.is_right_for(words[left.word].size, layout.limits)
@@ -77,6 +84,13 @@ pub fn finish<S: Owned + Copy>(layout: Layout, words: [List<S>]) -> Crossword<S>
 }
 
 fn numbered_entries(placed: [Placed], frame: Bounds) -> List<Entry> {
+  proved require frame.rows() <= 1 << 56 and frame.columns() <= 1 << 56
+  proved require every entry in placed { frame.contains(entry.place.cell(0)) }
+  claim result.size == placed.size
+  claim every entry in result {
+    any original in placed { entry.shows(original, frame.top, frame.left) }
+  }
+
   claim every word: Size {
     result.count(entry => entry.word == word) == placed.count(entry => entry.word.index == word)
   }

@@ -43,6 +43,7 @@ pub fn sort_most_crossable_first(edit words: List<Word>, edit rng: Rng) {
 // Each place gets up to `jitter` extra points at random, so that a slightly worse one can win.
 pub fn attach_all(edit layout: Layout, words: [Word], edit rng: Rng, jitter: Size = 0) {
   claim layout.is_full(words)
+  claim if (old layout).is_made_of(words) { layout.is_made_of(words) }
   claim never panics
   claim layout.limits == old layout.limits and layout.pins == old layout.pins
 

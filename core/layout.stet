@@ -66,7 +66,9 @@ pub type Layout {
 pub fn Layout.new(limits: Limits, pins: [Placed] = []) -> Layout fails PinError {
   claim never panics
   claim succeeds == can_start(limits, pins)
-  claim if succeeds { result.limits == limits and result.pins == pins }
+  claim if succeeds {
+    result.limits == limits and result.pins == pins and result.board.entries == pins
+  }
 
   var bounds: Bounds? = none, placed_indexes = Set<Size>()
   for at, pin in pins {
@@ -178,6 +180,11 @@ pub spec fn Layout.accepts(self, word: Word, place: Place) -> Bool {
   @has_room_for(@bounds_with(word, place))
     and fits(@board.cells, word, place)
     and (@board.entries.is_empty() or meets(@board.cells, word, place))
+}
+
+// Whether each entry is one of the words.
+pub spec fn Layout.is_made_of(self, words: [Word]) -> Bool {
+  every entry in @board.entries { words.has(entry.word) }
 }
 
 // Whether each of the words is placed, or else has nowhere to go.

@@ -25,9 +25,11 @@ pub fn improve(edit layout: Layout, take words: List<Word>, budget: Size, edit r
   claim layout.board.entries.size >= old layout.board.entries.size
   claim layout.limits == old layout.limits and layout.pins == old layout.pins
   claim if (old layout).is_full(old words) { layout.is_full(old words) }
+  claim if (old layout).is_made_of(old words) { layout.is_made_of(old words) }
 
   for _attempt in 0..budget {
     invariant is_permutation(words, old words)
+    invariant if (old layout).is_made_of(old words) { layout.is_made_of(old words) }
     invariant if (old layout).is_full(old words) { layout.is_full(old words) }
 
     if layout.added().is_empty() { return }
@@ -95,6 +97,9 @@ fn crossings_of(layout: Layout, entry: Placed) -> Int {
 // again in place of erasing, since two words may touch only while a third runs through both.
 fn pruned(layout: Layout, cut: Set<Size>) -> Layout {
   claim result.limits == layout.limits and result.pins == layout.pins
+  claim every entry in result.board.entries {
+    any original in layout.board.entries { original.word == entry.word }
+  }
 
   var kept = Layout.new(layout.limits, layout.pins) catch _ {
     panic("these pins were accepted before")
@@ -114,6 +119,9 @@ fn pruned(layout: Layout, cut: Set<Size>) -> Layout {
 // cut could walk the layout off the sheet.
 fn spared_by(cut: Set<Size>, layout: Layout) -> List<Placed> {
   claim every entry in result { entry.place.is_near_origin() }
+  claim every entry in result {
+    any original in layout.board.entries { original.word == entry.word }
+  }
 
   frame = layout.frame()
   var spared = List<Placed>()
