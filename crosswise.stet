@@ -41,6 +41,11 @@ pub fn grow<S: Key + Owned + Copy>(
 ) -> Crossword<S> fails PinError {
   claim if pins.is_empty() { succeeds }
 
+  // Every run of two or more adjacent symbols is exactly one entry, and every entry is such a run.
+  claim if succeeds {
+    result.has_one_entry_per_run() and result.spells_its_entries(words)
+  }
+
   // Every word is either placed once or listed once as left out.
   claim if succeeds {
     every word in 0..words.size { result.times_listed(word) == 1 }
@@ -53,10 +58,12 @@ pub fn grow<S: Key + Owned + Copy>(
     }
   }
 
-  // The grid is never larger than the limits.
+  // The grid is never larger than the limits, and every entry lies inside it.
   claim if succeeds {
     result.rows <= limits.rows and result.columns <= limits.columns
   }
+
+  claim if succeeds { result.is_inside_its_grid(words) }
 
   // A pinned word stays where it was put.
   claim if succeeds {

@@ -198,6 +198,14 @@ pub proof fn every_run_is_one_entry(board: Board, run: Placed) {
   if found is some(entry) { overlapping_runs_are_equal(board.cells, entry, run) }
 }
 
+pub proof fn run_starts_an_entry(board: Board, place: Place) {
+  require not board.cells.has(place.cell(-1))
+  require board.cells.has(place.cell(0)), board.cells.has(place.cell(1))
+  claim any entry in board.entries { entry.place == place }
+
+  prove is_read(board.entries, place.cell(0), place.direction)
+}
+
 proof fn overlapping_runs_are_equal(cells: Cells, a: Placed, b: Placed) {
   require is_run(cells, a), is_run(cells, b)
   require a.place.direction == b.place.direction, a.covers(b.place.cell(0))

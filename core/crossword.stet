@@ -1,8 +1,8 @@
 // The finished crossword, as the caller sees it.
 
-part rules
+part rules, showing
 
-import ./board { Placed, Word }
+import ./board { Placed, Word, run_starts_an_entry, is_run }
 import ./encoding { encodes }
 import ./geometry { Bounds, Cell, Direction, Place }
 import ./layout { Layout, Limits, Score }
@@ -41,8 +41,16 @@ pub fn Crossword.square(self, row: Int, column: Int) -> read Square<S>? {
 
 // Returns the grid row by row, with none for each blank square.
 pub fn Crossword.grid(self) -> List<List<S?>> {
+  claim result.size == @rows
+  claim every row, line in result {
+    line.size == @columns
+      and every column, symbol in line { identical(symbol, @square(row, column)?.symbol) }
+  }
+
   List.filled_by(@rows, row => List.filled_by(@columns, column => @square(row, column)?.symbol))
 }
+
+fn Entry.place(self) -> Place { Place { row: @row, column: @column, direction: @direction } }
 
 // Whether this is the placed word, in a grid whose first row and column are `top` and `left`.
 spec fn Entry.shows(self, placed: Placed, top: Int, left: Int) -> Bool {
@@ -60,6 +68,8 @@ pub fn finish<S: Key + Owned + Copy>(
 ) -> Crossword<S> {
   proved require encodes(coded, words) and layout.is_made_of(coded)
   claim never panics
+  claim result.spells_its_entries(words) and result.has_one_entry_per_run()
+  claim result.is_inside_its_grid(words)
   claim every word in 0..words.size { result.times_listed(word) == 1 }
   claim every left in result.left_out {
     left.word < words.size and left.reason.is_right_for(words[left.word].size, layout.limits)
@@ -72,7 +82,7 @@ pub fn finish<S: Key + Owned + Copy>(
 
   frame = layout.frame()
   entries = numbered_entries(layout.board.entries, frame)
-  Crossword {
+  puzzle = Crossword {
     rows: frame.rows(),
     columns: frame.columns(),
     entries,
@@ -81,12 +91,20 @@ pub fn finish<S: Key + Owned + Copy>(
     score: layout.score(),
     squares: squares_of(entries, words),
   }
+
+  spec view = View { puzzle, layout, words, coded }
+  prove view.is_faithful()
+  proof entries_are_runs(view)
+  proof runs_are_entries(view)
+  proof entries_are_inside(view)
+  puzzle
 }
 
 fn numbered_entries(placed: [Placed], frame: Bounds) -> List<Entry> {
   proved require frame.rows() <= 1 << 56 and frame.columns() <= 1 << 56
   proved require every entry in placed { frame.contains(entry.place.cell(0)) }
   claim result.size == placed.size
+  claim if placed.all_distinct(entry => entry.place) { result.all_distinct(entry => entry.place()) }
   claim every entry in result {
     any original in placed { entry.shows(original, frame.top, frame.left) }
   }
@@ -155,11 +173,32 @@ fn reason_for(size: Size, limits: Limits) -> Reason {
   if not has_squares or size > max(limits.rows, limits.columns) { :too_long } else { :no_crossing }
 }
 
-fn squares_of<S: Owned + Copy>(entries: [Entry], words: [List<S>]) -> Map<Cell, Square<S>> {
+fn squares_of<S: Key + Owned + Copy>(entries: [Entry], words: [List<S>]) -> Map<Cell, Square<S>> {
+  proved require every entry in entries { entry.word < words.size }
+  claim every cell: Cell {
+    is_taken_from(result.get(cell)?.symbol, cell, entries, words)
+  }
+
   var squares = Map<Cell, Square<S>>()
-  for entry in entries {
-    place = Place { row: entry.row, column: entry.column, direction: entry.direction }
+  for at, entry in entries {
+    invariant every cell: Cell {
+      is_taken_from(squares.get(cell)?.symbol, cell, entries[..at], words)
+    }
+
+    place = entry.place()
+    spec before = squares
     for offset, symbol in words[entry.word] {
+      invariant every cell: Cell {
+        squares.get(cell)?.symbol
+          == if not before.has(cell)
+              and entry.covers(cell, words)
+              and place.offset_of(cell) < offset {
+                some(words[entry.word][place.offset_of(cell)])
+              } else {
+                before.get(cell)?.symbol
+              }
+      }
+
       edit square = squares.get_or_insert(place.cell(offset), Square { symbol, number: none })
       if offset == 0 { square.number = entry.number }
     }

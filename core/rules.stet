@@ -18,3 +18,59 @@ pub spec fn Reason.is_right_for(self, size: Int, limits: Limits) -> Bool {
     :no_crossing => size >= 2 and (fits_across or fits_down)
   }
 }
+
+// Whether each entry is a whole run that spells its word, and there are no other symbols.
+pub spec fn Crossword.spells_its_entries<S: Key + Owned + Copy>(self, words: [List<S>]) -> Bool {
+  (every entry in @entries {
+    entry.word < words.size and @spells(entry.place(), words[entry.word])
+  })
+    and every cell: Cell {
+      if @is_filled(cell) {
+        any entry in @entries { entry.covers(cell, words) }
+      }
+    }
+}
+
+// Whether just one entry starts wherever a run does, and in the same direction.
+pub spec fn Crossword.has_one_entry_per_run(self) -> Bool {
+  every place: Place, size: Size {
+    if @is_run(place, size) { @entries.count(entry => entry.place() == place) == 1 }
+  }
+}
+
+// Whether every entry, and every filled square, is within the rows and columns.
+pub spec fn Crossword.is_inside_its_grid(self, words: [List<S>]) -> Bool {
+  every cell: Cell {
+    if @is_filled(cell) or (any entry in @entries { entry.covers(cell, words) }) {
+      0 <= cell.row < @rows and 0 <= cell.column < @columns
+    }
+  }
+}
+
+spec fn Crossword.symbol_at(self, cell: Cell) -> S? { @square(cell.row, cell.column)?.symbol }
+
+spec fn Crossword.is_filled(self, cell: Cell) -> Bool { @symbol_at(cell) is not none }
+
+// Whether this many squares, two or more, are filled, with a blank at each end.
+spec fn Crossword.is_run(self, place: Place, size: Size) -> Bool {
+  size >= 2
+    and not @is_filled(place.cell(-1))
+    and not @is_filled(place.cell(size))
+    and every cell: Cell {
+      if place.is_in_line_with(cell) and 0 <= place.offset_of(cell) < size { @is_filled(cell) }
+    }
+}
+
+spec fn Crossword.spells<S: Key + Owned + Copy>(self, place: Place, word: List<S>) -> Bool {
+  @is_run(place, word.size) and every cell: Cell {
+    if place.is_in_line_with(cell) and 0 <= place.offset_of(cell) < word.size {
+      @symbol_at(cell) == word[place.offset_of(cell)]
+    }
+  }
+}
+
+spec fn Entry.covers<S: Owned>(self, cell: Cell, words: [List<S>]) -> Bool {
+  @word < words.size
+    and @place().is_in_line_with(cell)
+    and 0 <= @place().offset_of(cell) < words[@word].size
+}

@@ -1,0 +1,181 @@
+// Carries the layout's rules over to the finished crossword, which has the caller's symbols and
+// counts its rows and columns from the layout's frame.
+
+part of crossword
+
+// A crossword, and all that it was made from.
+spec data View<S: Key + Owned + Copy> {
+  puzzle: Crossword<S>,
+  layout: Layout,
+  words: List<List<S>>,
+  coded: List<Word>,
+}
+
+// This is what `finish` does, and each lemma below starts from it.
+spec fn View.is_faithful(self) -> Bool {
+  frame = @layout.frame()
+  (entries, placed) = (@puzzle.entries, @layout.board.entries)
+  encodes(@coded, @words)
+    and (every original in placed { @coded.get(original.word.index) == original.word })
+    and @puzzle.rows == frame.rows()
+    and @puzzle.columns == frame.columns()
+    and entries.size == placed.size
+    and entries.all_distinct(entry => entry.place())
+    and (every entry in entries {
+      any original in placed { @shows(entry, original) }
+    })
+    and (every original in placed {
+      any entry in entries { @shows(entry, original) }
+    })
+    and every cell: Cell {
+      is_taken_from(@puzzle.symbol_at(cell), cell, entries, @words)
+    }
+}
+
+// Whether the symbol is what some entry has in that cell, or is none and no entry covers it.
+spec fn is_taken_from<S: Key + Owned + Copy>(
+  symbol: S?,
+  cell: Cell,
+  entries: [Entry],
+  words: [List<S>],
+) -> Bool {
+  if symbol is some(found) {
+    any entry in entries {
+      entry.covers(cell, words) and words[entry.word][entry.place().offset_of(cell)] == found
+    }
+  } else {
+    every entry in entries { not entry.covers(cell, words) }
+  }
+}
+
+spec fn View.shows(self, entry: Entry, original: Placed) -> Bool {
+  entry.shows(original, @layout.frame().top, @layout.frame().left)
+}
+
+// Whether the crossword's cell is the layout's `original`.
+spec fn View.lines_up(self, cell: Cell, original: Cell) -> Bool {
+  original.row == cell.row + @layout.frame().top
+    and original.column == cell.column + @layout.frame().left
+}
+
+proof fn same_square<S: Key + Owned + Copy>(view: View<S>, cell: Cell, original: Cell) {
+  require view.is_faithful(), view.lines_up(cell, original)
+  claim view.puzzle.is_filled(cell) == view.layout.board.cells.has(original)
+
+  if view.layout.board.entries.first_where(placed => placed.covers(original)) is some(placed) {
+    prove any entry in view.puzzle.entries { entry.covers(cell, view.words) }
+  }
+}
+
+proof fn same_symbol<S: Key + Owned + Copy>(
+  view: View<S>,
+  cell: Cell,
+  original: Cell,
+  word: Size,
+  offset: Size,
+) {
+  require view.is_faithful(), view.lines_up(cell, original)
+  require word < view.words.size, offset < view.words[word].size
+  claim (view.puzzle.symbol_at(cell) == view.words[word][offset])
+    == (view.layout.board.cells.get(original) == view.coded[word].symbols[offset])
+
+  same_square(view, cell, original)
+  words = view.words
+  source = view.puzzle.entries.first_where(
+    entry => entry.covers(cell, words)
+      and view.puzzle.symbol_at(cell) == words[entry.word][entry.place().offset_of(cell)]
+  )
+  if source is some(entry)
+      and view.layout.board.entries.first_where(placed => view.shows(entry, placed))
+        is some(placed) {
+    along = entry.place().offset_of(cell)
+    prove placed.covers(original) and placed.place.offset_of(original) == along
+    prove view.layout.board.cells.get(original) == view.coded[entry.word].symbols[along]
+    prove (view.coded[entry.word].symbols[along] == view.coded[word].symbols[offset])
+      == (words[entry.word][along] == words[word][offset])
+  }
+}
+
+proof fn entries_are_runs<S: Key + Owned + Copy>(view: View<S>) {
+  require view.is_faithful()
+  claim view.puzzle.spells_its_entries(view.words)
+
+  prove every entry in view.puzzle.entries {
+    entry.word < view.words.size and view.puzzle.spells(entry.place(), view.words[entry.word])
+  } by {
+    if view.layout.board.entries.first_where(placed => view.shows(entry, placed)) is some(placed) {
+      entry_is_run(view, entry, placed)
+    }
+  }
+}
+
+proof fn entry_is_run<S: Key + Owned + Copy>(view: View<S>, entry: Entry, placed: Placed) {
+  require view.is_faithful(), view.layout.board.entries.has(placed), view.shows(entry, placed)
+  claim entry.word < view.words.size and view.puzzle.spells(entry.place(), view.words[entry.word])
+
+  word = view.words[entry.word]
+  prove is_run(view.layout.board.cells, placed)
+  same_square(view, entry.place().cell(-1), placed.place.cell(-1))
+  same_square(view, entry.place().cell(word.size), placed.place.cell(word.size))
+  prove every cell: Cell {
+    if entry.covers(cell, view.words) {
+      view.puzzle.symbol_at(cell) == word[entry.place().offset_of(cell)]
+    }
+  } by {
+    offset = entry.place().offset_of(cell)
+    prove placed.covers(placed.place.cell(offset))
+    same_symbol(view, cell, placed.place.cell(offset), entry.word, offset)
+  }
+}
+
+proof fn entries_are_inside<S: Key + Owned + Copy>(view: View<S>) {
+  require view.is_faithful()
+  claim view.puzzle.is_inside_its_grid(view.words)
+
+  prove every entry in view.puzzle.entries {
+    every cell: Cell {
+      if entry.covers(cell, view.words) {
+        0 <= cell.row < view.puzzle.rows and 0 <= cell.column < view.puzzle.columns
+      }
+    }
+  }
+}
+
+// Returns the layout's place for one of the crossword's.
+spec fn View.original(self, place: Place) -> Place {
+  require place.is_far_from_edge()
+
+  Place {
+    ..place,
+    row: place.row + @layout.frame().top,
+    column: place.column + @layout.frame().left,
+  }
+}
+
+proof fn runs_are_entries<S: Key + Owned + Copy>(view: View<S>) {
+  require view.is_faithful()
+  claim view.puzzle.has_one_entry_per_run()
+
+  prove every place: Place, size: Size {
+    if view.puzzle.is_run(place, size) {
+      view.puzzle.entries.count(entry => entry.place() == place) == 1
+    }
+  } by {
+    prove view.puzzle.is_filled(place.cell(0)) and view.puzzle.is_filled(place.cell(1))
+    run_is_entry(view, place)
+  }
+}
+
+proof fn run_is_entry<S: Key + Owned + Copy>(view: View<S>, place: Place) {
+  require view.is_faithful(), not view.puzzle.is_filled(place.cell(-1))
+  require view.puzzle.is_filled(place.cell(0)), view.puzzle.is_filled(place.cell(1))
+  claim view.puzzle.entries.count(entry => entry.place() == place) == 1
+
+  entries_are_inside(view)
+  original = view.original(place)
+  same_square(view, place.cell(-1), original.cell(-1))
+  same_square(view, place.cell(0), original.cell(0))
+  same_square(view, place.cell(1), original.cell(1))
+  run_starts_an_entry(view.layout.board, original)
+  prove any entry in view.puzzle.entries { entry.place() == place }
+}
