@@ -46,6 +46,9 @@ pub fn grow<S: Key + Owned + Copy>(
     result.has_one_entry_per_run() and result.spells_its_entries(words)
   }
 
+  // Every word crosses one that was there before it, apart from the pins, or else the first word.
+  claim if succeeds { result.grows_from(pins, words) }
+
   // Every word is either placed once or listed once as left out.
   claim if succeeds {
     every word in 0..words.size { result.times_listed(word) == 1 }

@@ -6,6 +6,7 @@ import ./board { Placed, Word, run_starts_an_entry, is_run }
 import ./encoding { encodes }
 import ./geometry { Bounds, Cell, Direction, Place }
 import ./layout { Layout, Limits, Score }
+import ./pin { Pin }
 
 // A placed word. `word` is its position in the list that was supplied, and `row` and `column` are
 // where it starts, counted from 0. An across and a down entry that start together share a number.
@@ -70,6 +71,10 @@ pub fn finish<S: Key + Owned + Copy>(
   claim never panics
   claim result.spells_its_entries(words) and result.has_one_entry_per_run()
   claim result.is_inside_its_grid(words)
+  claim every pins: List<Pin> {
+    if are_resolved(pins, layout.pins) { result.grows_from(pins, words) }
+  }
+
   claim every word in 0..words.size { result.times_listed(word) == 1 }
   claim every left in result.left_out {
     left.word < words.size and left.reason.is_right_for(words[left.word].size, layout.limits)
@@ -97,6 +102,12 @@ pub fn finish<S: Key + Owned + Copy>(
   proof entries_are_runs(view)
   proof runs_are_entries(view)
   proof entries_are_inside(view)
+  prove every pins: List<Pin> {
+    if are_resolved(pins, layout.pins) { puzzle.grows_from(pins, words) }
+  } by {
+    entries_cross(view, pins)
+  }
+
   puzzle
 }
 

@@ -47,6 +47,32 @@ pub spec fn Crossword.is_inside_its_grid(self, words: [List<S>]) -> Bool {
   }
 }
 
+// Whether the entries can be put in an order that starts with the pins, and in which each one after
+// those, or after the first, crosses an earlier one.
+pub spec fn Crossword.grows_from(self, pins: [Pin], words: [List<S>]) -> Bool {
+  any order: List<Entry> { @grows_in(order, pins, words) }
+}
+
+spec fn Crossword.grows_in(self, order: [Entry], pins: [Pin], words: [List<S>]) -> Bool {
+  order.size == @entries.size
+    and (every entry in @entries { order.has(entry) })
+    and (every entry in order { @entries.has(entry) })
+    and pins.size <= order.size
+    and (every i, pin in pins { order[i].is_at(pin) })
+    and every j in max(pins.size, 1)..order.size {
+      any i in 0..j { order[j].crosses(order[i], words) }
+    }
+}
+
+pub spec fn Entry.is_at(self, pin: Pin) -> Bool {
+  @word == pin.word and @row == pin.row and @column == pin.column and @direction == pin.direction
+}
+
+spec fn Entry.crosses<S: Owned>(self, other: Entry, words: [List<S>]) -> Bool {
+  @direction != other.direction
+    and any cell: Cell { @covers(cell, words) and other.covers(cell, words) }
+}
+
 spec fn Crossword.symbol_at(self, cell: Cell) -> S? { @square(cell.row, cell.column)?.symbol }
 
 spec fn Crossword.is_filled(self, cell: Cell) -> Bool { @symbol_at(cell) is not none }

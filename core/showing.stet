@@ -179,3 +179,57 @@ proof fn run_is_entry<S: Key + Owned + Copy>(view: View<S>, place: Place) {
   run_starts_an_entry(view.layout.board, original)
   prove any entry in view.puzzle.entries { entry.place() == place }
 }
+
+// Whether these are the caller's pins, as the layout keeps them.
+spec fn are_resolved(pins: [Pin], resolved: [Placed]) -> Bool {
+  pins.size == resolved.size and every i, pin in pins {
+    (word, place) = (resolved[i].word, resolved[i].place)
+    pin.word == word.index
+      and pin.row == place.row
+      and pin.column == place.column
+      and pin.direction == place.direction
+  }
+}
+
+spec fn View.entry_for(self, original: Placed) -> Entry {
+  claim if (any entry in @puzzle.entries { @shows(entry, original) }) {
+    @puzzle.entries.has(result) and @shows(result, original)
+  }
+
+  @puzzle.entries.first_where(entry => @shows(entry, original))
+    else Entry { number: 0, word: 0, row: 0, column: 0, direction: :across }
+}
+
+// The order is the one in which the layout was laid.
+proof fn entries_cross<S: Key + Owned + Copy>(view: View<S>, pins: [Pin]) {
+  require view.is_faithful(), are_resolved(pins, view.layout.pins)
+  claim view.puzzle.grows_from(pins, view.words)
+
+  (entries, placed) = (view.puzzle.entries, view.layout.board.entries)
+  order = placed.map(original => view.entry_for(original))
+  prove every i in 0..placed.size { entries.has(order[i]) and view.shows(order[i], placed[i]) }
+  prove every entry in entries { order.has(entry) } by {
+    if placed.find_where(original => view.shows(entry, original)) is some(i) {
+      prove order[i].place() == entry.place()
+      prove order[i] == entry
+    }
+  }
+
+  prove every j in 0..placed.size {
+    every i in 0..j {
+      if placed[j].crosses(placed[i]) { order[j].crosses(order[i], view.words) }
+    }
+  } by {
+    (across, down) = if order[j].direction is :across {
+      (order[j], order[i])
+    } else {
+      (order[i], order[j])
+    }
+
+    meeting = Cell { row: across.row, column: down.column }
+    prove order[j].covers(meeting, view.words) and order[i].covers(meeting, view.words)
+  }
+
+  prove every i, pin in pins { order[i].is_at(pin) }
+  prove view.puzzle.grows_in(order, pins, view.words)
+}
