@@ -54,6 +54,13 @@ pub fn grow<S: Key + Owned + Copy>(
     every word in 0..words.size { result.times_listed(word) == 1 }
   }
 
+  // A word is only left out if the finished crossword has no place for it.
+  claim if succeeds {
+    every left in result.left_out {
+      not result.has_place_for(left.word, words, limits, not pins.is_empty())
+    }
+  }
+
   // A word that's left out is given the right reason.
   claim if succeeds {
     every left in result.left_out {

@@ -131,7 +131,7 @@ pub spec fn fits(cells: Cells, word: Word, place: Place) -> Bool {
     and every offset in 0..word.symbols.size { symbol_fits(cells, word, place, offset) }
 }
 
-spec fn symbol_fits(cells: Cells, word: Word, place: Place, offset: Size) -> Bool {
+pub spec fn symbol_fits(cells: Cells, word: Word, place: Place, offset: Size) -> Bool {
   if cells.get(place.cell(offset)) is some(found) {
     word.symbols.get(offset) == found and not cells.has(place.cell(offset + 1))
   } else {

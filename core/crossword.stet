@@ -2,7 +2,7 @@
 
 part rules, showing
 
-import ./board { Placed, Word, run_starts_an_entry, is_run }
+import ./board { Placed, Word, symbol_fits, run_starts_an_entry, is_run }
 import ./encoding { encodes }
 import ./geometry { Bounds, Cell, Direction, Place }
 import ./layout { Layout, Limits, Score }
@@ -67,10 +67,14 @@ pub fn finish<S: Key + Owned + Copy>(
   words: [List<S>],
   coded: ProofOnly<List<Word>>,
 ) -> Crossword<S> {
-  proved require encodes(coded, words) and layout.is_made_of(coded)
+  proved require encodes(coded, words) and layout.is_made_of(coded) and layout.is_full(coded)
   claim never panics
   claim result.spells_its_entries(words) and result.has_one_entry_per_run()
   claim result.is_inside_its_grid(words)
+  claim every left in result.left_out {
+    not result.has_place_for(left.word, words, layout.limits, not layout.pins.is_empty())
+  }
+
   claim every pins: List<Pin> {
     if are_resolved(pins, layout.pins) { result.grows_from(pins, words) }
   }
@@ -106,6 +110,12 @@ pub fn finish<S: Key + Owned + Copy>(
     if are_resolved(pins, layout.pins) { puzzle.grows_from(pins, words) }
   } by {
     entries_cross(view, pins)
+  }
+
+  prove every left in puzzle.left_out {
+    not puzzle.has_place_for(left.word, words, layout.limits, not layout.pins.is_empty())
+  } by {
+    no_place_is_gained(view, left.word)
   }
 
   puzzle
@@ -159,6 +169,7 @@ fn left_out_words<S: Owned>(layout: Layout, words: [List<S>]) -> List<LeftOut> {
     result.count(left => left.word == word) == if layout.has(word) { 0 } else { 1 }
   }
 
+  claim every left in result { not layout.has(left.word) }
   claim every left in result {
     left.word < words.size and left.reason.is_right_for(words[left.word].size, layout.limits)
   }

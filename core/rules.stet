@@ -73,6 +73,72 @@ spec fn Entry.crosses<S: Owned>(self, other: Entry, words: [List<S>]) -> Bool {
     and any cell: Cell { @covers(cell, words) and other.covers(cell, words) }
 }
 
+// Whether the word could be added to the crossword as it stands.
+pub spec fn Crossword.has_place_for<S: Key + Owned + Copy>(
+  self,
+  word: Int,
+  words: [List<S>],
+  limits: Limits,
+  is_pinned: Bool,
+) -> Bool {
+  0 <= word < words.size
+    and any place: Place { @could_add(words[word], place, words, limits, is_pinned) }
+}
+
+spec fn Crossword.could_add<S: Key + Owned + Copy>(
+  self,
+  word: List<S>,
+  place: Place,
+  words: [List<S>],
+  limits: Limits,
+  is_pinned: Bool,
+) -> Bool {
+  word.size >= 2
+    and @has_room_for(place, word.size, limits, is_pinned)
+    and not @is_filled(place.cell(-1))
+    and not @is_filled(place.cell(word.size))
+    and (every offset in 0..word.size {
+      @could_write(word[offset], place.cell(offset), place.direction, words)
+    })
+    and (@entries.is_empty() or any offset in 0..word.size { @is_filled(place.cell(offset)) })
+}
+
+// Without pins, the grid can also gain rows above and columns to the left.
+spec fn Crossword.has_room_for(
+  self,
+  place: Place,
+  size: Size,
+  limits: Limits,
+  is_pinned: Bool,
+) -> Bool {
+  last = place.cell(size - 1)
+  max(@rows, last.row + 1) - min(0, place.row) <= limits.rows
+    and max(@columns, last.column + 1) - min(0, place.column) <= limits.columns
+    and (not is_pinned or (place.row >= 0 and place.column >= 0))
+}
+
+// A word may cross an entry at the same symbol, or fill a square that has blanks on both sides.
+spec fn Crossword.could_write<S: Key + Owned + Copy>(
+  self,
+  symbol: S,
+  cell: Cell,
+  direction: Direction,
+  words: [List<S>],
+) -> Bool {
+  if @symbol_at(cell) is some(found) {
+    found == symbol and every entry in @entries {
+      if entry.covers(cell, words) { entry.direction != direction }
+    }
+  } else {
+    every side: Cell {
+      if side.is_just_before(cell, direction.turned())
+          or cell.is_just_before(side, direction.turned()) {
+        not @is_filled(side)
+      }
+    }
+  }
+}
+
 spec fn Crossword.symbol_at(self, cell: Cell) -> S? { @square(cell.row, cell.column)?.symbol }
 
 spec fn Crossword.is_filled(self, cell: Cell) -> Bool { @symbol_at(cell) is not none }

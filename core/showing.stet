@@ -233,3 +233,88 @@ proof fn entries_cross<S: Key + Owned + Copy>(view: View<S>, pins: [Pin]) {
   prove every i, pin in pins { order[i].is_at(pin) }
   prove view.puzzle.grows_in(order, pins, view.words)
 }
+
+proof fn no_place_is_gained<S: Key + Owned + Copy>(view: View<S>, word: Size) {
+  require view.is_faithful(),
+    word < view.words.size,
+    not view.layout.has_place_for(view.coded[word])
+  claim not view.puzzle.has_place_for(
+    word,
+    view.words,
+    view.layout.limits,
+    not view.layout.pins.is_empty(),
+  )
+
+  prove every place: Place { not view.could_add(word, place) } by {
+    if view.could_add(word, place) {
+      if view.puzzle.entries.is_empty() {
+        prove view.layout.accepts(view.coded[word], Place { ..place, row: 0, column: 0 })
+      } else {
+        entries_are_inside(view)
+        same_place(view, word, place, view.original(place))
+      }
+    }
+  }
+}
+
+spec fn View.could_add(self, word: Size, place: Place) -> Bool {
+  word < @words.size
+    and @puzzle.could_add(@words[word], place, @words, @layout.limits, not @layout.pins.is_empty())
+}
+
+proof fn same_place<S: Key + Owned + Copy>(
+  view: View<S>,
+  word: Size,
+  place: Place,
+  original: Place,
+) {
+  require view.is_faithful(), view.could_add(word, place), not view.puzzle.entries.is_empty()
+  require view.lines_up(place.cell(0), original.cell(0)), place.direction == original.direction
+  claim view.layout.accepts(view.coded[word], original)
+
+  (cells, size) = (view.layout.board.cells, view.words[word].size)
+  same_square(view, place.cell(-1), original.cell(-1))
+  same_square(view, place.cell(size), original.cell(size))
+  prove every offset in 0..size {
+    view.puzzle.is_filled(place.cell(offset)) == cells.has(original.cell(offset))
+  } by {
+    same_square(view, place.cell(offset), original.cell(offset))
+  }
+
+  prove every offset in 0..size { symbol_fits(cells, view.coded[word], original, offset) } by {
+    same_fit(view, word, place, original, offset)
+  }
+}
+
+proof fn same_fit<S: Key + Owned + Copy>(
+  view: View<S>,
+  word: Size,
+  place: Place,
+  original: Place,
+  offset: Size,
+) {
+  require view.is_faithful(), word < view.words.size, offset < view.words[word].size
+  require view.lines_up(place.cell(0), original.cell(0)), place.direction == original.direction
+  require view.puzzle.could_write(
+    view.words[word][offset],
+    place.cell(offset),
+    place.direction,
+    view.words,
+  )
+  claim symbol_fits(view.layout.board.cells, view.coded[word], original, offset)
+
+  same_square(view, place.cell(offset), original.cell(offset))
+  if view.puzzle.is_filled(place.cell(offset)) {
+    same_symbol(view, place.cell(offset), original.cell(offset), word, offset)
+    prove every placed in view.layout.board.entries {
+      if placed.covers(original.cell(offset)) { placed.place.direction != original.direction }
+    } by {
+      prove view.entry_for(placed).covers(place.cell(offset), view.words)
+    }
+
+    prove original.cell(offset).is_just_before(original.cell(offset + 1), original.direction)
+  } else {
+    same_square(view, place.flanks(offset).0, original.flanks(offset).0)
+    same_square(view, place.flanks(offset).1, original.flanks(offset).1)
+  }
+}
