@@ -75,6 +75,12 @@ pub fn grow<S: Key + Owned + Copy>(
 
   claim if succeeds { result.is_inside_its_grid(words) }
 
+  // The size, the crossings and the score are those of the grid.
+  claim if succeeds { result.is_trimmed(not pins.is_empty()) }
+  claim if succeeds {
+    result.counts_its_crossings(words) and result.earns_its_score()
+  }
+
   // A pinned word stays where it was put.
   claim if succeeds {
     every wanted in pins {

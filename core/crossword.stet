@@ -70,7 +70,10 @@ pub fn finish<S: Key + Owned + Copy>(
   proved require encodes(coded, words) and layout.is_made_of(coded) and layout.is_full(coded)
   claim never panics
   claim result.spells_its_entries(words) and result.has_one_entry_per_run()
-  claim result.is_inside_its_grid(words)
+  claim result.is_inside_its_grid(words) and result.is_trimmed(not layout.pins.is_empty())
+  claim result.score == layout.score()
+    and result.earns_its_score()
+    and result.counts_its_crossings(words)
   claim every left in result.left_out {
     not result.has_place_for(left.word, words, layout.limits, not layout.pins.is_empty())
   }
@@ -106,6 +109,8 @@ pub fn finish<S: Key + Owned + Copy>(
   proof entries_are_runs(view)
   proof runs_are_entries(view)
   proof entries_are_inside(view)
+  proof same_crossings(view)
+  proof same_span(view)
   prove every pins: List<Pin> {
     if are_resolved(pins, layout.pins) { puzzle.grows_from(pins, words) }
   } by {

@@ -139,6 +139,50 @@ spec fn Crossword.could_write<S: Key + Owned + Copy>(
   }
 }
 
+// Whether `crossings` is the number of squares that an across and a down entry share.
+pub spec fn Crossword.counts_its_crossings(self, words: [List<S>]) -> Bool {
+  @crossings == @squares.keys().count(cell => @is_crossing(cell, words))
+}
+
+spec fn Crossword.is_crossing(self, cell: Cell, words: [List<S>]) -> Bool {
+  (any entry in @entries { entry.direction is :across and entry.covers(cell, words) })
+    and any entry in @entries { entry.direction is :down and entry.covers(cell, words) }
+}
+
+// Whether the score counts the entries, with two points for each crossing, less one for each row
+// and column that the symbols span.
+pub spec fn Crossword.earns_its_score(self) -> Bool {
+  @score.words == @entries.size and any span: Bounds {
+    @spans(span)
+      and @score.points == 2 * @crossings - (span.bottom - span.top) - (span.right - span.left)
+  }
+}
+
+// Whether the grid has no blank margin, except above and to the left if there are pins.
+pub spec fn Crossword.is_trimmed(self, is_pinned: Bool) -> Bool {
+  any span: Bounds {
+    @spans(span)
+      and span.bottom == @rows
+      and span.right == @columns
+      and (is_pinned or (span.top == 0 and span.left == 0))
+  }
+}
+
+// Whether this is the smallest rectangle that has all the symbols.
+spec fn Crossword.spans(self, span: Bounds) -> Bool {
+  if @entries.is_empty() {
+    return span == Bounds { top: 0, left: 0, bottom: 0, right: 0 }
+  }
+
+  (every cell: Cell {
+    if @is_filled(cell) { span.contains(cell) }
+  })
+    and (any cell: Cell { @is_filled(cell) and cell.row == span.top })
+    and (any cell: Cell { @is_filled(cell) and cell.column == span.left })
+    and (any cell: Cell { @is_filled(cell) and cell.row == span.bottom - 1 })
+    and any cell: Cell { @is_filled(cell) and cell.column == span.right - 1 }
+}
+
 spec fn Crossword.symbol_at(self, cell: Cell) -> S? { @square(cell.row, cell.column)?.symbol }
 
 spec fn Crossword.is_filled(self, cell: Cell) -> Bool { @symbol_at(cell) is not none }

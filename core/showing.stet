@@ -19,6 +19,8 @@ spec fn View.is_faithful(self) -> Bool {
     and (every original in placed { @coded.get(original.word.index) == original.word })
     and @puzzle.rows == frame.rows()
     and @puzzle.columns == frame.columns()
+    and @puzzle.crossings == @layout.crossings
+    and @puzzle.score == @layout.score()
     and entries.size == placed.size
     and entries.all_distinct(entry => entry.place())
     and (every entry in entries {
@@ -317,4 +319,154 @@ proof fn same_fit<S: Key + Owned + Copy>(
     same_square(view, place.flanks(offset).0, original.flanks(offset).0)
     same_square(view, place.flanks(offset).1, original.flanks(offset).1)
   }
+}
+
+// Whether every filled cell has its counterpart, in both directions.
+proof fn same_squares<S: Key + Owned + Copy>(view: View<S>) {
+  require view.is_faithful()
+  claim every cell: Cell {
+    if view.puzzle.is_filled(cell) {
+      view.layout.board.cells.has(view.on_sheet(cell)) and view.lines_up(cell, view.on_sheet(cell))
+    }
+  }
+
+  claim every original: Cell {
+    if view.layout.board.cells.has(original) {
+      view.puzzle.is_filled(view.in_grid(original))
+        and view.lines_up(view.in_grid(original), original)
+    }
+  }
+
+  entries_are_inside(view)
+  prove every cell: Cell {
+    if view.puzzle.is_filled(cell) {
+      view.layout.board.cells.has(view.on_sheet(cell)) and view.lines_up(cell, view.on_sheet(cell))
+    }
+  } by {
+    same_square(view, cell, view.on_sheet(cell))
+  }
+
+  prove every original: Cell {
+    if view.layout.board.cells.has(original) {
+      view.puzzle.is_filled(view.in_grid(original))
+        and view.lines_up(view.in_grid(original), original)
+    }
+  } by {
+    same_square(view, view.in_grid(original), original)
+  }
+}
+
+// These two never wrap for a filled cell.
+spec fn View.on_sheet(self, cell: Cell) -> Cell {
+  Cell {
+    row: cell.row +% Int(@layout.frame().top),
+    column: cell.column +% Int(@layout.frame().left),
+  }
+}
+
+spec fn View.in_grid(self, original: Cell) -> Cell {
+  Cell {
+    row: original.row -% Int(@layout.frame().top),
+    column: original.column -% Int(@layout.frame().left),
+  }
+}
+
+proof fn same_span<S: Key + Owned + Copy>(view: View<S>) {
+  require view.is_faithful()
+  claim view.puzzle.earns_its_score() and view.puzzle.is_trimmed(not view.layout.pins.is_empty())
+
+  if view.layout.bounds is some(bounds) {
+    frame = view.layout.frame()
+    span = Bounds {
+      top: bounds.top - frame.top,
+      left: bounds.left - frame.left,
+      bottom: frame.rows(),
+      right: frame.columns(),
+    }
+
+    same_squares(view)
+    prove every placed in view.layout.board.entries {
+      view.puzzle.is_filled(view.in_grid(placed.place.cell(0)))
+        and view.puzzle.is_filled(view.in_grid(placed.last_cell()))
+    } by {
+      prove placed.covers(placed.place.cell(0)) and placed.covers(placed.last_cell())
+    }
+
+    prove view.puzzle.spans(span)
+  } else {
+    prove view.puzzle.spans(Bounds { top: 0, left: 0, bottom: 0, right: 0 })
+  }
+}
+
+proof fn same_crossings<S: Key + Owned + Copy>(view: View<S>) {
+  require view.is_faithful()
+  claim view.puzzle.counts_its_crossings(view.words)
+
+  (puzzle, board) = (view.puzzle, view.layout.board)
+  same_squares(view)
+  (shown, laid) = (puzzle.squares.keys(), board.cells.keys())
+  prove every cell: Cell { shown.has(cell) == puzzle.is_filled(cell) }
+  prove every cell: Cell { laid.has(cell) == board.cells.has(cell) }
+  prove every cell in shown {
+    laid.has(view.on_sheet(cell)) and view.in_grid(view.on_sheet(cell)) == cell
+  } by {
+    prove puzzle.is_filled(cell)
+  }
+
+  prove every original in laid {
+    shown.has(view.in_grid(original)) and view.on_sheet(view.in_grid(original)) == original
+  } by {
+    prove board.cells.has(original)
+  }
+
+  prove every cell in shown {
+    puzzle.is_crossing(cell, view.words) == board.is_crossing(view.on_sheet(cell))
+  } by {
+    prove puzzle.is_filled(cell)
+    same_crossing(view, cell, view.on_sheet(cell))
+  }
+
+  counts_match(
+    shown,
+    laid,
+    cell => view.on_sheet(cell),
+    original => view.in_grid(original),
+    cell => puzzle.is_crossing(cell, view.words),
+    original => board.is_crossing(original),
+  )
+}
+
+// Two lists that pair off have the same count, by tests that agree on each pair.
+proof fn counts_match(
+  xs: [Cell],
+  ys: [Cell],
+  there: fn(Cell) -> Cell,
+  back: fn(Cell) -> Cell,
+  f: fn(Cell) -> Bool,
+  g: fn(Cell) -> Bool,
+) {
+  require xs.all_distinct(x => x), ys.all_distinct(y => y)
+  require every x in xs {
+    ys.has(there(x)) and back(there(x)) == x and f(x) == g(there(x))
+  }
+
+  require every y in ys { xs.has(back(y)) and there(back(y)) == y }
+  claim xs.count(f) == ys.count(g)
+
+  filter_is(xs, f)
+  filter_is(ys, g)
+  filter_stays_distinct(xs, f)
+  filter_stays_distinct(ys, g)
+  pigeonhole(xs.filter(f), there, ys.filter(g))
+  pigeonhole(ys.filter(g), back, xs.filter(f))
+}
+
+proof fn filter_stays_distinct(xs: [Cell], f: fn(Cell) -> Bool) {
+  require xs.all_distinct(x => x)
+  claim xs.filter(f).all_distinct(x => x)
+}
+
+proof fn same_crossing<S: Key + Owned + Copy>(view: View<S>, cell: Cell, original: Cell) {
+  require view.is_faithful(), view.lines_up(cell, original)
+  claim view.puzzle.is_crossing(cell, view.words) == view.layout.board.is_crossing(original)
 }
