@@ -81,6 +81,13 @@ pub fn grow<S: Key + Owned + Copy>(
     result.counts_its_crossings(words) and result.earns_its_score()
   }
 
+  // The score is the one that regrowth kept, which is no lower than the first layout's.
+  claim if succeeds {
+    any regrowth.improved(first, _, attempts, _) returned kept {
+      attempts == budget and result.score == kept.score() and result.score >= first.score()
+    }
+  }
+
   // A pinned word stays where it was put.
   claim if succeeds {
     every wanted in pins {
@@ -98,8 +105,7 @@ pub fn grow<S: Key + Owned + Copy>(
   var grown = Layout.new(limits, pins.map(wanted => resolve(wanted, queue)))
   growth.sort_most_crossable_first(edit queue, edit rng)
   growth.attach_all(edit grown, queue, edit rng)
-  regrowth.improve(edit grown, queue, budget, edit rng)
-  crossword.finish(grown, words, proof_only(coded))
+  crossword.finish(regrowth.improved(grown, queue, budget, edit rng), words, proof_only(coded))
 }
 
 fn resolve(wanted: Pin, words: [Word]) -> Placed fails PinError {

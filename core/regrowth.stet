@@ -17,27 +17,31 @@ type Side = top | left | bottom | right
 
 // Makes `budget` attempts, and keeps each one that scores no worse. Keeping a tie lets the search
 // drift to a layout that's easier to improve.
-pub fn improve(edit layout: Layout, take words: List<Word>, budget: Size, edit rng: Rng) {
+pub fn improved(take first: Layout, take words: List<Word>, budget: Size, edit rng: Rng) -> Layout {
   claim never panics
 
   // Regrowth never lowers the score, and so never costs the layout a word.
-  claim layout.score() >= (old layout).score()
-  claim layout.board.entries.size >= old layout.board.entries.size
-  claim layout.limits == old layout.limits and layout.pins == old layout.pins
-  claim if (old layout).is_full(old words) { layout.is_full(old words) }
-  claim if (old layout).is_made_of(old words) { layout.is_made_of(old words) }
+  claim result.score() >= (old first).score()
+  claim result.board.entries.size >= (old first).board.entries.size
+  claim if budget == 0 { result.score() == (old first).score() }
+  claim result.limits == (old first).limits and result.pins == (old first).pins
+  claim if (old first).is_full(old words) { result.is_full(old words) }
+  claim if (old first).is_made_of(old words) { result.is_made_of(old words) }
 
+  var layout = first
   for _attempt in 0..budget {
     invariant is_permutation(words, old words)
-    invariant if (old layout).is_made_of(old words) { layout.is_made_of(old words) }
-    invariant if (old layout).is_full(old words) { layout.is_full(old words) }
+    invariant if (old first).is_made_of(old words) { layout.is_made_of(old words) }
+    invariant if (old first).is_full(old words) { layout.is_full(old words) }
 
-    if layout.added().is_empty() { return }
+    if layout.added().is_empty() { break }
     var regrown = pruned(layout, choose_cut(layout, words.size, edit rng))
     rng.shuffle(edit words)
     growth.attach_all(edit regrown, words, edit rng, jitter: rng.between(0, most_jitter))
     if regrown.score() >= layout.score() { layout = regrown }
   }
+
+  layout
 }
 
 // Returns the indexes of the words to take out.

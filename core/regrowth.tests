@@ -52,16 +52,15 @@ test "a word with fewer crossings is likelier to be cut" {
   expect 900 < cuts[1] < 1100 and cuts[0] > 3800 and cuts[2] > 3800
 }
 
-fn improved(start: Layout, seed: Int) -> Layout {
-  var layout = start, rng = random.new(seed)
-  improve(edit layout, start.board.entries.map(entry => entry.word), 200, edit rng)
-  layout
+fn regrow(start: Layout, seed: Int) -> Layout {
+  var rng = random.new(seed)
+  improved(start, start.board.entries.map(entry => entry.word), 200, edit rng)
 }
 
 test "regrowth makes a grid smaller, with the same words and crossings" {
   sprawling = layout_of([across("ABC", 0, 0), down("ADE", 0, 0), down("CXC", -2, 2)])
   expect sprawling.score() == Score { words: 3, points: 2 * 2 - 5 - 3 }
-  expect improved(sprawling, each(0..5)).score() == Score { words: 3, points: 2 * 2 - 3 - 3 }
+  expect regrow(sprawling, each(0..5)).score() == Score { words: 3, points: 2 * 2 - 3 - 3 }
 }
 
 test "regrowth finds another crossing, with the same words and size" {
@@ -69,13 +68,13 @@ test "regrowth finds another crossing, with the same words and size" {
   sides = [across("ABCDK", 0, 0), down("AFGLM", 0, 0), across("GHIJK", 2, 0)]
   loose = layout_of(sides + [down("KNK", 2, 4)])
   expect loose.score() == Score { words: 4, points: 2 * 3 - 5 - 5 }
-  expect improved(loose, each(0..5)).score() == Score { words: 4, points: 2 * 4 - 5 - 5 }
+  expect regrow(loose, each(0..5)).score() == Score { words: 4, points: 2 * 4 - 5 - 5 }
 }
 
 test "regrowth drifts among layouts that score the same" {
   // These cross in two ways, and either may read across, always in a grid of the same size.
   start = layout_of([across("ABA", 0, 0), down("ACD", 0, 0)])
-  ends = List.filled_by(10, seed => improved(start, seed))
+  ends = List.filled_by(10, seed => regrow(start, seed))
   expect ends.all(layout => layout.score() == start.score())
   expect ends.any(layout => layout.board.entries != start.board.entries)
 }
