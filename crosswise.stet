@@ -39,6 +39,10 @@ pub fn grow<S: Key + Owned + Copy>(
   pins: [Pin] = [],
   budget: Size = default_budget,
 ) -> Crossword<S> fails PinError {
+  // This isn't a `must not panic` line, since each importer would then have to prove it again for
+  // its own symbols, and its release would fail if it couldn't.
+  claim never panics
+  claim terminates
   claim if pins.is_empty() { succeeds }
 
   // Every run of two or more adjacent symbols is exactly one entry, and every entry is such a run.

@@ -8,6 +8,8 @@ import ./crosswise { Crossword }
 // Splits a word or a name into capitals, one for each square. An accent stays with its letter.
 // Spaces, punctuation and invisible characters get no square, so "Mary-Jo" fills six.
 pub fn letters(word: Str) -> List<Text> {
+  claim never panics
+
   capitals = unicode.nfc(unicode.upper(word))
   var squares = List<Text>()
   for letter in unicode.graphemes(capitals) {
@@ -24,6 +26,8 @@ fn needs_square(character: Char) -> Bool {
 
 // Draws the grid for a terminal, with a line for each row and `blank` in each empty square.
 pub fn draw<S: Owned + Copy + Shown>(puzzle: Crossword<S>, blank: Str = ".") -> Text {
+  claim never panics
+
   labels = puzzle.grid()
     .map(row => row.map(square => if square is some(symbol) { "{symbol}" } else { "{blank}" }))
   var width = 0

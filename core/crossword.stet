@@ -37,11 +37,14 @@ pub type Crossword<S: Owned + Copy> {
 
 // Returns none if the square is blank, or outside the grid.
 pub fn Crossword.square(self, row: Int, column: Int) -> read Square<S>? {
+  claim never panics
+
   @squares.get(Cell { row, column })
 }
 
 // Returns the grid row by row, with none for each blank square.
 pub fn Crossword.grid(self) -> List<List<S?>> {
+  claim never panics
   claim result.size == @rows
   claim every row, line in result {
     line.size == @columns

@@ -15,11 +15,15 @@ pub data Bounds { top: Edge, left: Edge, bottom: Edge, right: Edge }
 pub type Edge = Int where -(1 << 61) <= it <= 1 << 61
 
 pub fn Direction.turned(self) -> Direction {
+  claim result != self
+
   if self is :across { :down } else { :across }
 }
 
 // Returns the cell that's `offset` steps from the start. At -1, that's the one before the word.
 pub fn Place.cell(self, offset: Coordinate) -> Cell {
+  claim @is_in_line_with(result) and @offset_of(result) == offset
+
   match @direction {
     :across => Cell { row: @row, column: @column + offset }
     :down => Cell { row: @row + offset, column: @column }
@@ -28,6 +32,9 @@ pub fn Place.cell(self, offset: Coordinate) -> Cell {
 
 // Returns the two cells that flank a word's symbol.
 pub fn Place.flanks(self, offset: Coordinate) -> (Cell, Cell) {
+  claim result.0.is_just_before(@cell(offset), @direction.turned())
+  claim @cell(offset).is_just_before(result.1, @direction.turned())
+
   cell = @cell(offset)
   match @direction {
     :across => (Cell { ..cell, row: @row - 1 }, Cell { ..cell, row: @row + 1 })

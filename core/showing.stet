@@ -67,6 +67,14 @@ proof fn same_square<S: Key + Owned + Copy>(view: View<S>, cell: Cell, original:
   if view.layout.board.entries.first_where(placed => placed.covers(original)) is some(placed) {
     prove any entry in view.puzzle.entries { entry.covers(cell, view.words) }
   }
+
+  prove every entry in view.puzzle.entries {
+    if entry.covers(cell, view.words) { view.layout.board.cells.has(original) }
+  } by {
+    if view.layout.board.entries.first_where(laid => view.shows(entry, laid)) is some(laid) {
+      prove laid.covers(original)
+    }
+  }
 }
 
 proof fn same_symbol<S: Key + Owned + Copy>(
