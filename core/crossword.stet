@@ -70,19 +70,34 @@ pub fn finish<S: Key + Owned + Copy>(
   words: [List<S>],
   coded: ProofOnly<List<Word>>,
 ) -> Crossword<S> {
-  proved require encodes(coded, words) and layout.is_made_of(coded) and layout.is_full(coded)
+  require every entry in layout.board.entries { entry.word.index < words.size }
+
+  // This isn't a `proved require`, which each importer would have to prove for its own symbols.
+  spec is_grown = encodes(coded, words) and layout.is_made_of(coded) and layout.is_full(coded)
+  spec is_pinned = not layout.pins.is_empty()
+
   claim never panics
-  claim result.spells_its_entries(words) and result.has_one_entry_per_run()
-  claim result.is_inside_its_grid(words) and result.is_trimmed(not layout.pins.is_empty())
   claim result.score == layout.score()
-    and result.earns_its_score()
-    and result.counts_its_crossings(words)
-  claim every left in result.left_out {
-    not result.has_place_for(left.word, words, layout.limits, not layout.pins.is_empty())
+  claim if is_grown {
+    result.spells_its_entries(words) and result.has_one_entry_per_run()
+  }
+
+  claim if is_grown {
+    result.is_inside_its_grid(words) and result.is_trimmed(is_pinned)
+  }
+
+  claim if is_grown {
+    result.earns_its_score() and result.counts_its_crossings(words)
+  }
+
+  claim if is_grown {
+    every left in result.left_out {
+      not result.has_place_for(left.word, words, layout.limits, is_pinned)
+    }
   }
 
   claim every pins: List<Pin> {
-    if are_resolved(pins, layout.pins) { result.grows_from(pins, words) }
+    if is_grown and are_resolved(pins, layout.pins) { result.grows_from(pins, words) }
   }
 
   claim every word in 0..words.size { result.times_listed(word) == 1 }
@@ -108,20 +123,25 @@ pub fn finish<S: Key + Owned + Copy>(
   }
 
   spec view = View { puzzle, layout, words, coded }
-  prove view.is_faithful()
-  proof entries_are_runs(view)
-  proof runs_are_entries(view)
-  proof entries_are_inside(view)
-  proof same_crossings(view)
-  proof same_span(view)
+  prove if is_grown { view.is_faithful() }
+  proof if is_grown {
+    entries_are_runs(view)
+    runs_are_entries(view)
+    entries_are_inside(view)
+    same_crossings(view)
+    same_span(view)
+  }
+
   prove every pins: List<Pin> {
-    if are_resolved(pins, layout.pins) { puzzle.grows_from(pins, words) }
+    if is_grown and are_resolved(pins, layout.pins) { puzzle.grows_from(pins, words) }
   } by {
     entries_cross(view, pins)
   }
 
   prove every left in puzzle.left_out {
-    not puzzle.has_place_for(left.word, words, layout.limits, not layout.pins.is_empty())
+    if is_grown {
+      not puzzle.has_place_for(left.word, words, layout.limits, is_pinned)
+    }
   } by {
     no_place_is_gained(view, left.word)
   }
@@ -204,7 +224,7 @@ fn reason_for(size: Size, limits: Limits) -> Reason {
 }
 
 fn squares_of<S: Key + Owned + Copy>(entries: [Entry], words: [List<S>]) -> Map<Cell, Square<S>> {
-  proved require every entry in entries { entry.word < words.size }
+  require every entry in entries { entry.word < words.size }
   claim every cell: Cell {
     is_taken_from(result.get(cell)?.symbol, cell, entries, words)
   }

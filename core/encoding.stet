@@ -19,14 +19,15 @@ pub fn encode<S: Key + Owned + Copy>(words: [List<S>]) -> List<Word> {
 }
 
 fn encode_word<S: Key + Owned + Copy>(edit codes: Map<S, Symbol>, word: [S]) -> List<Symbol> {
-  proved require are_distinct(codes)
-  claim are_distinct(codes) and is_coded(codes, word, result)
+  claim is_coded(codes, word, result)
+  claim if are_distinct(old codes) { are_distinct(codes) }
   claim every symbol, code in old codes { codes.get(symbol) == code }
 
   var symbols = List<Symbol>()
   symbols.reserve(word.size)
   for at, symbol in word {
-    invariant are_distinct(codes) and is_coded(codes, word[..at], symbols)
+    invariant is_coded(codes, word[..at], symbols)
+    invariant if are_distinct(old codes) { are_distinct(codes) }
     invariant every known, code in old codes { codes.get(known) == code }
 
     symbols.push(codes.get_or_insert(symbol, codes.size))
