@@ -11,6 +11,7 @@ import ./core/geometry { Place }
 import ./core/growth
 import ./core/layout { Layout }
 import ./core/pin
+import ./core/pin_rules
 import ./core/regrowth
 
 pub const default_budget = 500
@@ -43,6 +44,9 @@ pub fn grow<S: Key + Owned + Copy>(
   // its own symbols, and its release would fail if it couldn't.
   claim never panics
   claim terminates
+
+  // Pins are refused just when they break the rules by themselves.
+  claim succeeds == pin_rules.are_sound(pins, words, limits)
   claim if pins.is_empty() { succeeds }
 
   // Every run of two or more adjacent symbols is exactly one entry, and every entry is such a run.
@@ -106,7 +110,9 @@ pub fn grow<S: Key + Owned + Copy>(
 
   var queue = encoding.encode(words)
   spec coded = queue
-  var grown = Layout.new(limits, pins.map(wanted => resolve(wanted, queue)))
+  resolved = pins.map(wanted => resolve(wanted, queue))
+  proof pin_rules.sound_pins_start_a_layout(pins, resolved, words, coded, limits)
+  var grown = Layout.new(limits, resolved)
   growth.sort_most_crossable_first(edit queue, edit rng)
   growth.attach_all(edit grown, queue, edit rng)
   crossword.finish(regrowth.improved(grown, queue, budget, edit rng), words, proof_only(coded))

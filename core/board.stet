@@ -162,7 +162,7 @@ pub proof fn meeting_is_crossing(board: Board, added: Placed) {
   }
 }
 
-spec fn leaves_gaps(added: Placed, run: Placed) -> Bool {
+pub spec fn leaves_gaps(added: Placed, run: Placed) -> Bool {
   not added.covers(run.place.cell(-1)) and not added.covers(run.place.cell(run.word.symbols.size))
 }
 

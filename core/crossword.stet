@@ -7,6 +7,7 @@ import ./encoding { encodes }
 import ./geometry { Bounds, Cell, Direction, Place }
 import ./layout { Layout, Limits, Score }
 import ./pin { Pin }
+import ./pin_rules { are_resolved }
 
 // A placed word. `word` is its position in the list that was supplied, and `row` and `column` are
 // where it starts, counted from 0. An across and a down entry that start together share a number.

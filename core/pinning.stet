@@ -172,7 +172,7 @@ pub spec fn make_a_board(pins: [Placed]) -> Bool {
 }
 
 // Whether no pin runs along another.
-spec fn lie_apart(pins: [Placed]) -> Bool {
+pub spec fn lie_apart(pins: [Placed]) -> Bool {
   every j in 0..pins.size {
     every i in 0..j {
       every cell: Cell {
@@ -184,7 +184,7 @@ spec fn lie_apart(pins: [Placed]) -> Bool {
   }
 }
 
-spec fn agree(a: Placed, b: Placed) -> Bool {
+pub spec fn agree(a: Placed, b: Placed) -> Bool {
   every cell: Cell {
     if a.covers(cell) and b.covers(cell) {
       a.word.symbols[a.place.offset_of(cell)] == b.word.symbols[b.place.offset_of(cell)]
@@ -192,7 +192,7 @@ spec fn agree(a: Placed, b: Placed) -> Bool {
   }
 }
 
-spec fn is_covered(entries: [Placed], cell: Cell) -> Bool {
+pub spec fn is_covered(entries: [Placed], cell: Cell) -> Bool {
   any entry in entries { entry.covers(cell) }
 }
 

@@ -190,17 +190,6 @@ proof fn run_is_entry<S: Key + Owned + Copy>(view: View<S>, place: Place) {
   prove any entry in view.puzzle.entries { entry.place() == place }
 }
 
-// Whether these are the caller's pins, as the layout keeps them.
-spec fn are_resolved(pins: [Pin], resolved: [Placed]) -> Bool {
-  pins.size == resolved.size and every i, pin in pins {
-    (word, place) = (resolved[i].word, resolved[i].place)
-    pin.word == word.index
-      and pin.row == place.row
-      and pin.column == place.column
-      and pin.direction == place.direction
-  }
-}
-
 spec fn View.entry_for(self, original: Placed) -> Entry {
   claim if (any entry in @puzzle.entries { @shows(entry, original) }) {
     @puzzle.entries.has(result) and @shows(result, original)
