@@ -2,7 +2,7 @@
 
 part rules, showing
 
-import ./board { Placed, Word, symbol_fits, run_starts_an_entry, is_run }
+import ./board { Placed, Word, fits, symbol_fits, run_starts_an_entry, is_run }
 import ./encoding { encodes }
 import ./geometry { Bounds, Cell, Direction, Place }
 import ./layout { Layout, Limits, Score }

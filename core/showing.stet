@@ -261,15 +261,17 @@ spec fn View.could_add(self, word: Size, place: Place) -> Bool {
     and @puzzle.could_add(@words[word], place, @words, @layout.limits, not @layout.pins.is_empty())
 }
 
+// `grow` only needs one direction of this. The other shows that `could_add` isn't too strict, which
+// would make it easy to say that a word has no place.
 proof fn same_place<S: Key + Owned + Copy>(
   view: View<S>,
   word: Size,
   place: Place,
   original: Place,
 ) {
-  require view.is_faithful(), view.could_add(word, place), not view.puzzle.entries.is_empty()
+  require view.is_faithful(), word < view.words.size, not view.puzzle.entries.is_empty()
   require view.lines_up(place.cell(0), original.cell(0)), place.direction == original.direction
-  claim view.layout.accepts(view.coded[word], original)
+  claim view.could_add(word, place) == view.layout.accepts(view.coded[word], original)
 
   (cells, size) = (view.layout.board.cells, view.words[word].size)
   same_square(view, place.cell(-1), original.cell(-1))
@@ -280,8 +282,56 @@ proof fn same_place<S: Key + Owned + Copy>(
     same_square(view, place.cell(offset), original.cell(offset))
   }
 
-  prove every offset in 0..size { symbol_fits(cells, view.coded[word], original, offset) } by {
+  prove every offset in 0..size {
+    if view.could_add(word, place) { symbol_fits(cells, view.coded[word], original, offset) }
+  } by {
     same_fit(view, word, place, original, offset)
+  }
+
+  prove every offset in 0..size {
+    if view.layout.accepts(view.coded[word], original) {
+      view.puzzle.could_write(
+        view.words[word][offset],
+        place.cell(offset),
+        place.direction,
+        view.words,
+      )
+    }
+  } by {
+    fit_can_be_written(view, word, place, original, offset)
+  }
+}
+
+proof fn fit_can_be_written<S: Key + Owned + Copy>(
+  view: View<S>,
+  word: Size,
+  place: Place,
+  original: Place,
+  offset: Size,
+) {
+  require view.is_faithful(), word < view.words.size, offset < view.words[word].size
+  require view.lines_up(place.cell(0), original.cell(0)), place.direction == original.direction
+  require fits(view.layout.board.cells, view.coded[word], original)
+  claim view.puzzle.could_write(
+    view.words[word][offset],
+    place.cell(offset),
+    place.direction,
+    view.words,
+  )
+
+  cells = view.layout.board.cells
+  prove symbol_fits(cells, view.coded[word], original, offset)
+  same_square(view, place.cell(offset), original.cell(offset))
+  if view.puzzle.is_filled(place.cell(offset)) {
+    same_symbol(view, place.cell(offset), original.cell(offset), word, offset)
+    prove if offset > 0 { symbol_fits(cells, view.coded[word], original, offset - 1) }
+    prove not cells.has(original.cell(offset - 1)) and not cells.has(original.cell(offset + 1))
+    prove every placed in view.layout.board.entries {
+      if placed.covers(original.cell(offset)) { placed.place.direction != original.direction }
+    }
+  } else {
+    same_square(view, place.flanks(offset).0, original.flanks(offset).0)
+    same_square(view, place.flanks(offset).1, original.flanks(offset).1)
   }
 }
 
