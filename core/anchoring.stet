@@ -50,6 +50,7 @@ spec fn refuses_anchors(layout: Layout, anchors: Anchors, word: Word, offset: Si
   }
 }
 
+// A place that the layout accepts crosses an entry, and so puts a symbol on one of its anchors.
 proof fn places_are_anchored(layout: Layout, anchors: Anchors, word: Word, place: Place) {
   require every entry in layout.board.entries { is_anchored(anchors, entry) }
   require layout.accepts(word, place), not layout.board.entries.is_empty()
@@ -64,6 +65,5 @@ proof fn places_are_anchored(layout: Layout, anchors: Anchors, word: Word, place
     prove layout.board.cells.get(place.cell(offset)) == crossed.word.symbols[along]
     prove word.symbols[offset] == crossed.word.symbols[along]
     prove has_anchor(anchors, word.symbols[offset], place.cell(offset), place.direction)
-    prove not refuses_anchors(layout, anchors, word, offset)
   }
 }

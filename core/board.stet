@@ -45,7 +45,6 @@ pub fn Board.crossings_at(self, word: Word, place: Place) -> Size? {
   var crossings: Size = 0
   for offset, symbol in word.symbols {
     invariant every earlier in 0..offset { symbol_fits(@cells, word, place, earlier) }
-    invariant (crossings > 0) == any earlier in 0..offset { @cells.has(place.cell(earlier)) }
 
     if @cells.get(place.cell(offset)) is some(found) {
       // Two filled cells in a row belong to an entry that this word would swallow.

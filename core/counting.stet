@@ -10,27 +10,20 @@ pub spec fn Board.is_crossing(self, cell: Cell) -> Bool {
   is_read(@entries, cell, :across) and is_read(@entries, cell, :down)
 }
 
-pub spec fn symbols_in(entries: [Placed]) -> Int { entries.sum(entry => entry.word.symbols.size) }
+spec fn symbols_in(entries: [Placed]) -> Int { entries.sum(entry => entry.word.symbols.size) }
 
 pub proof fn each_crossing_saves_a_cell(board: Board) {
   claim board.crossings() == symbols_in(board.entries) - board.cells.size
   claim 0 <= board.crossings() <= board.cells.size
 
+  // Count the symbols cell by cell: there's one in each, and a second at a crossing.
   filled = board.cells.keys()
-  prove filled.all_distinct(cell => cell)
-  prove every cell: Cell { filled.has(cell) == board.cells.has(cell) }
   symbols_by_cell(board.entries, filled)
   prove every cell in filled {
     board.entries.count(entry => entry.covers(cell)) == 1 + Int(board.is_crossing(cell))
   } by {
     entries_through(board, cell)
   }
-
-  sum_same(
-    filled,
-    cell => board.entries.count(entry => entry.covers(cell)),
-    cell => 1 + Int(board.is_crossing(cell)),
-  )
 }
 
 proof fn symbols_by_cell(entries: [Placed], cells: [Cell]) {
@@ -47,15 +40,10 @@ proof fn symbols_by_cell(entries: [Placed], cells: [Cell]) {
     rest = entries[..entries.size - 1]
     symbols_by_cell(rest, cells)
     covered_cells(last, cells, last.word.symbols.size)
-    prove cells.count(cell => last.covers(cell)) == last.word.symbols.size
     prove every cell in cells {
       entries.count(entry => entry.covers(cell))
         == rest.count(entry => entry.covers(cell)) + Int(last.covers(cell))
     }
-
-    prove cells.sum(cell => entries.count(entry => entry.covers(cell)))
-      == cells.sum(cell => rest.count(entry => entry.covers(cell)))
-        + cells.count(cell => last.covers(cell))
   }
 }
 
@@ -95,17 +83,12 @@ proof fn one_entry_through(board: Board, cell: Cell, direction: Direction) {
   claim board.entries.count(entry => entry.place.direction == direction and entry.covers(cell))
     == Int(is_read(board.entries, cell, direction))
 
+  // Two such entries would be the same run, and no two entries have the same place.
   prove every a in board.entries {
     every b in board.entries {
       if a.place.direction == b.place.direction and a.covers(cell) and b.covers(cell) {
         a.place == b.place
       }
-    }
-  } by {
-    if a.covers(b.place.cell(0)) {
-      overlapping_runs_are_equal(board.cells, a, b)
-    } else {
-      overlapping_runs_are_equal(board.cells, b, a)
     }
   }
 }

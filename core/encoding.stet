@@ -25,13 +25,7 @@ fn encode_word<S: Key + Owned + Copy>(edit codes: Map<S, Symbol>, word: [S]) -> 
 
   var symbols = List<Symbol>()
   symbols.reserve(word.size)
-  for at, symbol in word {
-    invariant is_coded(codes, word[..at], symbols)
-    invariant if are_distinct(old codes) { are_distinct(codes) }
-    invariant every known, code in old codes { codes.get(known) == code }
-
-    symbols.push(codes.get_or_insert(symbol, codes.size))
-  }
+  for symbol in word { symbols.push(codes.get_or_insert(symbol, codes.size)) }
 
   symbols
 }

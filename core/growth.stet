@@ -55,9 +55,9 @@ pub fn attach_all(edit layout: Layout, words: [Word], edit rng: Rng, jitter: Siz
     add_anchors(edit anchors, entry)
   }
 
+  // Each round but the last places a word, so there are enough of them.
   for round in 0..words.size {
     invariant every entry in layout.board.entries { is_anchored(anchors, entry) }
-    invariant are_on(anchors, layout)
     invariant words.count(word => layout.has(word.index)) >= round
 
     placed_before = layout.board.entries.size
@@ -65,7 +65,6 @@ pub fn attach_all(edit layout: Layout, words: [Word], edit rng: Rng, jitter: Siz
     for at, word in words {
       invariant every entry in layout.board.entries { is_anchored(anchors, entry) }
       invariant are_on(anchors, layout)
-      invariant layout.board.entries.size >= placed_before
       invariant every index: Size {
         if before.has(index) { layout.has(index) }
       }
@@ -128,7 +127,6 @@ fn best_place(layout: Layout, anchors: Anchors, word: Word, jitter: Size, edit r
   }
 
   spec at_origin = choice.place
-  prove if layout.board.entries.is_empty() and at_origin is none { not layout.has_place_for(word) }
   for offset, symbol in word.symbols {
     invariant if choice.place is some(place) {
       layout.accepts(word, place)

@@ -1,8 +1,7 @@
 // A board that only grows by crossing itself, stays inside its limits and keeps its score.
 
 import ./board {
-  Board, Placed, Word, each_crossing_saves_a_cell, symbols_in, fits, make_a_board,
-  meeting_is_crossing, meets,
+  Board, Placed, Word, each_crossing_saves_a_cell, fits, make_a_board, meeting_is_crossing, meets,
 }
 import ./geometry { Bounds, Cell, Place }
 import ./pin { PinError }
@@ -131,7 +130,6 @@ pub fn Layout.score_with(self, word: Word, place: Place) -> Score? {
 
   bounds = @bounds_with(word, place)
   if not @has_room_for(bounds) { return none }
-  proof each_crossing_saves_a_cell(@board)
   crossings = try @board.crossings_at(word, place)
   if crossings == 0 and not @board.entries.is_empty() { return none }
   score_of(@board.entries.size + 1, @crossings + crossings, bounds)
@@ -200,7 +198,8 @@ pub spec fn Layout.times_placed(self, index: Int) -> Int {
   @board.entries.count(entry => entry.word.index == index)
 }
 
-pub spec fn reach_each_side(entries: [Placed], bounds: Bounds) -> Bool {
+// Whether some entry touches each of the four sides.
+spec fn reach_each_side(entries: [Placed], bounds: Bounds) -> Bool {
   (any entry in entries { entry.place.row == bounds.top })
     and (any entry in entries { entry.place.column == bounds.left })
     and (any entry in entries { entry.last_cell().row == bounds.bottom - 1 })

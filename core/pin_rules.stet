@@ -102,9 +102,6 @@ pub proof fn sound_pins_start_a_layout<S: Key + Owned>(
 
   if are_sound(pins, words, limits) {
     prove lie_apart(resolved)
-    prove every j in 0..pins.size {
-      every i in 0..pins.size { agree(resolved[i], resolved[j]) }
-    }
 
     prove every cell: Cell, next: Cell, direction: Direction {
       if cell.is_just_before(next, direction)
@@ -127,7 +124,6 @@ pub proof fn sound_pins_start_a_layout<S: Key + Owned>(
     }
 
     prove make_a_board(resolved)
-    prove can_start(limits, resolved)
   }
 
   if can_start(limits, resolved) {
@@ -144,7 +140,5 @@ pub proof fn sound_pins_start_a_layout<S: Key + Owned>(
         prove resolved[i].covers(next)
       }
     }
-
-    prove are_sound(pins, words, limits)
   }
 }

@@ -63,8 +63,6 @@ fn passes_of(pins: [Placed]) -> Passes fails PinError {
       passes.has((cell, direction)) == is_read(pins[..at], cell, direction)
     }
 
-    invariant lie_apart(pins[..at])
-
     add_passes(edit passes, pin)
   }
 
@@ -94,12 +92,6 @@ fn add_passes(edit passes: Passes, pin: Placed) fails PinError {
             and pin.place.offset_of(cell) < offset))
     }
 
-    invariant every cell: Cell {
-      if pin.covers(cell) and pin.place.offset_of(cell) < offset {
-        not (old passes).has((cell, pin.place.direction))
-      }
-    }
-
     pass = (pin.place.cell(offset), pin.place.direction)
     if passes.has(pass) { fail PinError { word: pin.word.index, problem: :overlap } }
     passes.add(pass)
@@ -110,12 +102,6 @@ fn spells(cells: Cells, entry: Placed) -> Bool {
   claim result == is_written(cells, entry)
 
   for offset, symbol in entry.word.symbols {
-    invariant every cell: Cell {
-      if entry.covers(cell) and entry.place.offset_of(cell) < offset {
-        cells.get(cell) == entry.word.symbols[entry.place.offset_of(cell)]
-      }
-    }
-
     if cells.get(entry.place.cell(offset)) != symbol { return false }
   }
 
@@ -128,15 +114,6 @@ fn makes_stray_run(cells: Cells, passes: Passes, entry: Placed) -> Bool {
 
   (place, size) = (entry.place, entry.word.symbols.size)
   for offset in 0..size {
-    invariant every cell: Cell, next: Cell {
-      if entry.covers(cell)
-          and place.offset_of(cell) < offset
-          and cells.has(next)
-          and cell.is_just_before(next, place.direction.turned()) {
-        passes.has((cell, place.direction.turned()))
-      }
-    }
-
     (one, other) = place.flanks(offset)
     is_crossed = passes.has((place.cell(offset), place.direction.turned()))
     if not is_crossed and (cells.has(one) or cells.has(other)) { return true }
@@ -234,13 +211,6 @@ proof fn sound_pin_is_clear(pins: [Placed], cells: Cells, passes: Passes, pin: P
     cell = pin.place.cell(offset)
     (one, other) = pin.place.flanks(offset)
     prove is_covered(pins, cell)
-    prove one.is_just_before(cell, sideways) and cell.is_just_before(other, sideways)
     prove if cells.has(other) { is_read(pins, cell, sideways) }
-    prove if cells.has(one) { is_read(pins, one, sideways) }
-    prove every b in pins {
-      if b.place.direction == sideways and b.covers(one) { b.covers(cell) }
-    } by {
-      prove leaves_gaps(pin, b)
-    }
   }
 }

@@ -64,7 +64,7 @@ spec fn Crossword.grows_in(self, order: [Entry], pins: [Pin], words: [List<S>]) 
     }
 }
 
-pub spec fn Entry.is_at(self, pin: Pin) -> Bool {
+spec fn Entry.is_at(self, pin: Pin) -> Bool {
   @word == pin.word and @row == pin.row and @column == pin.column and @direction == pin.direction
 }
 

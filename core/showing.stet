@@ -60,6 +60,7 @@ spec fn View.lines_up(self, cell: Cell, original: Cell) -> Bool {
     and original.column == cell.column + @layout.frame().left
 }
 
+// A square is filled just if the layout's cell is.
 proof fn same_square<S: Key + Owned + Copy>(view: View<S>, cell: Cell, original: Cell) {
   require view.is_faithful(), view.lines_up(cell, original)
   claim view.puzzle.is_filled(cell) == view.layout.board.cells.has(original)
@@ -77,6 +78,7 @@ proof fn same_square<S: Key + Owned + Copy>(view: View<S>, cell: Cell, original:
   }
 }
 
+// A square has a word's symbol just if the layout's cell has that symbol's number.
 proof fn same_symbol<S: Key + Owned + Copy>(
   view: View<S>,
   cell: Cell,
@@ -133,7 +135,6 @@ proof fn entry_is_run<S: Key + Owned + Copy>(view: View<S>, entry: Entry, placed
     }
   } by {
     offset = entry.place().offset_of(cell)
-    prove placed.covers(placed.place.cell(offset))
     same_symbol(view, cell, placed.place.cell(offset), entry.word, offset)
   }
 }
@@ -171,7 +172,6 @@ proof fn runs_are_entries<S: Key + Owned + Copy>(view: View<S>) {
       view.puzzle.entries.count(entry => entry.place() == place) == 1
     }
   } by {
-    prove view.puzzle.is_filled(place.cell(0)) and view.puzzle.is_filled(place.cell(1))
     run_is_entry(view, place)
   }
 }
@@ -181,7 +181,6 @@ proof fn run_is_entry<S: Key + Owned + Copy>(view: View<S>, place: Place) {
   require view.puzzle.is_filled(place.cell(0)), view.puzzle.is_filled(place.cell(1))
   claim view.puzzle.entries.count(entry => entry.place() == place) == 1
 
-  entries_are_inside(view)
   original = view.original(place)
   same_square(view, place.cell(-1), original.cell(-1))
   same_square(view, place.cell(0), original.cell(0))
@@ -233,6 +232,7 @@ proof fn entries_cross<S: Key + Owned + Copy>(view: View<S>, pins: [Pin]) {
   prove view.puzzle.grows_in(order, pins, view.words)
 }
 
+// A word that has no place in the layout has none in the crossword.
 proof fn no_place_is_gained<S: Key + Owned + Copy>(view: View<S>, word: Size) {
   require view.is_faithful(),
     word < view.words.size,
@@ -247,9 +247,9 @@ proof fn no_place_is_gained<S: Key + Owned + Copy>(view: View<S>, word: Size) {
   prove every place: Place { not view.could_add(word, place) } by {
     if view.could_add(word, place) {
       if view.puzzle.entries.is_empty() {
+        // A first word that fits anywhere fits at the origin.
         prove view.layout.accepts(view.coded[word], Place { ..place, row: 0, column: 0 })
       } else {
-        entries_are_inside(view)
         same_place(view, word, place, view.original(place))
       }
     }
@@ -368,7 +368,7 @@ proof fn same_fit<S: Key + Owned + Copy>(
   }
 }
 
-// Whether every filled cell has its counterpart, in both directions.
+// Every filled cell has its counterpart, in both directions.
 proof fn same_squares<S: Key + Owned + Copy>(view: View<S>) {
   require view.is_faithful()
   claim every cell: Cell {
@@ -391,15 +391,6 @@ proof fn same_squares<S: Key + Owned + Copy>(view: View<S>) {
     }
   } by {
     same_square(view, cell, view.on_sheet(cell))
-  }
-
-  prove every original: Cell {
-    if view.layout.board.cells.has(original) {
-      view.puzzle.is_filled(view.in_grid(original))
-        and view.lines_up(view.in_grid(original), original)
-    }
-  } by {
-    same_square(view, view.in_grid(original), original)
   }
 }
 
