@@ -13,6 +13,8 @@
 5. The grid is never larger than my limits.
 6. A pinned word stays just where I put it. If it can't, I'm told why, and get no crossword.
 7. A word is only left out if the finished layout has no place for it.
+8. The score and the crossings that I'm told are those of the grid that I get.
+9. No words, limits or pins make the package stop my program.
 
 ## Other rules
 - Pins are judged by themselves. Two that touch are refused even if an unpinned word could have covered the run that they make.

@@ -84,17 +84,29 @@ These times are from bench/main.stet, for words of 3 to 10 letters.
 Time can grow with the cube of a word's length, so lower the budget for long sequences. Twenty of 100 symbols each, from an alphabet of four, take 0.3 s with a budget of 0 and 20 s with 500.
 
 ## What's proved
-Of the crossword that `grow` returns (checked with Int as the symbol type):
+These are claims on `grow`, about the crossword that it returns, in your own symbols. They hold for any words, limits, pins, budget and random numbers.
+- Every run of two or more adjacent symbols, across or down, is exactly one entry. Every entry is such a run and spells its word, and there are no other symbols. `grid()` and `square` show the same symbols.
+- The entries can be put in an order in which each crosses an earlier one, apart from the pins, which come first, or the first word if there are none.
 - Every supplied word is either placed once or listed once as left out.
-- Its rows and columns are within the limits.
-- Each pin has an entry just where it was put. With no pins, `grow` returns no error.
+- A word is left out only if the finished crossword has no place for it, and its reason is the right one. Another layout might still have had room.
+- Every entry lies inside `rows` and `columns`, which are within the limits. The grid is trimmed as described above.
+- Each pin has an entry just where it was put. `grow` fails exactly when the pins break the rules by themselves, so never if there are none.
+- `crossings` and `score` are what you'd count on the grid.
+- The score is the one that regrowth kept, and is no lower than the first layout's. From the same random numbers, no budget scores lower than a budget of 0.
+- `grow` always ends. It never panics, and nor do `grid`, `square`, `lettering.letters` and `lettering.draw`.
 
-Of the layout inside the package, at every step, where numbers stand for the symbols:
-- Every run of two or more adjacent symbols is exactly one entry, every entry is such a run, and there are no other symbols.
-- Every word crosses an earlier one, apart from the pins, or the first word if there are none.
-- Regrowth never lowers the score, or the number of words placed.
+core/rules.stet and core/pin_rules.stet define the terms of these claims.
 
-The proofs cover calls that return, and don't rule out a panic.
+Where the proofs stop:
+- They're checked with Text, Int and u8 as the symbol type, and the comparison with a budget of 0 just with Text. The search is the same code for every type, and only sees numbers.
+- They set no limit on time or memory, and running out of memory isn't counted as a panic. `grid()` makes every square, so use `square` if pins are very far apart.
+- They don't say that a layout is good. Regrowth that changed nothing would meet them all.
 
 ## What's only tested
-A separate model reads the returned grid, and checks the rules on it for generated words and pins. That covers turning the symbols into numbers and the layout into a grid, the entries' numbers, the score's arithmetic, that sound pins are never refused, and that a word is left out only if the finished layout has no place for it. Examples test the choice of good places, the reasons and errors, and `lettering`.
+- The entries' numbers and their order, and the order of `left_out`.
+- Which word and problem a `PinError` names.
+- That growth chooses good places, and that regrowth cuts the weaker words and makes a grid fuller, smaller and better crossed. Examples with a pin check that it places more words and gains points there too.
+- That each larger budget scores no lower than a smaller one, and that other seeds give other crosswords.
+- What `lettering` returns.
+
+A separate model also reads the returned grid, and checks the rules on it for generated words and pins. It looks for a left-out word's place by trying every position.
