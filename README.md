@@ -98,7 +98,8 @@ These are claims on `grow`, about the crossword that it returns, in your own sym
 core/rules.stet and core/pin_rules.stet define the terms of these claims.
 
 Where the proofs stop:
-- They're checked with Text, Int and u8 as the symbol type, and the comparison with a budget of 0 just with Text. The search is the same code for every type, and only sees numbers.
+- They're checked with Text and Int as the symbol type, and the comparison with a budget of 0 just with Text. The search is the same code for every type, and only sees numbers.
+- They take the claims of Stet's own libraries as given.
 - They set no limit on time or memory, and running out of memory isn't counted as a panic. `grid()` makes every square, so use `square` if pins are very far apart.
 - They don't say that a layout is good. Regrowth that changed nothing would meet them all.
 
