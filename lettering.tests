@@ -1,4 +1,5 @@
 import random
+import unicode
 import ./crosswise { Limits }
 
 expect letters("Mary-Jo O’Neil\r\n").join("") == "MARYJOONEIL"
@@ -15,6 +16,34 @@ test "an invisible character neither takes a square nor keeps two words from cro
   // Persian spelling puts a non-joiner after the one letter that these words share.
   var rng = random.new(1)
   expect crosswise.grow(["می\u{200c}رود", "سیب"].map(letters), Limits {}, edit rng).crossings == 1
+}
+
+// Returns both ends of each range of characters that have a Unicode property.
+fn samples_of(property: Str) -> List<Char> {
+  ends = unicode.property_ranges(property) else panic("Unicode has no such property")
+  ends.filter_map(code => Char.of(u32(code)))
+}
+
+test "no invisible character changes a word's squares, wherever it's put" {
+  word = each("Mary-Jo O’Neil", "Zoe\u{308}", "r2 d2", "سیب", "葛城", "क्षमा", "한글", "")
+  characters = word.char_list().map(character => "{character}")
+  for invisible in samples_of("Default_Ignorable_Code_Point") {
+    for at in 0..=characters.size {
+      typed = "{characters[..at].join("")}{invisible}{characters[at..].join("")}"
+      expect letters(typed) == letters(word)
+    }
+  }
+}
+
+test "an emoji keeps the invisible characters that make its picture" {
+  emoji = each(
+    "👩\u{200d}🚀",
+    "❤\u{fe0f}",
+    "‼\u{fe0f}",
+    "1\u{fe0f}\u{20e3}",
+    "🏴\u{e0067}\u{e0062}\u{e0077}\u{e006c}\u{e0073}\u{e007f}",
+  )
+  expect letters("a{emoji}{emoji}") == ["A", emoji, emoji]
 }
 
 test "symbols of different widths line up" {
