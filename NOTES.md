@@ -21,3 +21,4 @@
 - Of several bad pins, one is reported. When two pins clash, the error names only one of them.
 - A word never lies along another: CAT isn't hidden inside CATS.
 - Since more words always wins, a tight grid may leave out one long word to fit two short ones. Pin a word that has to be in.
+- `lettering.letters` drops invisible characters, even a selector that picks a variant of a kanji. An emoji stays as it was typed, so one with a selector doesn't cross one without.

@@ -5,18 +5,44 @@ pub module
 import unicode
 import ./crosswise { Crossword }
 
+const pictographs = ranges_of("Extended_Pictographic")
+const keycap = '\u{20e3}'
+
 // Splits a word or a name into capitals, one for each square. An accent stays with its letter.
 // Spaces, punctuation and invisible characters get no square, so "Mary-Jo" fills six.
 pub fn letters(word: Str) -> List<Text> {
   claim never panics
 
-  capitals = unicode.nfc(unicode.upper(word))
+  capitals = unicode.nfc(unicode.upper(without_invisibles(word)))
   var squares = List<Text>()
   for letter in unicode.graphemes(capitals) {
     if letter.chars.any(needs_square) { squares.push(letter) }
   }
 
   squares
+}
+
+// An emoji keeps its joiners and selectors, since they choose its picture.
+fn without_invisibles(word: Str) -> Text {
+  var visible = ""
+  for letter in unicode.graphemes(word) {
+    is_emoji = letter.chars.any(makes_emoji)
+    for character in letter.chars {
+      if is_emoji or not unicode.is_default_ignorable(character) { visible.push_char(character) }
+    }
+  }
+
+  visible
+}
+
+fn makes_emoji(character: Char) -> Bool {
+  character == keycap or pictographs.any(((first, last)) => first <= Int(character) <= last)
+}
+
+// Returns the first and last code point of each range of characters that have the property.
+fn ranges_of(property: Str) -> List<(Int, Int)> {
+  ends = unicode.property_ranges(property) else panic("Unicode has no such property")
+  List.filled_by(ends.size / 2, range => (ends[2 * range], ends[2 * range + 1]))
 }
 
 fn needs_square(character: Char) -> Bool {
