@@ -46,6 +46,11 @@ test "an emoji keeps the invisible characters that make its picture" {
   expect letters("a{emoji}{emoji}") == ["A", emoji, emoji]
 }
 
+test "a name keeps a private-use character, or one that's newer than Stet's tables" {
+  rare = each("\u{e000}", "\u{3d000}")
+  expect letters("山{rare}子") == ["山", rare, "子"]
+}
+
 test "symbols of different widths line up" {
   var rng = random.new(1)
   numbers: List<List<Int>> = [[2, 4, 16], [16, 25]]
