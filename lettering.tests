@@ -51,6 +51,17 @@ test "a name keeps a private-use character, or one that's newer than Stet's tabl
   expect letters("山{rare}子") == ["山", rare, "子"]
 }
 
+test "only spaces, punctuation, controls and invisible characters get no square" {
+  category = each(unicode.Category.all)
+  for character in samples_of(category.label) {
+    is_dropped = character.is_space()
+      or category.name.ends_with("punctuation")
+      or category is :control | :format
+      or unicode.is_default_ignorable(character)
+    expect letters("{character}").is_empty() == is_dropped
+  }
+}
+
 test "symbols of different widths line up" {
   var rng = random.new(1)
   numbers: List<List<Int>> = [[2, 4, 16], [16, 25]]
