@@ -46,8 +46,9 @@ fn ranges_of(property: Str) -> List<(Int, Int)> {
 }
 
 fn needs_square(character: Char) -> Bool {
-  // These are the categories of letters, marks, numbers and symbols.
-  unicode.category(character).label[0] is 'L' | 'M' | 'N' | 'S'
+  category = unicode.category(character)
+  is_space_or_punctuation = category.label[0] is 'Z' | 'P'
+  not is_space_or_punctuation and category is not :control | :format
 }
 
 // Draws the grid for a terminal, with a line for each row and `blank` in each empty square.
