@@ -62,6 +62,11 @@ test "only spaces, punctuation, controls and invisible characters get no square"
   }
 }
 
+test "an accent stays with its letter when the capital is two letters" {
+  // These are three ways to type ᾴ, whose small iota becomes a letter of its own.
+  expect letters(each("\u{1fb4}", "\u{1fb3}\u{301}", "α\u{345}\u{301}")) == ["Ά", "Ι"]
+}
+
 test "symbols of different widths line up" {
   var rng = random.new(1)
   numbers: List<List<Int>> = [[2, 4, 16], [16, 25]]
