@@ -13,7 +13,8 @@ const keycap = '\u{20e3}'
 pub fn letters(word: Str) -> List<Text> {
   claim never panics
 
-  capitals = unicode.nfc(unicode.upper(without_invisibles(word)))
+  // NFD puts the marks in order first, since one of them, the Greek iota, has a capital of its own.
+  capitals = unicode.nfc(unicode.upper(unicode.nfd(without_invisibles(word))))
   var squares = List<Text>()
   for letter in unicode.graphemes(capitals) {
     if letter.chars.any(needs_square) { squares.push(letter) }
