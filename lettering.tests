@@ -75,3 +75,9 @@ test "symbols of different widths line up" {
   puzzle = crosswise.grow(["日本語", "本屋"].map(letters), Limits { rows: 2 }, edit rng)
   expect draw(puzzle, "#") == "日 本 語\n # 屋  #"
 }
+
+test "a control character is drawn as an escape, so it can't break a row or act on the terminal" {
+  var rng = random.new(1)
+  puzzle = crosswise.grow(["A\n\u{1b}".char_list()], Limits { rows: 1 }, edit rng)
+  expect draw(puzzle) == `     A  \u{a} \u{1b}`
+}
