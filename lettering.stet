@@ -2,6 +2,7 @@
 
 pub module
 
+import error
 import unicode
 import ./crosswise { Crossword }
 
@@ -53,11 +54,16 @@ fn needs_square(character: Char) -> Bool {
 }
 
 // Draws the grid for a terminal, with a line for each row and `blank` in each empty square.
+// A control character in a symbol is shown as an escape, such as \u{1b}.
 pub fn draw<S: Owned + Copy + Shown>(puzzle: Crossword<S>, blank: Str = ".") -> Text {
   claim never panics
 
-  labels = puzzle.grid()
-    .map(row => row.map(square => if square is some(symbol) { "{symbol}" } else { "{blank}" }))
+  labels = puzzle.grid().map(row => row.map(square => if square is some(symbol) {
+    label_of(symbol)
+  } else {
+    "{blank}"
+  }))
+
   var width = 0
   for row in labels {
     for label in row { width = max(width, unicode.display_width(label)) }
@@ -65,3 +71,5 @@ pub fn draw<S: Owned + Copy + Shown>(puzzle: Crossword<S>, blank: Str = ".") -> 
 
   labels.map(row => row.map(label => unicode.pad_start(label, width)).join(" ")).join("\n")
 }
+
+fn label_of<S: Shown>(symbol: S) -> Text { error.printable("{symbol}", Int.max_value()) }
