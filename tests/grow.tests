@@ -74,6 +74,12 @@ test "any word is too long for a grid with no squares" {
   expect puzzle.left_out == [LeftOut { word: 0, reason: :too_long }]
 }
 
+test "a word that can't fit doesn't make a dead end look like a good start" (seed: Int) {
+  words = spelled(["CAT", "TAP", "PAT", "BUZZ", "BUZZWORDS"])
+  expect grown(words, Limits { rows: 5, columns: 5 }, seed).left_out
+    == [LeftOut { word: 3, reason: :no_crossing }, LeftOut { word: 4, reason: :too_long }]
+}
+
 test "no words make an empty grid" {
   puzzle = grown([], Limits {}, 1)
   expect puzzle.rows == 0 and puzzle.columns == 0 and puzzle.grid().is_empty()
