@@ -80,6 +80,22 @@ test "a word that can't fit doesn't make a dead end look like a good start" (see
     == [LeftOut { word: 3, reason: :no_crossing }, LeftOut { word: 4, reason: :too_long }]
 }
 
+test "words that can't fit change nothing for the others" (
+  few: Few,
+  rows: Side,
+  columns: Side,
+  seed: Int,
+  budget: Budget,
+) {
+  words = few.map(word => word.map(letter => u8(letter)))
+  limits = Limits { rows, columns }
+  all = grown(words, limits, seed, budget)
+  hopeless =
+    all.left_out.filter(left => left.reason is not :no_crossing).map(left => words[left.word])
+  others = grown(words.filter(word => not hopeless.has(word)), limits, seed, budget)
+  expect all.grid() == others.grid()
+}
+
 test "no words make an empty grid" {
   puzzle = grown([], Limits {}, 1)
   expect puzzle.rows == 0 and puzzle.columns == 0 and puzzle.grid().is_empty()
