@@ -9,7 +9,7 @@ import ./core/crossword
 import ./core/encoding
 import ./core/geometry { Place }
 import ./core/growth
-import ./core/layout { Layout }
+import ./core/layout { Layout, fits_alone }
 import ./core/pin
 import ./core/pin_rules
 import ./core/regrowth
@@ -113,9 +113,15 @@ pub fn grow<S: Key + Owned + Copy>(
   resolved = pins.map(wanted => resolve(wanted, queue))
   proof pin_rules.sound_pins_start_a_layout(pins, resolved, words, coded, limits)
   var grown = Layout.new(limits, resolved)
+
+  // A word that can never be placed would only mislead the search, and slow every regrowth.
+  queue.retain(word => fits_alone(word.symbols.size, limits))
   growth.sort_most_crossable_first(edit queue, edit rng)
   growth.attach_all(edit grown, queue, edit rng)
-  crossword.finish(regrowth.improved(grown, queue, budget, edit rng), words, proof_only(coded))
+  spec tried = queue
+  best = regrowth.improved(grown, queue, budget, edit rng)
+  proof layout.misfits_have_no_place(best, tried, coded)
+  crossword.finish(best, words, proof_only(coded))
 }
 
 fn resolve(wanted: Pin, words: [Word]) -> Placed fails PinError {

@@ -5,7 +5,7 @@ part rules, showing
 import ./board { Placed, Word, fits, symbol_fits, run_starts_an_entry, is_run }
 import ./encoding { encodes }
 import ./geometry { Bounds, Cell, Direction, Place }
-import ./layout { Layout, Limits, Score }
+import ./layout { Layout, Limits, Score, fits_alone }
 import ./pin { Pin }
 import ./pin_rules { are_resolved }
 
@@ -220,8 +220,7 @@ fn left_out_words<S: Owned>(layout: Layout, words: [List<S>]) -> List<LeftOut> {
 
 fn reason_for(size: Size, limits: Limits) -> Reason {
   if size < 2 { return :too_short }
-  has_squares = limits.rows > 0 and limits.columns > 0
-  if not has_squares or size > max(limits.rows, limits.columns) { :too_long } else { :no_crossing }
+  if fits_alone(size, limits) { :no_crossing } else { :too_long }
 }
 
 fn squares_of<S: Key + Owned + Copy>(entries: [Entry], words: [List<S>]) -> Map<Cell, Square<S>> {

@@ -167,6 +167,22 @@ pub fn Layout.try_add(edit self, entry: Placed) -> Bool {
   true
 }
 
+// Whether a word of this size could be placed, if it had the grid to itself.
+pub fn fits_alone(size: Size, limits: Limits) -> Bool {
+  2 <= size <= max(limits.rows, limits.columns) and limits.rows > 0 and limits.columns > 0
+}
+
+// A layout that's grown from just the words that fit alone has no place for the others either.
+pub proof fn misfits_have_no_place(layout: Layout, tried: [Word], words: [Word]) {
+  require layout.is_made_of(tried), layout.is_full(tried)
+  require every word in tried { words.has(word) }
+  require every word in words {
+    tried.has(word) == fits_alone(word.symbols.size, layout.limits)
+  }
+
+  claim layout.is_made_of(words) and layout.is_full(words)
+}
+
 // Whether a layout can start from these pins.
 pub spec fn can_start(limits: Limits, pins: [Placed]) -> Bool {
   make_a_board(pins)

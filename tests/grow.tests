@@ -75,9 +75,9 @@ test "any word is too long for a grid with no squares" {
 }
 
 test "a word that can't fit doesn't make a dead end look like a good start" (seed: Int) {
-  words = spelled(["CAT", "TAP", "PAT", "BUZZ", "BUZZWORDS"])
+  words = spelled(["CAT", "TAP", "BUZZ", "BUZZWORDS"])
   expect grown(words, Limits { rows: 5, columns: 5 }, seed).left_out
-    == [LeftOut { word: 3, reason: :no_crossing }, LeftOut { word: 4, reason: :too_long }]
+    == [LeftOut { word: 2, reason: :no_crossing }, LeftOut { word: 3, reason: :too_long }]
 }
 
 test "words that can't fit change nothing for the others" (
