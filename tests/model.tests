@@ -1,7 +1,7 @@
 // The rules, written from the spec's words. They judge a crossword as a reader would, by scanning
 // its grid, and share no code with the package.
 
-import crosswise { Crossword, Direction, Entry, Limits, Pin, Reason }
+import crosswise { Crossword, Direction, Entry, Limits, Pin, PinError, Reason }
 
 pub type Sheet = Map<(Int, Int), u8>
 pub data Run { row: Int, column: Int, direction: Direction, symbols: List<u8> }
@@ -99,6 +99,29 @@ pub fn pinned_runs(pins: [Pin], words: [List<u8>]) -> List<Run> {
     symbols: words[pin.word],
   })
 }
+
+// Whether the word that the error names is pinned, and really has that problem.
+pub fn is_to_blame(error: PinError, pins: [Pin], words: [List<u8>], limits: Limits) -> Bool {
+  named = pins.filter(pin => pin.word == error.word)
+  if named.is_empty() { return false }
+  if words.get(error.word) is none { return error.problem is :no_such_word }
+
+  known = pins.filter(pin => words.get(pin.word) is not none)
+  others = pinned_runs(known.filter(pin => pin.word != error.word), words)
+  all = pinned_runs(known, words)
+  pinned_runs(named, words).any(run => match error.problem {
+    :no_such_word => false
+    :pinned_twice => named.size > 1
+    :too_short => run.symbols.size < 2
+    :outside_limits => not is_within(written([run]), limits, true)
+    :overlap => others.any(other => other.direction == run.direction and meet(run, other))
+    :mismatch => others.any(other => written([run, other]) != written([other, run]))
+    :stray_run => readable_runs(written(all))
+      .any(read => meet(run, read) and all.all(pin => spots(pin) != spots(read)))
+  })
+}
+
+fn meet(one: Run, other: Run) -> Bool { spots(one).any(spot => spots(other).has(spot)) }
 
 pub fn is_within(sheet: Sheet, limits: Limits, is_pinned: Bool) -> Bool {
   if is_pinned {

@@ -1,6 +1,6 @@
-import crosswise { Crossword, Direction, Limits, Pin, PinError }
+import crosswise { Crossword, Direction, Limits, Pin, PinError, PinProblem }
 import random
-import ./model { check_rules, is_exact, is_within, pinned_runs, spelled, written }
+import ./model { check_rules, is_exact, is_to_blame, is_within, pinned_runs, spelled, written }
 
 const small = Limits { rows: 5, columns: 6 }
 
@@ -91,4 +91,25 @@ test "pins are accepted exactly when they keep the rules" {
   }
 
   expect accepted > 400
+}
+
+test "a refusal names a pin that really has the problem" {
+  var rng = random.new(1), seen = Set<PinProblem>()
+  for _ in 0..3000 {
+    words = List.filled_by(9, _ => List.filled_by(rng.between(1, 4), _ => u8(rng.below(2))))
+    pins = List.filled_by(rng.between(1, 4), _ => Pin {
+      word: rng.between(-1, words.size),
+      row: rng.between(-1, 3),
+      column: rng.below(4),
+      direction: Direction.all[rng.below(2)],
+    })
+
+    _ = crosswise.grow(words, small, edit rng, pins, budget: 0) catch error {
+      expect is_to_blame(error, pins, words, small)
+      seen.add(error.problem)
+      continue
+    }
+  }
+
+  expect seen.size == PinProblem.all.size
 }
