@@ -66,7 +66,7 @@ It fails, with a `PinError`, only if a pin can't stay where it was put. Otherwis
 | `crossings` | How many squares two words share. |
 | `score` | Compare two with `<`. More `words` wins, and `points` break a tie: two for each crossing, less one for each row and column that the words span. |
 
-For written words, `lettering.letters` makes capitals, keeps accents and drops spaces and punctuation. `lettering.draw` shows a grid as text.
+For written words, `lettering.letters` makes capitals, keeps accents and drops spaces, punctuation and invisible characters. `lettering.draw` shows a grid as text, with an escape for any control character.
 
 The search isn't exhaustive. If a word is left out, another seed, a larger budget or wider limits may place it.
 
@@ -100,7 +100,7 @@ core/rules.stet and core/pin_rules.stet define the terms of these claims.
 Where the proofs stop:
 - They're checked with Text and Int as the symbol type, and the comparison with a budget of 0 just with Text. The search is the same code for every type, and only sees numbers.
 - They take the claims of Stet's own libraries as given.
-- They set no limit on time or memory, and running out of memory isn't counted as a panic. `grid()` makes every square, so use `square` if pins are very far apart.
+- They set no limit on time or memory, and running out of memory isn't counted as a panic. `grid()` and `lettering.draw` make every square, so use `square` if a pin is very far from row 0 and column 0.
 - They don't say that a layout is good. Regrowth that changed nothing would meet them all.
 
 ## What's only tested
@@ -108,6 +108,7 @@ Where the proofs stop:
 - Which word and problem a `PinError` names.
 - That growth chooses good places, and that regrowth cuts the weaker words and makes a grid fuller, smaller and better crossed. Examples with a pin check that it places more words and gains points there too.
 - That each larger budget scores no lower than a smaller one, and that other seeds give other crosswords.
+- That a word which is too short or too long changes nothing for the others.
 - What `lettering` returns.
 
 A separate model also reads the returned grid, and checks the rules on it for generated words and pins. It looks for a left-out word's place by trying every position.
