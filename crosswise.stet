@@ -45,8 +45,11 @@ pub fn grow<S: Key + Owned + Copy>(
   claim never panics
   claim terminates
 
+  // Every rule below that speaks of the limits means these.
+  spec counted = crossword.as_counted(limits)
+
   // Pins are refused just when they break the rules by themselves.
-  claim succeeds == pin_rules.are_sound(pins, words, limits)
+  claim succeeds == pin_rules.are_sound(pins, words, counted)
   claim if pins.is_empty() { succeeds }
 
   // Every run of two or more adjacent symbols is exactly one entry, and every entry is such a run.
@@ -65,14 +68,14 @@ pub fn grow<S: Key + Owned + Copy>(
   // A word is only left out if the finished crossword has no place for it.
   claim if succeeds {
     every left in result.left_out {
-      not result.has_place_for(left.word, words, limits, not pins.is_empty())
+      not result.has_place_for(left.word, words, counted, not pins.is_empty())
     }
   }
 
   // A word that's left out is given the right reason.
   claim if succeeds {
     every left in result.left_out {
-      left.word < words.size and left.reason.is_right_for(words[left.word].size, limits)
+      left.word < words.size and left.reason.is_right_for(words[left.word].size, counted)
     }
   }
 

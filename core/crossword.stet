@@ -35,6 +35,8 @@ pub type Crossword<S: Owned + Copy> {
   pub readonly score: Score,
   squares: Map<Cell, Square<S>>,
 }
+  // No crossword is too large to draw.
+  claim @rows <= 1000 and @columns <= 1000
 
 // Returns none if the square is blank, or outside the grid.
 pub fn Crossword.square(self, row: Int, column: Int) -> read Square<S>? {

@@ -3,6 +3,11 @@
 
 part of crossword
 
+// A limit above 1,000 counts as 1,000.
+pub spec fn as_counted(limits: Limits) -> Limits {
+  Limits { rows: min(limits.rows, 1000), columns: min(limits.columns, 1000) }
+}
+
 // How often a word appears among the entries and the words that were left out.
 pub spec fn Crossword.times_listed(self, word: Int) -> Int {
   @entries.count(entry => entry.word == word) + @left_out.count(left => left.word == word)

@@ -1,8 +1,9 @@
 // No grid has more than 1,000 rows or 1,000 columns, whatever its limits.
 
-import crosswise { Crossword, Entry, LeftOut, Limits, Pin, PinError }
-import random
+import crosswise { Crossword, Direction, Entry, LeftOut, Limits, Pin, PinError }
+import random { Rng }
 import ../lettering
+import ./model { check_rules, counted, is_to_blame }
 
 const outside = PinError { word: 0, problem: :outside_limits }
 
@@ -80,4 +81,44 @@ test "a limit may be the largest Int" {
   limits = Limits { rows: most, columns: most }
   expect grown(["cat"], 1, [across(999, 997)], limits).rows == 1000
   expect grown(["cat"], 1, [across(999, 998)], limits) fails outside
+}
+
+fn limits_around_the_ceiling(edit rng: Rng) -> Limits {
+  sides: List<Size> = [999, 1000, 1001, 1 << 40, Limits {}.rows]
+  Limits { rows: sides[rng.below(sides.size)], columns: sides[rng.below(sides.size)] }
+}
+
+test "words around a pin near the last row or column keep the rules" {
+  var rng = random.new(each(0..4)), accepted = 0
+  for _ in 0..50 {
+    words = List.filled_by(6, _ => List.filled_by(rng.between(2, 5), _ => u8(rng.below(3))))
+    limits = limits_around_the_ceiling(edit rng)
+    (near, far) = (rng.below(4), rng.between(993, 1001))
+    (row, column) = if rng.chance(0.5) { (near, far) } else { (far, near) }
+    pins = [Pin { word: 0, row, column, direction: Direction.all[rng.below(2)] }]
+    puzzle = crosswise.grow(words, limits, edit rng, pins, budget: 3) catch error {
+      expect is_to_blame(error, pins, words, limits)
+      continue
+    }
+
+    check_rules(puzzle, words, limits, pins)
+    accepted += 1
+  }
+
+  expect 10 < accepted < 50
+}
+
+test "a chain of words that each fit stops at the ceiling" {
+  var rng = random.new(each(0..10))
+  limits = limits_around_the_ceiling(edit rng)
+
+  // Each word only shares its ends with its neighbors, so the chain is as long as they are.
+  words = List.filled_by(12, link => {
+    [2 * link] + List.filled(rng.between(300, 900), 2 * link + 1) + [2 * link + 2]
+  })
+
+  var same_rng = copy rng
+  puzzle = crosswise.grow(words, limits, edit rng, budget: 3)
+  expect puzzle.rows <= 1000 and puzzle.columns <= 1000 and puzzle.entries.size >= 2
+  expect puzzle.entries == crosswise.grow(words, counted(limits), edit same_rng, budget: 3).entries
 }

@@ -8,7 +8,15 @@ pub data Run { row: Int, column: Int, direction: Direction, symbols: List<u8> }
 
 pub fn spelled(texts: [Str]) -> List<List<u8>> { texts.map(text => copy text.bytes) }
 
-pub fn check_rules(puzzle: Crossword<u8>, words: [List<u8>], limits: Limits, pins: [Pin] = []) {
+// A limit above 1,000 counts as 1,000.
+pub fn counted(given: Limits) -> Limits {
+  Limits { rows: min(given.rows, 1000), columns: min(given.columns, 1000) }
+}
+
+pub fn check_rules(puzzle: Crossword<u8>, words: [List<u8>], given: Limits, pins: [Pin] = []) {
+  limits = counted(given)
+  expect puzzle.rows <= limits.rows and puzzle.columns <= limits.columns
+
   sheet = sheet_of(puzzle)
   entries = runs_of(puzzle.entries, words)
   expect is_exact(sheet, entries)
@@ -21,7 +29,6 @@ pub fn check_rules(puzzle: Crossword<u8>, words: [List<u8>], limits: Limits, pin
     puzzle.entries.map(entry => Int(entry.word)) + puzzle.left_out.map(left => Int(left.word))
   expect listed.sorted() == List.filled_by(words.size, index => Int(index))
 
-  expect puzzle.rows <= limits.rows and puzzle.columns <= limits.columns
   if pins.is_empty() { expect span(sheet) == (puzzle.rows, puzzle.columns) }
   for left in puzzle.left_out {
     expect not has_place(words[left.word], entries, limits, not pins.is_empty())
@@ -113,7 +120,7 @@ pub fn is_to_blame(error: PinError, pins: [Pin], words: [List<u8>], limits: Limi
     :no_such_word => false
     :pinned_twice => named.size > 1
     :too_short => run.symbols.size < 2
-    :outside_limits => not is_within(written([run]), limits, true)
+    :outside_limits => not is_within(written([run]), counted(limits), true)
     :overlap => others.any(other => other.direction == run.direction and meet(run, other))
     :mismatch => others.any(other => written([run, other]) != written([other, run]))
     :stray_run => readable_runs(written(all))
@@ -169,10 +176,12 @@ fn is_joined(entries: [Run], roots: [Run]) -> Bool {
 // Tries the word at every position near the entries.
 fn has_place(symbols: [u8], entries: List<Run>, limits: Limits, is_pinned: Bool = false) -> Bool {
   sheet = written(entries)
+  first_row = sheet.map((spot, _) => spot.0).min() else 0
+  first_column = sheet.map((spot, _) => spot.1).min() else 0
   last_row = sheet.map((spot, _) => spot.0).max() else 0
   last_column = sheet.map((spot, _) => spot.1).max() else 0
-  for row in -symbols.size..=last_row {
-    for column in -symbols.size..=last_column {
+  for row in first_row - symbols.size..=last_row {
+    for column in first_column - symbols.size..=last_column {
       for direction in Direction.all {
         added = Run { row, column, direction, symbols }
         if not entries.is_empty() and not spots(added).any(spot => sheet.has(spot)) { continue }
