@@ -5,7 +5,6 @@
 - **Is a word that's supplied twice one word or two?** Two here, since a family can have two Annas. A word is known by its position in the list, and each copy is placed once or left out.
 - **What is the score?** The spec doesn't define it. Here more placed words always wins, and crossings and compactness decide between layouts with equally many.
 - **Do long sequences have to be fast?** The search is built for words and names, and its time grows with the cube of their length. With the default budget, two sequences of 200 symbols from an alphabet of four take 15 s, and two of 400 take over two minutes. The alternatives are a budget that counts work in place of attempts, or a board that's indexed by row and column.
-- **Should a grid that's too large for memory be refused?** With no limits, a pin at column 2^50 is accepted and `square` works, but `grid()` and `lettering.draw` run out of memory, which stops the program. So set limits if the pins come from other people. The alternatives are a default limit, or letting those two fail.
 - **Does "any symbol type" include floats and Sets?** Not here, since a symbol has to be a Map's key. Comparing by `==` alone would admit them, but be slower, and a NaN would match nothing.
 - **Which language's capitals does `lettering.letters` make?** Unicode's default, so ß becomes SS, and Turkish i and ı both become I. The alternative is to take a language. A caller can pass capitals of their own.
 
@@ -14,13 +13,14 @@
 2. Every word crosses one that was there before it, apart from my pins, or the first word if I pinned none.
 3. None of my words is lost or used twice: each is placed once or listed as left out.
 4. Regrowth never lowers the score.
-5. The grid is never larger than my limits.
+5. The grid is never larger than my limits, and never larger than 1,000 by 1,000.
 6. A pinned word stays just where I put it. If it can't, I'm told why, and get no crossword.
 7. A word is only left out if the finished layout has no place for it.
 8. The score and the crossings that I'm told are those of the grid that I get.
-9. No words, limits or pins make the package stop my program, unless it runs out of memory.
+9. No words, limits or pins make the package stop my program. I can always get and draw the grid of a crossword that I was given.
 
 ## Other rules
+- Every rule that speaks of limits means them as they're counted, so 1,000 at most. A pin that reaches past them is outside the limits, a word of more than 1,000 symbols is too long, and a place that reaches past them is no place.
 - Pins are judged by themselves. Two that touch are refused even if an unpinned word could have covered the run that they make.
 - Of several bad pins, one is reported. When two pins clash, the error names only one of them.
 - A word never lies along another: CAT isn't hidden inside CATS.

@@ -49,7 +49,7 @@ demo/main.stet also prints an empty, numbered worksheet, and a crossword of numb
 | Argument | What it is |
 |-|-|
 | `words` | Lists of symbols, of any type that can be a Map's key. Pins and results name a word by its position in this list. |
-| `limits` | The most `rows` and `columns`. Leave either out for no limit. |
+| `limits` | The most `rows` and `columns`. Each counts as 1,000 if it's left out or above 1,000, so no grid is larger than 1,000 by 1,000. |
 | `rng` | The random numbers. The same seed and arguments give the same crossword. |
 | `pins` | Words that have to start at a given `row` and `column`, counted from 0. They may stand apart. |
 | `budget` | How many times to cut off some words and grow them again. With 0, the first layout stands. |
@@ -84,12 +84,12 @@ These times are from bench/main.stet, for words of 3 to 10 letters.
 Time can grow with the cube of a word's length, so lower the budget for long sequences. Twenty of 100 symbols each, from an alphabet of four, take 0.3 s with a budget of 0 and 20 s with 500.
 
 ## What's proved
-These are claims on `grow`, about the crossword that it returns, in your own symbols. They hold for any words, limits, pins, budget and random numbers.
+These are claims on `grow`, about the crossword that it returns, in your own symbols. They hold for any words, limits, pins, budget and random numbers, with a limit above 1,000 counted as 1,000.
 - Every run of two or more adjacent symbols, across or down, is exactly one entry. Every entry is such a run and spells its word, and there are no other symbols. `grid()` and `square` show the same symbols.
 - The entries can be put in an order in which each crosses an earlier one, apart from the pins, which come first, or the first word if there are none.
 - Every supplied word is either placed once or listed once as left out.
 - A word is left out only if the finished crossword has no place for it, and its reason is the right one. Another layout might still have had room.
-- Every entry lies inside `rows` and `columns`, which are within the limits. The grid is trimmed as described above.
+- Every entry lies inside `rows` and `columns`, which are within the limits and never above 1,000. The grid is trimmed as described above.
 - Each pin has an entry just where it was put. `grow` fails exactly when the pins break the rules by themselves, so never if there are none.
 - `crossings` and `score` are what you'd count on the grid.
 - The score is the one that regrowth kept, and is no lower than the first layout's. From the same random numbers, no budget scores lower than a budget of 0.
@@ -100,7 +100,7 @@ core/rules.stet and core/pin_rules.stet define the terms of these claims.
 Where the proofs stop:
 - They're checked with Text and Int as the symbol type, and the comparison with a budget of 0 just with Text. The search is the same code for every type, and only sees numbers.
 - They take the claims of Stet's own libraries as given.
-- They set no limit on time or memory, and running out of memory isn't counted as a panic. `grid()` and `lettering.draw` make every square, so use `square` if a pin is very far from row 0 and column 0.
+- They set no limit on time or memory, and running out of memory isn't counted as a panic. Memory grows with the size of the input, and a drawing with its widest symbol, since every square is padded to that width.
 - They don't say that a layout is good. Regrowth that changed nothing would meet them all.
 
 ## What's only tested
@@ -109,6 +109,7 @@ Where the proofs stop:
 - That growth chooses good places, and that regrowth cuts the weaker words and makes a grid fuller, smaller and better crossed. Examples with a pin check that it places more words and gains points there too.
 - That each larger budget scores no lower than a smaller one, and that other seeds give other crosswords.
 - That a word which is too short or too long changes nothing for the others.
+- That a limit which is left out is 1,000, and that the largest grid can be drawn.
 - What `lettering` returns.
 
 A separate model also reads the returned grid, and checks the rules on it for generated words and pins. It looks for a left-out word's place by trying every position.

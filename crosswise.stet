@@ -14,6 +14,8 @@ import ./core/pin
 import ./core/pin_rules
 import ./core/regrowth
 
+pub type Limit = layout.Limit
+
 pub const default_budget = 500
 
 pub type Crossword<S: Owned + Copy> = crossword.Crossword<S>
@@ -81,7 +83,7 @@ pub fn grow<S: Key + Owned + Copy>(
 
   // The grid is never larger than the limits, and every entry lies inside it.
   claim if succeeds {
-    result.rows <= limits.rows and result.columns <= limits.columns
+    result.rows <= counted.rows and result.columns <= counted.columns
   }
 
   claim if succeeds { result.is_inside_its_grid(words) }
@@ -111,14 +113,15 @@ pub fn grow<S: Key + Owned + Copy>(
     }
   }
 
+  capped = limits.capped()
   var queue = encoding.encode(words)
   spec coded = queue
   resolved = pins.map(wanted => resolve(wanted, queue))
-  proof pin_rules.sound_pins_start_a_layout(pins, resolved, words, coded, limits)
-  var grown = Layout.new(limits, resolved)
+  proof pin_rules.sound_pins_start_a_layout(pins, resolved, words, coded, capped)
+  var grown = Layout.new(capped, resolved)
 
   // A word that can never be placed would only mislead the search, and slow every regrowth.
-  queue.retain(word => fits_alone(word.symbols.size, limits))
+  queue.retain(word => fits_alone(word.symbols.size, capped))
   growth.sort_most_crossable_first(edit queue, edit rng)
   growth.attach_all(edit grown, queue, edit rng)
   spec tried = queue

@@ -6,14 +6,17 @@ import ./board {
 import ./geometry { Bounds, Cell, Place }
 import ./pin { PinError }
 
-const unlimited = 1 << 56
+// The most rows or columns of any grid, so that it can always be drawn.
+const ceiling = 1000
 const no_bounds = Bounds { top: 0, left: 0, bottom: 0, right: 0 }
 
 // A crossing is worth as much as making the grid this many rows or columns smaller.
 const points_per_crossing = 2
 
-// The most rows and columns that a grid may have. One that's left out is unlimited.
-pub data Limits { rows: Size = unlimited, columns: Size = unlimited }
+// The most rows and columns that a grid may have. One that's left out, or that's above 1,000,
+// counts as 1,000.
+pub data Limits { rows: Limit = ceiling, columns: Limit = ceiling }
+pub type Limit = Int where it >= 0
 
 // How good a layout is. The one with more `words` placed is always the greater, and `points` break
 // a tie: two for each crossing, less one for each row and each column that the words span.
@@ -30,7 +33,8 @@ pub type Layout {
   pub readonly crossings: Size,
   placed_indexes: Set<Size>,
 }
-  // Every symbol is inside the bounds, which are inside the limits.
+  // Every symbol is inside the bounds, which are inside the limits, which are under the ceiling.
+  claim @limits.are_capped()
   claim every cell: Cell {
     if @board.cells.has(cell) { @bounds is some(bounds) and bounds.contains(cell) }
   }
@@ -40,7 +44,7 @@ pub type Layout {
   claim if not @pins.is_empty() and @bounds is some(bounds) { @limits.enclose(bounds) }
   // It starts near the origin, so no word can grow past the edge of the sheet.
   claim if @bounds is some(bounds) {
-    bounds.top <= unlimited and bounds.left <= unlimited and bounds.bottom > 0 and bounds.right > 0
+    bounds.top <= 1 << 56 and bounds.left <= 1 << 56 and bounds.bottom > 0 and bounds.right > 0
   }
   claim every entry in @board.entries { entry.place.is_far_from_edge() }
   // The bounds are tight, and the crossings are those on the board.
@@ -63,6 +67,7 @@ pub type Layout {
   }
 
 pub fn Layout.new(limits: Limits, pins: [Placed] = []) -> Layout fails PinError {
+  proved require limits.are_capped()
   claim never panics
   claim succeeds == can_start(limits, pins)
   claim if succeeds {
@@ -167,6 +172,11 @@ pub fn Layout.try_add(edit self, entry: Placed) -> Bool {
   true
 }
 
+// Returns the limits that a layout keeps to.
+pub fn Limits.capped(self) -> Limits {
+  Limits { rows: min(@rows, ceiling), columns: min(@columns, ceiling) }
+}
+
 // Whether a word of this size could be placed, if it had the grid to itself.
 pub fn fits_alone(size: Size, limits: Limits) -> Bool {
   2 <= size <= max(limits.rows, limits.columns) and limits.rows > 0 and limits.columns > 0
@@ -214,6 +224,8 @@ pub spec fn Layout.times_placed(self, index: Int) -> Int {
   @board.entries.count(entry => entry.word.index == index)
 }
 
+spec fn Limits.are_capped(self) -> Bool { @rows <= ceiling and @columns <= ceiling }
+
 // Whether some entry touches each of the four sides.
 spec fn reach_each_side(entries: [Placed], bounds: Bounds) -> Bool {
   (any entry in entries { entry.place.row == bounds.top })
@@ -237,7 +249,7 @@ fn Limits.enclose(self, bounds: Bounds) -> Bool {
 }
 
 fn score_of(words: Size, crossings: Size, bounds: Bounds) -> Score {
-  proved require 0 <= bounds.rows() <= unlimited and 0 <= bounds.columns() <= unlimited
+  proved require 0 <= bounds.rows() <= ceiling and 0 <= bounds.columns() <= ceiling
 
   Score { words, points: points_per_crossing * crossings - bounds.rows() - bounds.columns() }
 }

@@ -62,9 +62,9 @@ test "a refusal names the word and the problem" {
     == "word 2 can't be pinned: it's already pinned"
 }
 
-test "pins that are far apart cost nothing for the space between them" {
+test "pins may be as far apart as the largest grid allows" {
   var rng = random.new(1)
-  far = 1 << 55
+  far = 997
   pins = [across(0, 0, 0), across(1, far, far)]
   puzzle = crosswise.grow(spelled(["CAT", "DOG", "GNU"]), Limits {}, edit rng, pins)
   expect puzzle.square(far + 2, far + 2)?.symbol == 'U'
