@@ -1,12 +1,7 @@
 # Notes
 
 ## Open questions
-- **Must pins touch each other?** The spec only says that each *added* word crosses the layout. So pins may stand apart, and the crossword may then have several islands.
-- **Is a word that's supplied twice one word or two?** Two here, since a family can have two Annas. A word is known by its position in the list, and each copy is placed once or left out.
-- **What is the score?** The spec doesn't define it. Here more placed words always wins, and crossings and compactness decide between layouts with equally many.
-- **Do long sequences have to be fast?** The search is built for words and names, and its time grows with the cube of their length. With the default budget, two sequences of 200 symbols from an alphabet of four take 15 s, and two of 400 take over two minutes. The alternatives are a budget that counts work in place of attempts, or a board that's indexed by row and column.
-- **Does "any symbol type" include floats and Sets?** Not here, since a symbol has to be a Map's key. Comparing by `==` alone would admit them, but be slower, and a NaN would match nothing.
-- **Which language's capitals does `lettering.letters` make?** Unicode's default, so ß becomes SS, and Turkish i and ı both become I. The alternative is to take a language. A caller can pass capitals of their own.
+None.
 
 ## Rules that must always hold
 1. Whatever I can read in the grid, two symbols or more, across or down, is exactly one entry, and every entry can be read there.
@@ -21,10 +16,15 @@
 
 ## Other rules
 - Every rule that speaks of limits means them as they're counted, so 1,000 at most. A pin that reaches past them is outside the limits, a word of more than 1,000 symbols is too long, and a place that reaches past them is no place.
+- Pins may stand apart, so a crossword may have several islands.
 - Pins are judged by themselves. Two that touch are refused even if an unpinned word could have covered the run that they make.
 - Of several bad pins, one is reported. When two pins clash, the error names only one of them.
+- A word that's supplied twice is two words, since a family can have two Annas. Each copy is placed once or left out.
 - A word never lies along another: CAT isn't hidden inside CATS.
-- Since more words always wins, a tight grid may leave out one long word to fit two short ones. Pin a word that has to be in.
+- The score puts the number of placed words first, so a tight grid may leave out one long word to fit two short ones. Pin a word that has to be in.
 - A word that's too short or too long changes nothing for the others.
+- Very long sequences needn't be fast.
+- A symbol has to be a Map's key, so it can't be a float or a Set.
+- `lettering.letters` makes Unicode's default capitals, so ß becomes SS, and Turkish i and ı both become I. A caller can pass capitals of their own.
 - `lettering.letters` drops invisible characters, even a selector that picks a variant of a kanji. An emoji stays as it was typed, so one with a selector doesn't cross one without.
 - `lettering.letters` goes by Unicode's categories, so # is punctuation and gets no square, while +, ´ and the ʻ of Hawaiʻi each get one.
