@@ -1,5 +1,6 @@
 import crosswise { Crossword, Direction, Limits, Pin, PinError, PinProblem }
 import random
+import tasks
 import ./model { check_rules, is_exact, is_to_blame, is_within, pinned_runs, spelled, written }
 
 const small = Limits { rows: 5, columns: 6 }
@@ -112,4 +113,12 @@ test "a refusal names a pin that really has the problem" {
   }
 
   expect seen.size == PinProblem.all.size
+}
+
+test "a long word that's pinned many times is refused without filling the memory" {
+  (words, pins) = ([List.filled(100_000, u8('A'))], List.filled(1000, across(0, 0, 0)))
+  expect tasks.isolated(limits: tasks.Limits { memory: 32 << 20 }, () => {
+    var rng = random.new(1)
+    crosswise.grow(words, Limits {}, edit rng, pins).rows
+  }) fails PinError { word: 0, problem: :outside_limits }
 }
