@@ -110,6 +110,7 @@ Where the proofs stop:
 - That each larger budget scores no lower than a smaller one, and that other seeds give other crosswords.
 - That a word which is too short or too long changes nothing for the others.
 - That a limit which is left out is 1,000, and that the largest grid can be drawn.
+- That `grow`'s memory grows in step with the number of symbols and pins.
 - What `lettering` returns.
 
 A separate model also reads the returned grid, and checks the rules on it for generated words and pins. It looks for a left-out word's place by trying every position.

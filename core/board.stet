@@ -8,8 +8,9 @@ import ./pin { PinError }
 // A number that stands for one of the caller's symbols.
 pub type Symbol = Size
 
-// `index` is the word's position in the caller's list.
-pub data Word { index: Size, symbols: List<Symbol> }
+// `index` is the word's position in the caller's list. Copies share their symbols, since any number
+// of pins may name one long word.
+pub data Word { index: Size, symbols: Frozen<List<Symbol>> }
 
 pub data Placed { word: Word, place: Place }
 

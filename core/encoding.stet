@@ -12,7 +12,7 @@ pub fn encode<S: Key + Owned + Copy>(words: [List<S>]) -> List<Word> {
       coded[i].index == i and is_coded(codes, words[i], coded[i].symbols)
     }
 
-    coded.push(Word { index, symbols: encode_word(edit codes, word) })
+    coded.push(Word { index, symbols: Frozen.of(encode_word(edit codes, word)) })
   }
 
   coded

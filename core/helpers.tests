@@ -3,7 +3,7 @@ import ./geometry { Coordinate, Place }
 import ./layout { Layout, Limits }
 
 pub fn word(text: Str, index: Size = 0) -> Word {
-  Word { index, symbols: text.bytes.map(byte => Size(byte)) }
+  Word { index, symbols: Frozen.of(text.bytes.map(byte => Size(byte))) }
 }
 
 pub fn words(texts: [Str]) -> List<Word> {
