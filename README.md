@@ -49,7 +49,7 @@ demo/main.stet also prints an empty, numbered worksheet, and a crossword of numb
 | Argument | What it is |
 |-|-|
 | `words` | Lists of symbols, of any type that can be a Map's key. Pins and results name a word by its position in this list. |
-| `limits` | The most `rows` and `columns`. Each counts as 1,000 if it's left out or above 1,000, so no grid is larger than 1,000 by 1,000. |
+| `limits` | The most `rows` and `columns`. Each counts as 1,000 if it's left out or above 1,000, so no grid is larger than 1,000 by 1,000. A `Limit` is any Int from 0 up, so check a typed number with `Limit.of`. |
 | `rng` | The random numbers. The same seed and arguments give the same crossword. |
 | `pins` | Words that have to start at a given `row` and `column`, counted from 0. They may stand apart. |
 | `budget` | How many times to cut off some words and grow them again. With 0, the first layout stands. |
@@ -113,4 +113,4 @@ Where the proofs stop:
 - That `grow`'s memory grows in step with the number of symbols and pins.
 - What `lettering` returns.
 
-A separate model also reads the returned grid, and checks the rules on it for generated words and pins. It looks for a left-out word's place by trying every position.
+A separate model also reads the returned grid, and checks the rules on it for generated words and pins. It looks for a left-out word's place by trying every position near the entries.
