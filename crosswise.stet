@@ -14,6 +14,8 @@ import ./core/pin
 import ./core/pin_rules
 import ./core/regrowth
 
+pub type MinusSize = layout.MinusSize
+
 pub type Limit = layout.Limit
 
 pub const default_budget = 500

@@ -8,9 +8,9 @@ import ./pin { PinError }
 // A number that stands for one of the caller's symbols.
 pub type Symbol = Size
 
-// `index` is the word's position in the caller's list. Copies share their symbols, since any number
-// of pins may name one long word.
-pub data Word { index: Size, symbols: Frozen<List<Symbol>> }
+// `index` is the word's position in the caller's list, with the spares counted on from its end.
+// Copies share their symbols, since any number of pins may name one long word.
+pub data Word { index: Size, symbols: Frozen<List<Symbol>>, is_spare: Bool = false }
 
 pub data Placed { word: Word, place: Place }
 

@@ -7,17 +7,14 @@ import ./board { Placed, Symbol, Word, meeting_is_crossing }
 import ./geometry { Cell, Direction, Place }
 import ./layout { Layout, Score }
 
+const lowest_score = Score { words: 0, minus_spares: -(1 << 56), points: Int.min_value() }
+
 // For each symbol, the places from which a new word could cross the layout at that symbol.
 type Anchors = Map<Symbol, List<Place>>
 
 // The best place that has been considered so far, out of `ties` that are equally good.
-type Choice {
-  jitter: Size,
-  place: Place? = none,
-  score: Score = Score { words: 0, points: 0 },
-  ties: Size = 0,
-}
-  claim if @place is none { @score.words == 0 }
+type Choice { jitter: Size, place: Place? = none, score: Score = lowest_score, ties: Size = 0 }
+  claim if @place is none { @score == lowest_score }
 
 // Puts first the words that others can cross at the most positions. Those are mostly the long ones,
 // but a long word that shares no symbol would be a dead end to start from.

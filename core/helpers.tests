@@ -18,6 +18,10 @@ pub fn down(text: Str, row: Coordinate, column: Coordinate, index: Size = 0) -> 
   Placed { word: word(text, index), place: Place { row, column, direction: :down } }
 }
 
+pub fn spare(entry: Placed) -> Placed {
+  Placed { ..entry, word: Word { ..entry.word, is_spare: true } }
+}
+
 // Adds the entries in order, and gives each word its position as its index.
 pub fn layout_of(entries: [Placed], limits: Limits = Limits {}) -> Layout {
   var built = Layout.new(limits)

@@ -18,10 +18,17 @@ const points_per_crossing = 2
 pub data Limits { rows: Limit = ceiling, columns: Limit = ceiling }
 pub type Limit = Int where it >= 0
 
-// How good a layout is. The one with more `words` placed is always the greater, and `points` break
-// a tie: two for each crossing, less one for each row and each column that the words span.
-pub data Score { words: Size, points: Int }
+// How good a layout is. The one with more of the caller's own `words` placed is always the greater,
+// then the one with fewer `spares()`, and `points` break a tie: two for each crossing, less one for
+// each row and each column that the entries span.
+//
+// `<` compares the fields in order, so the number of spares is kept with a minus sign.
+pub data Score { words: Size, minus_spares: MinusSize = 0, points: Int }
 pub Score is Ordered
+pub type MinusSize = Int where -(1 << 56) <= it <= 0
+
+// Returns how many spares are placed.
+pub fn Score.spares(self) -> Size { -@minus_spares }
 
 // With pins, the grid starts at row 0 and column 0. Without, it's wherever the words have grown.
 // `bounds` is none until there's a word.
@@ -31,6 +38,7 @@ pub type Layout {
   pub readonly pins: List<Placed>,
   pub readonly bounds: Bounds?,
   pub readonly crossings: Size,
+  pub readonly spare_count: Size,
   placed_indexes: Set<Size>,
 }
   // Every symbol is inside the bounds, which are inside the limits, which are under the ceiling.
@@ -47,13 +55,14 @@ pub type Layout {
     bounds.top <= 1 << 56 and bounds.left <= 1 << 56 and bounds.bottom > 0 and bounds.right > 0
   }
   claim every entry in @board.entries { entry.place.is_far_from_edge() }
-  // The bounds are tight, and the crossings are those on the board.
+  // The bounds are tight, and the crossings and the spares are those on the board.
   claim if @bounds is some(bounds) {
     reach_each_side(@board.entries, bounds)
   } else {
     @board.entries.is_empty()
   }
   claim @crossings == @board.crossings()
+  claim @spare_count == @board.entries.count(entry => entry.word.is_spare)
   // The pins could start another layout.
   claim can_start(@limits, @pins)
   // The pins come first, and every word after them, or after the first, crosses an earlier one.
@@ -103,7 +112,8 @@ pub fn Layout.new(limits: Limits, pins: [Placed] = []) -> Layout fails PinError 
   pinned = Board.new(pins)
   proof each_crossing_saves_a_cell(pinned)
   crossings = pins.sum(pin => pin.word.symbols.size) - pinned.cells.size
-  Layout { board: pinned, limits, pins, bounds, crossings, placed_indexes }
+  spare_count = pins.count(pin => pin.word.is_spare)
+  Layout { board: pinned, limits, pins, bounds, crossings, spare_count, placed_indexes }
 }
 
 pub fn Layout.has(self, index: Size) -> Bool { @placed_indexes.has(index) }
@@ -123,21 +133,26 @@ pub fn Layout.frame(self) -> Bounds {
 }
 
 pub fn Layout.score(self) -> Score {
-  score_of(@board.entries.size, @crossings, @bounds else no_bounds)
+  score_of(@board.entries.size, @spare_count, @crossings, @bounds else no_bounds)
 }
 
 // Returns the score that adding the word there would give, or none if it can't go there.
 pub fn Layout.score_with(self, word: Word, place: Place) -> Score? {
   claim (result is not none) == @accepts(word, place)
   claim if result is some(score) {
-    score.words == @board.entries.size + 1 and score.points <= 1 << 60
+    score.words + score.spares() == @board.entries.size + 1 and score.points <= 1 << 60
   }
 
   bounds = @bounds_with(word, place)
   if not @has_room_for(bounds) { return none }
   crossings = try @board.crossings_at(word, place)
   if crossings == 0 and not @board.entries.is_empty() { return none }
-  score_of(@board.entries.size + 1, @crossings + crossings, bounds)
+  score_of(
+    @board.entries.size + 1,
+    @spare_count + Int(word.is_spare),
+    @crossings + crossings,
+    bounds,
+  )
 }
 
 // Adds the entry if its word is new and can go there, and returns whether it did.
@@ -169,6 +184,7 @@ pub fn Layout.try_add(edit self, entry: Placed) -> Bool {
   proof each_crossing_saves_a_cell(@board)
   @placed_indexes.add(entry.word.index)
   @crossings += cells_if_apart - @board.cells.size
+  @spare_count += Int(entry.word.is_spare)
   true
 }
 
@@ -248,8 +264,10 @@ fn Limits.enclose(self, bounds: Bounds) -> Bool {
   bounds.top >= 0 and bounds.left >= 0 and bounds.bottom <= @rows and bounds.right <= @columns
 }
 
-fn score_of(words: Size, crossings: Size, bounds: Bounds) -> Score {
+fn score_of(entries: Size, spares: Size, crossings: Size, bounds: Bounds) -> Score {
+  proved require spares <= entries
   proved require 0 <= bounds.rows() <= ceiling and 0 <= bounds.columns() <= ceiling
 
-  Score { words, points: points_per_crossing * crossings - bounds.rows() - bounds.columns() }
+  points = points_per_crossing * crossings - bounds.rows() - bounds.columns()
+  Score { words: entries - spares, minus_spares: -spares, points }
 }

@@ -1,4 +1,4 @@
-import ./helpers { across, down, layout_of }
+import ./helpers { across, down, layout_of, spare }
 
 test "only the first word may cross nothing" {
   var layout = Layout.new(Limits {})
@@ -30,4 +30,18 @@ test "the score counts words, crossings, rows and columns" {
   expect layout_of([]).score() == Score { words: 0, points: 0 }
 }
 
+test "a spare is counted apart from the words, but its crossings and its size earn points" {
+  var layout = layout_of([across("CAT", 0, 0)])
+  toad = spare(down("TOAD", 0, 2, index: 1))
+  promised = layout.score_with(toad.word, toad.place)
+  expect layout.try_add(toad) and layout.score() == promised
+  expect layout.try_add(across("DOG", 3, 2, index: 2))
+  score = layout.score()
+  expect (score.words, score.spares(), score.points) == (2, 1, 2 * 2 - 4 - 5)
+}
+
 expect Score { words: 3, points: -99 } > Score { words: 2, points: 99 }
+expect Score { words: 3, minus_spares: -9, points: -99 } > Score { words: 2, points: 99 }
+
+expect Score { words: 3, minus_spares: -1, points: -99 }
+  > Score { words: 3, minus_spares: -2, points: 99 }
