@@ -1,5 +1,7 @@
 // A board that only grows by crossing itself, stays inside its limits and keeps its score.
 
+part needing
+
 import ./board {
   Board, Placed, Word, each_crossing_saves_a_cell, fits, make_a_board, meeting_is_crossing, meets,
 }

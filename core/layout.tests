@@ -45,3 +45,37 @@ expect Score { words: 3, minus_spares: -9, points: -99 } > Score { words: 2, poi
 
 expect Score { words: 3, minus_spares: -1, points: -99 }
   > Score { words: 3, minus_spares: -2, points: 99 }
+
+fn left_by_a_spare(layout: Layout) -> List<Size>? {
+  layout.less_a_spare().map(rest => rest.board.entries.map(entry => entry.word.index))
+}
+
+test "a spare is needed while an entry hangs on it" {
+  (cat, toad) = (across("CAT", 0, 0), spare(down("TOAD", 0, 2)))
+  expect left_by_a_spare(layout_of([cat, toad, across("DOG", 3, 2)])) is none
+  expect left_by_a_spare(layout_of([cat, toad])) == [0]
+  expect left_by_a_spare(layout_of([toad, cat])) == [1]
+  expect left_by_a_spare(layout_of([toad])) == []
+}
+
+test "a spare isn't needed once a later word holds its branch" {
+  ring = [across("CAT", 0, 0), spare(down("COD", 0, 0)), across("DOG", 2, 0), down("TUG", 0, 2)]
+  expect left_by_a_spare(layout_of(ring)) == [0, 3, 2]
+  expect layout_of(ring).less_a_spare()?.score() == Score { words: 3, points: 2 * 2 - 3 - 3 }
+}
+
+test "a spare isn't needed just to join two pins" {
+  pins = [across("CAT", 1, 1, index: 0), across("DOG", 4, 3, index: 1)]
+  var layout = Layout.new(Limits {}, pins)
+  expect layout.try_add(spare(down("TOAD", 1, 3, index: 2)))
+  rest = layout.less_a_spare() else panic("TOAD stayed")
+  expect rest.board.entries == pins and rest.pins == pins
+}
+
+test "a spare is needed if two words touch inside it, though neither hangs on it" {
+  var layout = Layout.new(Limits {}, [down("COD", 0, 0, index: 0), down("LOG", 1, 4, index: 1)])
+  expect layout.try_add(across("CAT", 0, 0, index: 2))
+  expect layout.try_add(spare(down("TO", 0, 2, index: 3)))
+  expect layout.try_add(across("OWL", 1, 2, index: 4))
+  expect left_by_a_spare(layout) is none
+}
