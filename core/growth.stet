@@ -1,6 +1,6 @@
 // Chooses where each word goes. This only proposes places, and the Layout enforces the rules.
 
-part anchoring
+part anchoring, linking
 
 import random { Rng }
 import ./board { Placed, Symbol, Word, meeting_is_crossing }
@@ -44,13 +44,7 @@ pub fn attach_all(edit layout: Layout, words: [Word], edit rng: Rng, jitter: Siz
   claim never panics
   claim layout.limits == old layout.limits and layout.pins == old layout.pins
 
-  var anchors = Anchors()
-  for at, entry in layout.board.entries {
-    invariant every done in layout.board.entries[..at] { is_anchored(anchors, done) }
-    invariant are_on(anchors, layout)
-
-    add_anchors(edit anchors, entry)
-  }
+  var anchors = anchors_of(layout)
 
   // Each round but the last places a word, so there are enough of them.
   for round in 0..words.size {
@@ -81,6 +75,21 @@ pub fn attach_all(edit layout: Layout, words: [Word], edit rng: Rng, jitter: Siz
 
     if layout.board.entries.size == placed_before { break }
   }
+}
+
+fn anchors_of(layout: Layout) -> Anchors {
+  claim every entry in layout.board.entries { is_anchored(result, entry) }
+  claim are_on(result, layout)
+
+  var anchors = Anchors()
+  for at, entry in layout.board.entries {
+    invariant every done in layout.board.entries[..at] { is_anchored(anchors, done) }
+    invariant are_on(anchors, layout)
+
+    add_anchors(edit anchors, entry)
+  }
+
+  anchors
 }
 
 fn add_anchors(edit anchors: Anchors, entry: Placed) {

@@ -1,5 +1,5 @@
 import random
-import ./helpers { across, down, layout_of, word, words }
+import ./helpers { across, down, layout_of, spare, spares, word, words }
 import ./layout { Limits }
 
 fn attached(start: Layout, list: [Word], seed: Int) -> Layout {
@@ -32,4 +32,31 @@ test "a long word that shares nothing goes last" (seed: Int) {
   var list = words(["ZZZZZZZZ", "AX", "ABC", "BCY"]), rng = random.new(seed)
   sort_most_crossable_first(edit list, edit rng)
   expect list.map(sorted => sorted.index) == [2, 3, 1, 0]
+}
+
+fn linked(start: List<Placed>, texts: [Str], spare_texts: [Str], seed: Int) -> List<Size> {
+  var layout = layout_of(start), rng = random.new(seed)
+  link_all(edit layout, words(texts), spares(spare_texts), edit rng)
+  layout.board.entries.map(entry => entry.word.index)
+}
+
+test "a spare is only added to let a word in" (seed: Int) {
+  expect linked([], ["CAT", "DOG"], ["ACT", "TOAD", "GUM"], seed) == [0, 101, 1]
+  expect linked([], ["CAT", "TAP"], ["ACT", "TOAD"], seed) == [0, 1]
+  expect linked([], ["CAT", "FUN"], ["ACT", "TOAD"], seed) == [0]
+  expect linked([], [], ["ACT", "TOAD"], seed) == []
+}
+
+test "a word may cross a spare right beside the entry that holds it" (seed: Int) {
+  expect linked([], ["CAT", "OWL"], ["TO"], seed) == [0, 100, 1]
+}
+
+test "one spare links several words, and a linked word can hold the next spare" (seed: Int) {
+  expect linked([], ["AB", "CD", "EF"], ["AXCXE"], seed) == [0, 100, 1, 2]
+  expect linked([], ["AB", "CXD", "EF"], ["DYE", "BYC"], seed) == [0, 101, 1, 100, 2]
+}
+
+test "taking out a spare makes room for a word" (seed: Int) {
+  start = [across("CAT", 0, 0), spare(down("ASK", 0, 1))]
+  expect linked(start, ["CAT", "XYZ", "TOP"], [], seed) == [0, 2]
 }

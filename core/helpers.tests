@@ -10,6 +10,11 @@ pub fn words(texts: [Str]) -> List<Word> {
   List.filled_by(texts.size, index => word(texts[index], index))
 }
 
+// These are counted from 100, to keep them apart from the words.
+pub fn spares(texts: [Str]) -> List<Word> {
+  words(texts).map(plain => Word { ..plain, index: 100 + plain.index, is_spare: true })
+}
+
 pub fn across(text: Str, row: Coordinate, column: Coordinate, index: Size = 0) -> Placed {
   Placed { word: word(text, index), place: Place { row, column, direction: :across } }
 }

@@ -252,12 +252,12 @@ spec fn reach_each_side(entries: [Placed], bounds: Bounds) -> Bool {
     and (any entry in entries { entry.last_cell().column == bounds.right - 1 })
 }
 
-fn Layout.bounds_with(self, word: Word, place: Place) -> Bounds {
+pub fn Layout.bounds_with(self, word: Word, place: Place) -> Bounds {
   added = place.bounds(word.symbols.size)
   added.union(@bounds else added)
 }
 
-fn Layout.has_room_for(self, bounds: Bounds) -> Bool {
+pub fn Layout.has_room_for(self, bounds: Bounds) -> Bool {
   if not @pins.is_empty() { return @limits.enclose(bounds) }
   bounds.rows() <= @limits.rows and bounds.columns() <= @limits.columns
 }

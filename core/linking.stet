@@ -1,0 +1,109 @@
+// Gets words in that have nowhere to go, by adding spares for them to cross.
+
+part of growth
+
+// One of the symbols of a word that's left out.
+data Hook { word: Word, offset: Size }
+
+type Hooks = Map<Symbol, List<Hook>>
+
+// Attaches the words that aren't placed yet, with a spare wherever that lets one in. It ends when
+// no spare would let in another word, and none can be taken out.
+pub fn link_all(
+  edit layout: Layout,
+  words: [Word],
+  spares: [Word],
+  edit rng: Rng,
+  jitter: Size = 0,
+) {
+  // A later word can make a spare needless, and taking that out can make room for another link.
+  loop {
+    attach_all(edit layout, words, edit rng, jitter)
+    layout =
+      with_a_link(layout, words, spares, jitter, edit rng) else layout.less_a_spare() else break
+  }
+}
+
+// Returns the layout with one more word and the spare that it hangs on, or none if no spare lets a
+// word in. Of the spares that do, it takes the one that scores best, give or take `jitter`.
+fn with_a_link(
+  layout: Layout,
+  words: [Word],
+  spares: [Word],
+  jitter: Size,
+  edit rng: Rng,
+) -> Layout? {
+  hooks = hooks_of(layout, words)
+  if hooks.is_empty() { return none }
+
+  anchors = anchors_of(layout)
+  var best: Layout? = none, best_points = Int.min_value()
+  for spare in spares {
+    if layout.has(spare.index) or not spare.symbols.any(symbol => hooks.has(symbol)) { continue }
+    for offset, symbol in spare.symbols {
+      matching = anchors.get(symbol) else continue
+      for anchor in matching {
+        place = anchor.moved(-offset)
+        score = layout.score_with(spare, place) else continue
+        points = score.points + rng.between(0, jitter)
+        if points > best_points
+            and linked_by(Placed { word: spare, place }, layout, hooks) is some(linked) {
+          best = linked
+          best_points = points
+        }
+      }
+    }
+  }
+
+  best
+}
+
+fn hooks_of(layout: Layout, words: [Word]) -> Hooks {
+  var hooks = Hooks()
+  for word in words {
+    if layout.has(word.index) { continue }
+    for offset, symbol in word.symbols {
+      hooks.get_or_insert(symbol, []).push(Hook { word, offset })
+    }
+  }
+
+  hooks
+}
+
+// Returns the layout with this spare and a word that crosses it, or none if no word can.
+// A spare only takes places away from a word that doesn't cross it at a new square.
+fn linked_by(spare: Placed, layout: Layout, hooks: Hooks) -> Layout? {
+  for along, symbol in spare.word.symbols {
+    matching = hooks.get(symbol) else continue
+    if layout.board.cells.has(spare.place.cell(along)) { continue }
+    for hook in matching {
+      place = spare.place.moved(along).turned().moved(-hook.offset)
+      if not might_hang(hook, place, layout) { continue }
+
+      var linked = layout
+      if linked.try_add(spare) and linked.try_add(Placed { word: hook.word, place }) {
+        return linked
+      }
+    }
+  }
+
+  none
+}
+
+// Whether the word is clear of the layout there, apart from the square where a spare would cross
+// it. This only saves copying the layout to try a hopeless place.
+fn might_hang(hook: Hook, place: Place, layout: Layout) -> Bool {
+  cells = layout.board.cells
+  if not layout.has_room_for(layout.bounds_with(hook.word, place)) { return false }
+  if cells.has(place.cell(-1)) or cells.has(place.cell(hook.word.symbols.size)) { return false }
+  for offset, symbol in hook.word.symbols {
+    if cells.get(place.cell(offset)) is some(found) {
+      if found != symbol { return false }
+    } else if offset != hook.offset {
+      (one, other) = place.flanks(offset)
+      if cells.has(one) or cells.has(other) { return false }
+    }
+  }
+
+  true
+}
