@@ -32,8 +32,12 @@ pub type Reason = crossword.Reason
 pub type Score = layout.Score
 pub type Square<S: Owned> = crossword.Square<S>
 
+// Only `grow`'s claims use this.
+pub type Lists<S> = crossword.Lists<S>
+
 // Grows a crossword from the words. A symbol can be of any type that a Map takes as its key.
 // `budget` is how many times to try cutting off weak branches and growing them again.
+// `spares` are other words, which are only placed where they're needed to link one of `words` in.
 //
 // The same arguments, with `rng` in the same state, give the same crossword, and a larger budget
 // never gives a lower score. It fails only if a pin can't stay where it was put.
@@ -43,6 +47,7 @@ pub fn grow<S: Key + Owned + Copy>(
   edit rng: Rng,
   pins: [Pin] = [],
   budget: Size = default_budget,
+  spares: [List<S>] = [],
 ) -> Crossword<S> fails PinError {
   // This isn't a `must not panic` line, since each importer would then have to prove it again for
   // its own symbols, and its release would fail if it couldn't.
@@ -51,6 +56,7 @@ pub fn grow<S: Key + Owned + Copy>(
 
   // Every rule below that speaks of the limits means these.
   spec counted = crossword.as_counted(limits)
+  spec lists = crossword.Lists { words, spares }
 
   // Pins are refused just when they break the rules by themselves.
   claim succeeds == pin_rules.are_sound(pins, words, counted)
@@ -58,21 +64,27 @@ pub fn grow<S: Key + Owned + Copy>(
 
   // Every run of two or more adjacent symbols is exactly one entry, and every entry is such a run.
   claim if succeeds {
-    result.has_one_entry_per_run() and result.spells_its_entries(words)
+    result.has_one_entry_per_run() and result.spells_its_entries(lists)
   }
 
   // Every word crosses one that was there before it, apart from the pins, or else the first word.
-  claim if succeeds { result.grows_from(pins, words) }
+  claim if succeeds { result.grows_from(pins, lists) }
 
   // Every word is either placed once or listed once as left out.
   claim if succeeds {
     every word in 0..words.size { result.times_listed(word) == 1 }
   }
 
+  // Every spare is either placed once or listed once as unused.
+  claim if succeeds {
+    (every spare in 0..spares.size { result.times_spare_listed(spare) == 1 })
+      and every spare in result.unused_spares { spare < spares.size }
+  }
+
   // A word is only left out if the finished crossword has no place for it.
   claim if succeeds {
     every left in result.left_out {
-      not result.has_place_for(left.word, words, counted, not pins.is_empty())
+      not result.has_place_for(left.word, lists, counted, not pins.is_empty())
     }
   }
 
@@ -88,12 +100,12 @@ pub fn grow<S: Key + Owned + Copy>(
     result.rows <= counted.rows and result.columns <= counted.columns
   }
 
-  claim if succeeds { result.is_inside_its_grid(words) }
+  claim if succeeds { result.is_inside_its_grid(lists) }
 
   // The size, the crossings and the score are those of the grid.
   claim if succeeds { result.is_trimmed(not pins.is_empty()) }
   claim if succeeds {
-    result.counts_its_crossings(words) and result.earns_its_score()
+    result.counts_its_crossings(lists) and result.earns_its_score()
   }
 
   // The score is the one that regrowth kept, which is no lower than the first layout's.
@@ -107,7 +119,8 @@ pub fn grow<S: Key + Owned + Copy>(
   claim if succeeds {
     every wanted in pins {
       any entry in result.entries {
-        entry.word == wanted.word
+        not entry.is_spare
+          and entry.word == wanted.word
           and entry.row == wanted.row
           and entry.column == wanted.column
           and entry.direction == wanted.direction
@@ -116,7 +129,8 @@ pub fn grow<S: Key + Owned + Copy>(
   }
 
   capped = limits.capped()
-  var queue = encoding.encode(words)
+  (own, offered) = encoding.encode(words, spares)
+  var queue = own
   spec coded = queue
   resolved = pins.map(wanted => resolve(wanted, queue))
   proof pin_rules.sound_pins_start_a_layout(pins, resolved, words, coded, capped)
@@ -127,9 +141,11 @@ pub fn grow<S: Key + Owned + Copy>(
   growth.sort_most_crossable_first(edit queue, edit rng)
   growth.attach_all(edit grown, queue, edit rng)
   spec tried = queue
-  best = regrowth.improved(grown, queue, budget, edit rng)
+  usable = growth.usable_spares(offered, queue, capped)
+  var best = regrowth.improved(grown, queue, budget, edit rng)
+  if not usable.is_empty() { growth.link_all(edit best, queue, usable, edit rng) }
   proof layout.misfits_have_no_place(best, tried, coded)
-  crossword.finish(best, words, proof_only(coded))
+  crossword.finish(best, words, spares, proof_only(coded + offered))
 }
 
 fn resolve(wanted: Pin, words: [Word]) -> Placed fails PinError {

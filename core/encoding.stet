@@ -2,17 +2,48 @@
 
 import ./board { Symbol, Word }
 
-pub fn encode<S: Key + Owned + Copy>(words: [List<S>]) -> List<Word> {
-  claim encodes(result, words)
+// Returns the words, and the spares.
+pub fn encode<S: Key + Owned + Copy>(
+  words: [List<S>],
+  spares: [List<S>],
+) -> (List<Word>, List<Word>) {
+  claim encodes(result.0, words) and encodes(result.0 + result.1, words + spares)
+  claim (every word in result.0 { not word.is_spare })
+    and every spare in result.1 { spare.is_spare }
 
-  var codes = Map<S, Symbol>(), coded = List<Word>()
-  for index, word in words {
-    invariant coded.size == index and are_distinct(codes)
-    invariant every i in 0..index {
-      coded[i].index == i and is_coded(codes, words[i], coded[i].symbols)
+  var codes = Map<S, Symbol>()
+  own = encode_list(edit codes, words, start: 0, is_spare: false)
+  (own, encode_list(edit codes, spares, start: words.size, is_spare: true))
+}
+
+fn encode_list<S: Key + Owned + Copy>(
+  edit codes: Map<S, Symbol>,
+  words: [List<S>],
+  start: Size,
+  is_spare: Bool,
+) -> List<Word> {
+  claim result.size == words.size and every i, word in result {
+    word.index == start + i
+      and word.is_spare == is_spare
+      and is_coded(codes, words[i], word.symbols)
+  }
+
+  claim if are_distinct(old codes) { are_distinct(codes) }
+  claim every symbol, code in old codes { codes.get(symbol) == code }
+
+  var coded = List<Word>()
+  for at, word in words {
+    invariant coded.size == at and every i, done in coded {
+      done.index == start + i
+        and done.is_spare == is_spare
+        and is_coded(codes, words[i], done.symbols)
     }
 
-    coded.push(Word { index, symbols: Frozen.of(encode_word(edit codes, word)) })
+    coded.push(Word {
+      index: start + at,
+      symbols: Frozen.of(encode_word(edit codes, word)),
+      is_spare,
+    })
   }
 
   coded

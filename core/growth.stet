@@ -5,7 +5,7 @@ part anchoring, linking
 import random { Rng }
 import ./board { Placed, Symbol, Word, meeting_is_crossing }
 import ./geometry { Cell, Direction, Place }
-import ./layout { Layout, Score }
+import ./layout { Layout, Limits, Score, fits_alone }
 
 const lowest_score = Score { words: 0, minus_spares: -(1 << 56), points: Int.min_value() }
 

@@ -7,6 +7,20 @@ data Hook { word: Word, offset: Size }
 
 type Hooks = Map<Symbol, List<Hook>>
 
+// Returns the spares that could be placed, and that repeat neither a word nor an earlier spare.
+pub fn usable_spares(spares: [Word], words: [Word], limits: Limits) -> List<Word> {
+  if spares.is_empty() { return [] }
+  var seen = Set.of(words.map(word => word.symbols)), usable = List<Word>()
+  for spare in spares {
+    if fits_alone(spare.symbols.size, limits) and not seen.has(spare.symbols) {
+      seen.add(spare.symbols)
+      usable.push(spare)
+    }
+  }
+
+  usable
+}
+
 // Attaches the words that aren't placed yet, with a spare wherever that lets one in. It ends when
 // no spare would let in another word, and none can be taken out.
 pub fn link_all(

@@ -3,6 +3,19 @@
 
 part of crossword
 
+// The caller's own words, and the spares.
+pub spec data Lists<S: Owned> { words: List<List<S>>, spares: List<List<S>> }
+
+spec fn Lists.has(self, entry: Entry) -> Bool {
+  entry.word < if entry.is_spare { @spares.size } else { @words.size }
+}
+
+spec fn Lists.symbols_of(self, entry: Entry) -> List<S> {
+  require @has(entry)
+
+  if entry.is_spare { @spares[entry.word] } else { @words[entry.word] }
+}
+
 // A limit above 1,000 counts as 1,000.
 pub spec fn as_counted(limits: Limits) -> Limits {
   Limits { rows: min(limits.rows, 1000), columns: min(limits.columns, 1000) }
@@ -10,7 +23,14 @@ pub spec fn as_counted(limits: Limits) -> Limits {
 
 // How often a word appears among the entries and the words that were left out.
 pub spec fn Crossword.times_listed(self, word: Int) -> Int {
-  @entries.count(entry => entry.word == word) + @left_out.count(left => left.word == word)
+  @entries.count(entry => not entry.is_spare and entry.word == word)
+    + @left_out.count(left => left.word == word)
+}
+
+// How often a spare appears among the entries and the unused spares.
+pub spec fn Crossword.times_spare_listed(self, spare: Int) -> Int {
+  @entries.count(entry => entry.is_spare and entry.word == spare)
+    + @unused_spares.count(unused => unused == spare)
 }
 
 // Whether this is the reason to give for leaving out a word of this size.
@@ -25,13 +45,13 @@ pub spec fn Reason.is_right_for(self, size: Int, limits: Limits) -> Bool {
 }
 
 // Whether each entry is a whole run that spells its word, and there are no other symbols.
-pub spec fn Crossword.spells_its_entries<S: Key + Owned + Copy>(self, words: [List<S>]) -> Bool {
+pub spec fn Crossword.spells_its_entries<S: Key + Owned + Copy>(self, lists: Lists<S>) -> Bool {
   (every entry in @entries {
-    entry.word < words.size and @spells(entry.place(), words[entry.word])
+    lists.has(entry) and @spells(entry.place(), lists.symbols_of(entry))
   })
     and every cell: Cell {
       if @is_filled(cell) {
-        any entry in @entries { entry.covers(cell, words) }
+        any entry in @entries { entry.covers(cell, lists) }
       }
     }
 }
@@ -44,9 +64,9 @@ pub spec fn Crossword.has_one_entry_per_run(self) -> Bool {
 }
 
 // Whether every entry, and every filled square, is within the rows and columns.
-pub spec fn Crossword.is_inside_its_grid(self, words: [List<S>]) -> Bool {
+pub spec fn Crossword.is_inside_its_grid(self, lists: Lists<S>) -> Bool {
   every cell: Cell {
-    if @is_filled(cell) or (any entry in @entries { entry.covers(cell, words) }) {
+    if @is_filled(cell) or (any entry in @entries { entry.covers(cell, lists) }) {
       0 <= cell.row < @rows and 0 <= cell.column < @columns
     }
   }
@@ -54,47 +74,52 @@ pub spec fn Crossword.is_inside_its_grid(self, words: [List<S>]) -> Bool {
 
 // Whether the entries can be put in an order that starts with the pins, and in which each one after
 // those, or after the first, crosses an earlier one.
-pub spec fn Crossword.grows_from(self, pins: [Pin], words: [List<S>]) -> Bool {
-  any order: List<Entry> { @grows_in(order, pins, words) }
+pub spec fn Crossword.grows_from(self, pins: [Pin], lists: Lists<S>) -> Bool {
+  any order: List<Entry> { @grows_in(order, pins, lists) }
 }
 
-spec fn Crossword.grows_in(self, order: [Entry], pins: [Pin], words: [List<S>]) -> Bool {
+spec fn Crossword.grows_in(self, order: [Entry], pins: [Pin], lists: Lists<S>) -> Bool {
   order.size == @entries.size
     and (every entry in @entries { order.has(entry) })
     and (every entry in order { @entries.has(entry) })
     and pins.size <= order.size
     and (every i, pin in pins { order[i].is_at(pin) })
     and every j in max(pins.size, 1)..order.size {
-      any i in 0..j { order[j].crosses(order[i], words) }
+      any i in 0..j { order[j].crosses(order[i], lists) }
     }
 }
 
 spec fn Entry.is_at(self, pin: Pin) -> Bool {
-  @word == pin.word and @row == pin.row and @column == pin.column and @direction == pin.direction
+  not @is_spare
+    and @word == pin.word
+    and @row == pin.row
+    and @column == pin.column
+    and @direction == pin.direction
 }
 
-spec fn Entry.crosses<S: Owned>(self, other: Entry, words: [List<S>]) -> Bool {
+spec fn Entry.crosses<S: Owned>(self, other: Entry, lists: Lists<S>) -> Bool {
   @direction != other.direction
-    and any cell: Cell { @covers(cell, words) and other.covers(cell, words) }
+    and any cell: Cell { @covers(cell, lists) and other.covers(cell, lists) }
 }
 
 // Whether the word could be added to the crossword as it stands.
 pub spec fn Crossword.has_place_for<S: Key + Owned + Copy>(
   self,
   word: Int,
-  words: [List<S>],
+  lists: Lists<S>,
   limits: Limits,
   is_pinned: Bool,
 ) -> Bool {
-  0 <= word < words.size
-    and any place: Place { @could_add(words[word], place, words, limits, is_pinned) }
+  0 <= word < lists.words.size and any place: Place {
+    @could_add(lists.words[word], place, lists, limits, is_pinned)
+  }
 }
 
 spec fn Crossword.could_add<S: Key + Owned + Copy>(
   self,
   word: List<S>,
   place: Place,
-  words: [List<S>],
+  lists: Lists<S>,
   limits: Limits,
   is_pinned: Bool,
 ) -> Bool {
@@ -103,7 +128,7 @@ spec fn Crossword.could_add<S: Key + Owned + Copy>(
     and not @is_filled(place.cell(-1))
     and not @is_filled(place.cell(word.size))
     and (every offset in 0..word.size {
-      @could_write(word[offset], place.cell(offset), place.direction, words)
+      @could_write(word[offset], place.cell(offset), place.direction, lists)
     })
     and (@entries.is_empty() or any offset in 0..word.size { @is_filled(place.cell(offset)) })
 }
@@ -128,11 +153,11 @@ spec fn Crossword.could_write<S: Key + Owned + Copy>(
   symbol: S,
   cell: Cell,
   direction: Direction,
-  words: [List<S>],
+  lists: Lists<S>,
 ) -> Bool {
   if @symbol_at(cell) is some(found) {
     found == symbol and every entry in @entries {
-      if entry.covers(cell, words) { entry.direction != direction }
+      if entry.covers(cell, lists) { entry.direction != direction }
     }
   } else {
     every side: Cell {
@@ -145,22 +170,24 @@ spec fn Crossword.could_write<S: Key + Owned + Copy>(
 }
 
 // Whether `crossings` is the number of squares that an across and a down entry share.
-pub spec fn Crossword.counts_its_crossings(self, words: [List<S>]) -> Bool {
-  @crossings == @squares.keys().count(cell => @is_crossing(cell, words))
+pub spec fn Crossword.counts_its_crossings(self, lists: Lists<S>) -> Bool {
+  @crossings == @squares.keys().count(cell => @is_crossing(cell, lists))
 }
 
-spec fn Crossword.is_crossing(self, cell: Cell, words: [List<S>]) -> Bool {
-  (any entry in @entries { entry.direction is :across and entry.covers(cell, words) })
-    and any entry in @entries { entry.direction is :down and entry.covers(cell, words) }
+spec fn Crossword.is_crossing(self, cell: Cell, lists: Lists<S>) -> Bool {
+  (any entry in @entries { entry.direction is :across and entry.covers(cell, lists) })
+    and any entry in @entries { entry.direction is :down and entry.covers(cell, lists) }
 }
 
-// Whether the score counts the entries, with two points for each crossing, less one for each row
-// and column that the symbols span.
+// Whether the score counts the caller's own entries and the spares, with two points for each
+// crossing, less one for each row and column that the symbols span.
 pub spec fn Crossword.earns_its_score(self) -> Bool {
-  @score.words == @entries.size and any span: Bounds {
-    @spans(span)
-      and @score.points == 2 * @crossings - (span.bottom - span.top) - (span.right - span.left)
-  }
+  @score.words == @entries.count(entry => not entry.is_spare)
+    and @score.spares() == @entries.count(entry => entry.is_spare)
+    and any span: Bounds {
+      @spans(span)
+        and @score.points == 2 * @crossings - (span.bottom - span.top) - (span.right - span.left)
+    }
 }
 
 // Whether the grid has no blank margin, except above and to the left if there are pins.
@@ -210,8 +237,8 @@ spec fn Crossword.spells<S: Key + Owned + Copy>(self, place: Place, word: List<S
   }
 }
 
-spec fn Entry.covers<S: Owned>(self, cell: Cell, words: [List<S>]) -> Bool {
-  @word < words.size
+spec fn Entry.covers<S: Owned>(self, cell: Cell, lists: Lists<S>) -> Bool {
+  lists.has(self)
     and @place().is_in_line_with(cell)
-    and 0 <= @place().offset_of(cell) < words[@word].size
+    and 0 <= @place().offset_of(cell) < lists.symbols_of(self).size
 }

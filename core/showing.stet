@@ -3,10 +3,11 @@
 
 part of crossword
 
-// A crossword, and all that it was made from.
+// A crossword, and all that it was made from. `words` is both lists, in the layout's order.
 spec data View<S: Key + Owned + Copy> {
   puzzle: Crossword<S>,
   layout: Layout,
+  lists: Lists<S>,
   words: List<List<S>>,
   coded: List<Word>,
 }
@@ -16,6 +17,11 @@ spec fn View.is_faithful(self) -> Bool {
   frame = @layout.frame()
   (entries, placed) = (@puzzle.entries, @layout.board.entries)
   encodes(@coded, @words)
+    and @words.size == @lists.words.size + @lists.spares.size
+    and (every entry in entries {
+      @lists.has(entry) and @lists.symbols_of(entry) == @words[@index_of(entry)]
+    })
+    and entries.count(entry => entry.is_spare) == @layout.spare_count
     and (every original in placed { @coded.get(original.word.index) == original.word })
     and @puzzle.rows == frame.rows()
     and @puzzle.columns == frame.columns()
@@ -30,7 +36,7 @@ spec fn View.is_faithful(self) -> Bool {
       any entry in entries { @shows(entry, original) }
     })
     and every cell: Cell {
-      is_taken_from(@puzzle.symbol_at(cell), cell, entries, @words)
+      is_taken_from(@puzzle.symbol_at(cell), cell, entries, @lists)
     }
 }
 
@@ -39,19 +45,21 @@ spec fn is_taken_from<S: Key + Owned + Copy>(
   symbol: S?,
   cell: Cell,
   entries: [Entry],
-  words: [List<S>],
+  lists: Lists<S>,
 ) -> Bool {
   if symbol is some(found) {
     any entry in entries {
-      entry.covers(cell, words) and words[entry.word][entry.place().offset_of(cell)] == found
+      entry.covers(cell, lists) and lists.symbols_of(entry)[entry.place().offset_of(cell)] == found
     }
   } else {
-    every entry in entries { not entry.covers(cell, words) }
+    every entry in entries { not entry.covers(cell, lists) }
   }
 }
 
+spec fn View.index_of(self, entry: Entry) -> Int { entry.index(@lists.words.size) }
+
 spec fn View.shows(self, entry: Entry, original: Placed) -> Bool {
-  entry.shows(original, @layout.frame().top, @layout.frame().left)
+  entry.shows(original, @lists.words.size, @layout.frame().top, @layout.frame().left)
 }
 
 // Whether the crossword's cell is the layout's `original`.
@@ -66,11 +74,11 @@ proof fn same_square<S: Key + Owned + Copy>(view: View<S>, cell: Cell, original:
   claim view.puzzle.is_filled(cell) == view.layout.board.cells.has(original)
 
   if view.layout.board.entries.first_where(placed => placed.covers(original)) is some(placed) {
-    prove any entry in view.puzzle.entries { entry.covers(cell, view.words) }
+    prove any entry in view.puzzle.entries { entry.covers(cell, view.lists) }
   }
 
   prove every entry in view.puzzle.entries {
-    if entry.covers(cell, view.words) { view.layout.board.cells.has(original) }
+    if entry.covers(cell, view.lists) { view.layout.board.cells.has(original) }
   } by {
     if view.layout.board.entries.first_where(laid => view.shows(entry, laid)) is some(laid) {
       prove laid.covers(original)
@@ -94,26 +102,26 @@ proof fn same_symbol<S: Key + Owned + Copy>(
   same_square(view, cell, original)
   words = view.words
   source = view.puzzle.entries.first_where(
-    entry => entry.covers(cell, words)
-      and view.puzzle.symbol_at(cell) == words[entry.word][entry.place().offset_of(cell)]
+    entry => entry.covers(cell, view.lists)
+      and view.puzzle.symbol_at(cell) == view.lists.symbols_of(entry)[entry.place().offset_of(cell)]
   )
   if source is some(entry)
       and view.layout.board.entries.first_where(placed => view.shows(entry, placed))
         is some(placed) {
     along = entry.place().offset_of(cell)
     prove placed.covers(original) and placed.place.offset_of(original) == along
-    prove view.layout.board.cells.get(original) == view.coded[entry.word].symbols[along]
-    prove (view.coded[entry.word].symbols[along] == view.coded[word].symbols[offset])
-      == (words[entry.word][along] == words[word][offset])
+    prove view.layout.board.cells.get(original) == view.coded[placed.word.index].symbols[along]
+    prove (view.coded[placed.word.index].symbols[along] == view.coded[word].symbols[offset])
+      == (words[placed.word.index][along] == words[word][offset])
   }
 }
 
 proof fn entries_are_runs<S: Key + Owned + Copy>(view: View<S>) {
   require view.is_faithful()
-  claim view.puzzle.spells_its_entries(view.words)
+  claim view.puzzle.spells_its_entries(view.lists)
 
   prove every entry in view.puzzle.entries {
-    entry.word < view.words.size and view.puzzle.spells(entry.place(), view.words[entry.word])
+    view.lists.has(entry) and view.puzzle.spells(entry.place(), view.lists.symbols_of(entry))
   } by {
     if view.layout.board.entries.first_where(placed => view.shows(entry, placed)) is some(placed) {
       entry_is_run(view, entry, placed)
@@ -123,29 +131,29 @@ proof fn entries_are_runs<S: Key + Owned + Copy>(view: View<S>) {
 
 proof fn entry_is_run<S: Key + Owned + Copy>(view: View<S>, entry: Entry, placed: Placed) {
   require view.is_faithful(), view.layout.board.entries.has(placed), view.shows(entry, placed)
-  claim entry.word < view.words.size and view.puzzle.spells(entry.place(), view.words[entry.word])
+  claim view.lists.has(entry) and view.puzzle.spells(entry.place(), view.lists.symbols_of(entry))
 
-  word = view.words[entry.word]
+  word = view.words[placed.word.index]
   prove is_run(view.layout.board.cells, placed)
   same_square(view, entry.place().cell(-1), placed.place.cell(-1))
   same_square(view, entry.place().cell(word.size), placed.place.cell(word.size))
   prove every cell: Cell {
-    if entry.covers(cell, view.words) {
+    if entry.covers(cell, view.lists) {
       view.puzzle.symbol_at(cell) == word[entry.place().offset_of(cell)]
     }
   } by {
     offset = entry.place().offset_of(cell)
-    same_symbol(view, cell, placed.place.cell(offset), entry.word, offset)
+    same_symbol(view, cell, placed.place.cell(offset), placed.word.index, offset)
   }
 }
 
 proof fn entries_are_inside<S: Key + Owned + Copy>(view: View<S>) {
   require view.is_faithful()
-  claim view.puzzle.is_inside_its_grid(view.words)
+  claim view.puzzle.is_inside_its_grid(view.lists)
 
   prove every entry in view.puzzle.entries {
     every cell: Cell {
-      if entry.covers(cell, view.words) {
+      if entry.covers(cell, view.lists) {
         0 <= cell.row < view.puzzle.rows and 0 <= cell.column < view.puzzle.columns
       }
     }
@@ -201,7 +209,8 @@ spec fn View.entry_for(self, original: Placed) -> Entry {
 // The order is the one in which the layout was laid.
 proof fn entries_cross<S: Key + Owned + Copy>(view: View<S>, pins: [Pin]) {
   require view.is_faithful(), are_resolved(pins, view.layout.pins)
-  claim view.puzzle.grows_from(pins, view.words)
+  require every pin in view.layout.pins { pin.word.index < view.lists.words.size }
+  claim view.puzzle.grows_from(pins, view.lists)
 
   (entries, placed) = (view.puzzle.entries, view.layout.board.entries)
   order = placed.map(original => view.entry_for(original))
@@ -215,7 +224,7 @@ proof fn entries_cross<S: Key + Owned + Copy>(view: View<S>, pins: [Pin]) {
 
   prove every j in 0..placed.size {
     every i in 0..j {
-      if placed[j].crosses(placed[i]) { order[j].crosses(order[i], view.words) }
+      if placed[j].crosses(placed[i]) { order[j].crosses(order[i], view.lists) }
     }
   } by {
     (across, down) = if order[j].direction is :across {
@@ -225,21 +234,22 @@ proof fn entries_cross<S: Key + Owned + Copy>(view: View<S>, pins: [Pin]) {
     }
 
     meeting = Cell { row: across.row, column: down.column }
-    prove order[j].covers(meeting, view.words) and order[i].covers(meeting, view.words)
+    prove order[j].covers(meeting, view.lists) and order[i].covers(meeting, view.lists)
   }
 
   prove every i, pin in pins { order[i].is_at(pin) }
-  prove view.puzzle.grows_in(order, pins, view.words)
+  prove view.puzzle.grows_in(order, pins, view.lists)
 }
 
 // A word that has no place in the layout has none in the crossword.
 proof fn no_place_is_gained<S: Key + Owned + Copy>(view: View<S>, word: Size) {
   require view.is_faithful(),
-    word < view.words.size,
+    word < view.lists.words.size,
+    view.words[word] == view.lists.words[word],
     not view.layout.has_place_for(view.coded[word])
   claim not view.puzzle.has_place_for(
     word,
-    view.words,
+    view.lists,
     view.layout.limits,
     not view.layout.pins.is_empty(),
   )
@@ -258,7 +268,7 @@ proof fn no_place_is_gained<S: Key + Owned + Copy>(view: View<S>, word: Size) {
 
 spec fn View.could_add(self, word: Size, place: Place) -> Bool {
   word < @words.size
-    and @puzzle.could_add(@words[word], place, @words, @layout.limits, not @layout.pins.is_empty())
+    and @puzzle.could_add(@words[word], place, @lists, @layout.limits, not @layout.pins.is_empty())
 }
 
 // `grow` only needs one direction of this. The other shows that `could_add` isn't too strict, which
@@ -294,7 +304,7 @@ proof fn same_place<S: Key + Owned + Copy>(
         view.words[word][offset],
         place.cell(offset),
         place.direction,
-        view.words,
+        view.lists,
       )
     }
   } by {
@@ -316,7 +326,7 @@ proof fn fit_can_be_written<S: Key + Owned + Copy>(
     view.words[word][offset],
     place.cell(offset),
     place.direction,
-    view.words,
+    view.lists,
   )
 
   cells = view.layout.board.cells
@@ -348,7 +358,7 @@ proof fn same_fit<S: Key + Owned + Copy>(
     view.words[word][offset],
     place.cell(offset),
     place.direction,
-    view.words,
+    view.lists,
   )
   claim symbol_fits(view.layout.board.cells, view.coded[word], original, offset)
 
@@ -358,7 +368,7 @@ proof fn same_fit<S: Key + Owned + Copy>(
     prove every placed in view.layout.board.entries {
       if placed.covers(original.cell(offset)) { placed.place.direction != original.direction }
     } by {
-      prove view.entry_for(placed).covers(place.cell(offset), view.words)
+      prove view.entry_for(placed).covers(place.cell(offset), view.lists)
     }
 
     prove original.cell(offset).is_just_before(original.cell(offset + 1), original.direction)
@@ -438,7 +448,7 @@ proof fn same_span<S: Key + Owned + Copy>(view: View<S>) {
 
 proof fn same_crossings<S: Key + Owned + Copy>(view: View<S>) {
   require view.is_faithful()
-  claim view.puzzle.counts_its_crossings(view.words)
+  claim view.puzzle.counts_its_crossings(view.lists)
 
   (puzzle, board) = (view.puzzle, view.layout.board)
   same_squares(view)
@@ -458,7 +468,7 @@ proof fn same_crossings<S: Key + Owned + Copy>(view: View<S>) {
   }
 
   prove every cell in shown {
-    puzzle.is_crossing(cell, view.words) == board.is_crossing(view.on_sheet(cell))
+    puzzle.is_crossing(cell, view.lists) == board.is_crossing(view.on_sheet(cell))
   } by {
     prove puzzle.is_filled(cell)
     same_crossing(view, cell, view.on_sheet(cell))
@@ -469,7 +479,7 @@ proof fn same_crossings<S: Key + Owned + Copy>(view: View<S>) {
     laid,
     cell => view.on_sheet(cell),
     original => view.in_grid(original),
-    cell => puzzle.is_crossing(cell, view.words),
+    cell => puzzle.is_crossing(cell, view.lists),
     original => board.is_crossing(original),
   )
 }
@@ -506,5 +516,5 @@ proof fn filter_stays_distinct(xs: [Cell], f: fn(Cell) -> Bool) {
 
 proof fn same_crossing<S: Key + Owned + Copy>(view: View<S>, cell: Cell, original: Cell) {
   require view.is_faithful(), view.lines_up(cell, original)
-  claim view.puzzle.is_crossing(cell, view.words) == view.layout.board.is_crossing(original)
+  claim view.puzzle.is_crossing(cell, view.lists) == view.layout.board.is_crossing(original)
 }

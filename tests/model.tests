@@ -13,20 +13,26 @@ pub fn counted(given: Limits) -> Limits {
   Limits { rows: min(given.rows, 1000), columns: min(given.columns, 1000) }
 }
 
-pub fn check_rules(puzzle: Crossword<u8>, words: [List<u8>], given: Limits, pins: [Pin] = []) {
+pub fn check_rules(
+  puzzle: Crossword<u8>,
+  words: [List<u8>],
+  given: Limits,
+  pins: [Pin] = [],
+  spares: [List<u8>] = [],
+) {
   limits = counted(given)
   expect puzzle.rows <= limits.rows and puzzle.columns <= limits.columns
 
   sheet = sheet_of(puzzle)
-  entries = runs_of(puzzle.entries, words)
+  entries = runs_of(puzzle.entries, words, spares)
   expect is_exact(sheet, entries)
 
+  own = puzzle.entries.filter(entry => not entry.is_spare)
   pinned = pinned_runs(pins, words)
-  expect pinned.all(run => entries.has(run))
-  expect is_joined(entries, if pins.is_empty() { entries.first_items(1) } else { pinned[..] })
+  expect pinned.all(run => runs_of(own, words, []).has(run))
+  expect hang_together(entries, pinned)
 
-  listed =
-    puzzle.entries.map(entry => Int(entry.word)) + puzzle.left_out.map(left => Int(left.word))
+  listed = own.map(entry => Int(entry.word)) + puzzle.left_out.map(left => Int(left.word))
   expect listed.sorted() == List.filled_by(words.size, index => Int(index))
 
   if pins.is_empty() { expect span(sheet) == (puzzle.rows, puzzle.columns) }
@@ -35,8 +41,48 @@ pub fn check_rules(puzzle: Crossword<u8>, words: [List<u8>], given: Limits, pins
     expect left.reason == reason_for(words[left.word], limits)
   }
 
+  check_spares(puzzle, words, spares, limits, pinned)
   check_numbers(puzzle)
   check_score(puzzle, sheet, entries)
+}
+
+fn check_spares(
+  puzzle: Crossword<u8>,
+  words: [List<u8>],
+  spares: [List<u8>],
+  limits: Limits,
+  pinned: [Run],
+) {
+  entries = runs_of(puzzle.entries, words, spares)
+  placed = puzzle.entries.filter(entry => entry.is_spare)
+  expect (placed.map(entry => entry.word) + puzzle.unused_spares).sorted()
+    == List.filled_by(spares.size, index => Size(index))
+  expect puzzle.unused_spares.is_sorted()
+  expect placed.is_empty() or placed.size < entries.size
+  expect placed.all(entry => is_usable(entry.word, words, spares, limits))
+  expect runs_of(placed, words, spares).all(run => is_needed(run, entries, pinned))
+
+  if puzzle.left_out.is_empty() { return }
+  is_pinned = not pinned.is_empty()
+  for spare in puzzle.unused_spares.filter(spare => is_usable(spare, words, spares, limits)) {
+    for added in places(spares[spare], entries, limits, is_pinned) {
+      expect not puzzle.left_out.any(
+        left => has_place(words[left.word], entries + [added], limits, is_pinned)
+      )
+    }
+  }
+}
+
+pub fn is_usable(spare: Size, words: [List<u8>], spares: [List<u8>], limits: Limits) -> Bool {
+  reason_for(spares[spare], limits) is :no_crossing
+    and not words.has(spares[spare])
+    and not spares[..spare].has(spares[spare])
+}
+
+// Whether the other entries would break a rule by themselves.
+fn is_needed(spare: Run, entries: [Run], pinned: [Run]) -> Bool {
+  others = entries.filter(entry => entry != spare)
+  not is_exact(written(others), others) or not hang_together(others, pinned)
 }
 
 fn reason_for(symbols: [u8], limits: Limits) -> Reason {
@@ -71,7 +117,8 @@ fn check_score(puzzle: Crossword<u8>, sheet: Sheet, entries: [Run]) {
   crossings = sheet.count((spot, _) => entries.count(entry => spots(entry).has(spot)) == 2)
   (rows, columns) = span(sheet)
   expect puzzle.crossings == crossings
-  expect puzzle.score.words == entries.size
+  expect puzzle.score.words == puzzle.entries.count(entry => not entry.is_spare)
+  expect puzzle.score.spares() == puzzle.entries.count(entry => entry.is_spare)
   expect puzzle.score.points == 2 * crossings - rows - columns
 }
 
@@ -89,12 +136,12 @@ fn sheet_of(puzzle: Crossword<u8>) -> Sheet {
   sheet
 }
 
-fn runs_of(entries: [Entry], words: [List<u8>]) -> List<Run> {
+fn runs_of(entries: [Entry], words: [List<u8>], spares: [List<u8>]) -> List<Run> {
   entries.map(entry => Run {
     row: entry.row,
     column: entry.column,
     direction: entry.direction,
-    symbols: words[entry.word],
+    symbols: if entry.is_spare { spares[entry.word] } else { words[entry.word] },
   })
 }
 
@@ -162,6 +209,10 @@ fn readable_runs(sheet: Sheet) -> List<Run> {
   runs
 }
 
+fn hang_together(entries: [Run], pinned: [Run]) -> Bool {
+  is_joined(entries, if pinned.is_empty() { entries.first_items(1) } else { pinned })
+}
+
 // Whether every entry can be reached from the roots, by way of shared squares.
 fn is_joined(entries: [Run], roots: [Run]) -> Bool {
   var reached = copy roots
@@ -173,8 +224,13 @@ fn is_joined(entries: [Run], roots: [Run]) -> Bool {
   reached.size == entries.size
 }
 
-// Tries the word at every position near the entries.
 fn has_place(symbols: [u8], entries: List<Run>, limits: Limits, is_pinned: Bool = false) -> Bool {
+  not places(symbols, entries, limits, is_pinned).is_empty()
+}
+
+// Tries the word at every position near the entries.
+fn places(symbols: [u8], entries: List<Run>, limits: Limits, is_pinned: Bool) -> List<Run> {
+  var found = List<Run>()
   sheet = written(entries)
   first_row = sheet.map((spot, _) => spot.0).min() else 0
   first_column = sheet.map((spot, _) => spot.1).min() else 0
@@ -187,13 +243,13 @@ fn has_place(symbols: [u8], entries: List<Run>, limits: Limits, is_pinned: Bool 
         if not entries.is_empty() and not spots(added).any(spot => sheet.has(spot)) { continue }
         grown = entries + [added]
         if is_within(written(grown), limits, is_pinned) and is_exact(written(grown), grown) {
-          return true
+          found.push(added)
         }
       }
     }
   }
 
-  false
+  found
 }
 
 pub fn written(runs: [Run]) -> Sheet {
@@ -228,4 +284,14 @@ test "the model notices a stray run, a repeat, an island and a missed place" {
   expect not is_exact(written([cat, Run { ..cat, row: 1 }]), [cat, Run { ..cat, row: 1 }])
   expect not is_joined([cat, Run { ..cat, row: 2 }], [cat])
   expect has_place("BAD", [cat], Limits {}) and not has_place("BAD", [cat], Limits { rows: 2 })
+}
+
+test "the model tells a spare that's needed from one that isn't" {
+  cat = Run { row: 0, column: 0, direction: :across, symbols: copy "CAT".bytes }
+  toad = Run { row: 0, column: 2, direction: :down, symbols: copy "TOAD".bytes }
+  dog = Run { row: 3, column: 2, direction: :across, symbols: copy "DOG".bytes }
+  owl = Run { row: 1, column: 2, direction: :across, symbols: copy "OWL".bytes }
+  expect is_needed(toad, [cat, toad, dog], []) and is_needed(toad, [cat, toad, dog], [cat])
+  expect not is_needed(toad, [cat, toad], []) and not is_needed(toad, [cat, toad, dog], [cat, dog])
+  expect is_needed(toad, [cat, toad, owl], [cat, owl])
 }
