@@ -110,7 +110,7 @@ pub fn grow<S: Key + Owned + Copy>(
 
   // The score is the one that regrowth kept, which is no lower than the first layout's.
   claim if succeeds {
-    any regrowth.improved(first, _, attempts, _) returned kept {
+    any regrowth.improved(first, _, _, attempts, _) returned kept {
       attempts == budget and result.score == kept.score() and result.score >= first.score()
     }
   }
@@ -142,8 +142,7 @@ pub fn grow<S: Key + Owned + Copy>(
   growth.attach_all(edit grown, queue, edit rng)
   spec tried = queue
   usable = growth.usable_spares(offered, queue, capped)
-  var best = regrowth.improved(grown, queue, budget, edit rng)
-  if not usable.is_empty() { growth.link_all(edit best, queue, usable, edit rng) }
+  best = regrowth.improved(grown, queue, usable, budget, edit rng)
   proof layout.misfits_have_no_place(best, tried, coded)
   crossword.finish(best, words, spares, proof_only(coded + offered))
 }

@@ -47,6 +47,7 @@ fn with_a_link(
   jitter: Size,
   edit rng: Rng,
 ) -> Layout? {
+  if spares.is_empty() { return none }
   hooks = hooks_of(layout, words)
   if hooks.is_empty() { return none }
 

@@ -15,42 +15,70 @@ const most_jitter = 8
 
 type Side = top | left | bottom | right
 
-// Makes `budget` attempts, and keeps each one that scores no worse. Keeping a tie lets the search
-// drift to a layout that's easier to improve.
-pub fn improved(take first: Layout, take words: List<Word>, budget: Size, edit rng: Rng) -> Layout {
+// The best layout so far, and what the next attempt starts from.
+type Search { layout: Layout, words: List<Word>, rng: Rng }
+
+// Makes `budget` attempts to improve a layout that has no spares yet.
+//
+// One search never sees the spares, and a second one uses them, and restarts from the first
+// whenever it falls behind. They go in step, so neither spares nor a larger budget can lower the
+// score.
+pub fn improved(
+  take first: Layout,
+  take words: List<Word>,
+  spares: [Word],
+  budget: Size,
+  edit rng: Rng,
+) -> Layout {
   claim never panics
 
   // Regrowth never lowers the score, and so never costs the layout a word.
   claim result.score() >= (old first).score()
-  claim result.board.entries.size >= (old first).board.entries.size
-  claim if budget == 0 { result.score() == (old first).score() }
+  claim result.score().words >= (old first).score().words
+  claim if budget == 0 and spares.is_empty() { result.score() == (old first).score() }
   claim result.limits == (old first).limits and result.pins == (old first).pins
   claim if (old first).is_full(old words) { result.is_full(old words) }
-  claim if (old first).is_made_of(old words) { result.is_made_of(old words) }
+  claim if (old first).is_made_of(old words) { result.is_made_of(old words + spares) }
 
-  var layout = first
+  var plain = Search { layout: first, words, rng }
+  var linked = if spares.is_empty() { none } else { some(plain.linked(spares)) }
   for _attempt in 0..budget {
-    invariant is_permutation(words, old words)
-    invariant if (old first).is_made_of(old words) { layout.is_made_of(old words) }
-    invariant if (old first).is_full(old words) { layout.is_full(old words) }
-
-    if layout.added().is_empty() { break }
-    var regrown = pruned(layout, choose_cut(layout, words.size, edit rng))
-    rng.shuffle(edit words)
-    growth.attach_all(edit regrown, words, edit rng, jitter: rng.between(0, most_jitter))
-    if regrown.score() >= layout.score() { layout = regrown }
+    spares_may_help = linked is not none and plain.layout.score().words < plain.words.size
+    if plain.layout.added().is_empty() and not spares_may_help { break }
+    if not plain.layout.added().is_empty() { plain.attempt([]) }
+    if edit linked is some(search) {
+      if spares_may_help { search.attempt(spares) }
+      if plain.layout.score() > search.layout.score() { search = plain.linked(spares) }
+    }
   }
 
-  layout
+  rng = plain.rng
+  if take linked is some(search) { search.layout } else { plain.layout }
+}
+
+fn Search.linked(self, spares: [Word]) -> Search {
+  var search = self
+  growth.link_all(edit search.layout, search.words, spares, edit search.rng)
+  search
+}
+
+// Cuts some entries and grows the layout again, and keeps that if it scores no worse. Keeping a tie
+// lets the search drift to a layout that's easier to improve.
+fn Search.attempt(edit self, spares: [Word]) {
+  var regrown = pruned(@layout, choose_cut(@layout, @words.size, edit @rng))
+  @rng.shuffle(edit @words)
+  growth.link_all(edit regrown, @words, spares, edit @rng, jitter: @rng.between(0, most_jitter))
+  if regrown.score() >= @layout.score() { @layout = regrown }
 }
 
 // Returns the indexes of the words to take out.
 fn choose_cut(layout: Layout, word_count: Size, edit rng: Rng) -> Set<Size> {
-  proved require not layout.added().is_empty()
   claim never panics
 
+  if layout.added().is_empty() { return Set() }
+
   // If most words are left out, the layout may have grown from a group that they can't cross.
-  if 2 * layout.board.entries.size < word_count and rng.chance(chance_to_start_over) {
+  if 2 * layout.score().words < word_count and rng.chance(chance_to_start_over) {
     return Set.of(layout.added().map(entry => entry.word.index))
   }
 

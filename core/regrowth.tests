@@ -54,7 +54,7 @@ test "a word with fewer crossings is likelier to be cut" {
 
 fn regrow(start: Layout, seed: Int) -> Layout {
   var rng = random.new(seed)
-  improved(start, start.board.entries.map(entry => entry.word), 200, edit rng)
+  improved(start, start.board.entries.map(entry => entry.word), [], 200, edit rng)
 }
 
 test "regrowth makes a grid smaller, with the same words and crossings" {

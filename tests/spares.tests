@@ -1,8 +1,8 @@
 // Spare words, which are only there to link the caller's own words in.
 
-import crosswise { Crossword, Entry, LeftOut, Limits, Pin, PinError }
-import random
-import ./model { check_rules, spelled }
+import crosswise { Crossword, Direction, Entry, LeftOut, Limits, Pin, PinError }
+import random { Rng }
+import ./model { check_rules, is_usable, spelled }
 
 type Budget = Int where 0 <= it <= 20
 
@@ -70,4 +70,93 @@ test "spares make no crossword by themselves" (seed: Int, budget: Budget) {
   puzzle = grown(["A"], ["CAT", "TAP"], seed, budget)
   expect puzzle.left_out == [LeftOut { word: 0, reason: :too_short }]
   expect puzzle.rows == 0 and puzzle.columns == 0 and puzzle.unused_spares == [0, 1]
+}
+
+test "a spare that repeats a word is never used" {
+  seed = each(1..=20)
+  repeated = grown(["CAT", "HAT", "BAT"], ["CAT"], seed)
+  expect repeated.score.words == 2 and repeated.unused_spares == [0]
+  expect repeated.left_out.map(left => left.reason) == [:no_crossing]
+
+  linked = grown(["CAT", "HAT", "BAT"], ["COT"], seed)
+  expect linked.score.words == 3 and linked.unused_spares.is_empty()
+}
+
+test "one spare that links every word beats two" {
+  puzzle = grown(["SUN", "CAT", "DOG"], ["SAD", "STAND"], each(1..=20))
+  expect puzzle.score.words == 3 and puzzle.unused_spares == [0]
+}
+
+test "two spares get a whole family in" {
+  names = ["MUM", "DAD", "EMMA", "JACK", "LILY"]
+  puzzle = grown(names, ["LOVE", "FAMILY", "HOME", "TOGETHER"], each(1..=20))
+  expect puzzle.score.words == 5 and puzzle.score.spares() == 2
+}
+
+// A small call in which words often have nothing to cross, and some words and spares are hopeless.
+data Call { words: List<List<u8>>, spares: List<List<u8>>, limits: Limits, pins: List<Pin> }
+
+fn any_call(edit rng: Rng) -> Call {
+  letters = rng.between(3, 14)
+  words = any_words(rng.between(2, 7), letters, edit rng)
+  spares = any_words(rng.between(1, 16), letters, edit rng)
+  limits = Limits { rows: rng.between(2, 10), columns: rng.between(2, 10) }
+  pins = List.filled_by(rng.below(3), word => {
+    Pin { word, row: rng.below(4), column: rng.below(4), direction: Direction.all[rng.below(2)] }
+  })
+
+  var call = Call { words, spares, limits, pins }
+  _ = call.grown(0, 0) catch _ {
+    call.pins = []
+    return call
+  }
+
+  call
+}
+
+fn any_words(count: Size, letters: Int, edit rng: Rng) -> List<List<u8>> {
+  List.filled_by(count, _ => List.filled_by(rng.between(1, 5), _ => u8(rng.below(letters))))
+}
+
+fn Call.grown(self, seed: Int, budget: Size) -> Crossword<u8> {
+  var rng = random.new(seed)
+  crosswise.grow(@words, @limits, edit rng, @pins, budget, @spares)
+}
+
+test "any words, spares and pins keep the rules" {
+  var rng = random.new(each(0..8)), with_spares = 0
+  for seed in 0..250 {
+    call = any_call(edit rng)
+    puzzle = call.grown(seed, budget: 5 * rng.below(3))
+    check_rules(puzzle, call.words, call.limits, call.pins, call.spares)
+    if puzzle.score.spares() > 0 { with_spares += 1 }
+  }
+
+  expect with_spares >= 25
+}
+
+test "neither spares nor a larger budget ever give a lower score" {
+  var rng = random.new(each(0..4))
+  for seed in 0..50 {
+    call = any_call(edit rng)
+    scores = List.filled_by(12, budget => call.grown(seed, budget).score)
+    expect scores.is_sorted()
+    for budget, score in scores {
+      expect score >= Call { ..call, spares: [] }.grown(seed, budget).score
+    }
+  }
+}
+
+test "spares that can't be used change nothing for the others" {
+  var rng = random.new(1)
+  for seed in 0..300 {
+    call = any_call(edit rng)
+    var usable = List<List<u8>>()
+    for at, spare in call.spares {
+      if is_usable(at, call.words, call.spares, call.limits) { usable.push(spare) }
+    }
+
+    padded = Call { ..call, spares: call.words + call.spares + call.spares }
+    expect padded.grown(seed, 5).grid() == Call { ..call, spares: usable }.grown(seed, 5).grid()
+  }
 }
