@@ -9,6 +9,8 @@ import ./layout { Layout }
 const most_weak_words_per_cut = 5
 const chance_to_trim_a_side = 0.3
 const chance_to_start_over = 0.1
+const chance_to_sow_spares = 0.3
+const most_spares_sown = 4
 
 // Without any jitter, a word that's cut mostly grows straight back to where it was.
 const most_jitter = 8
@@ -67,7 +69,16 @@ fn Search.linked(self, spares: [Word]) -> Search {
 fn Search.attempt(edit self, spares: [Word]) {
   var regrown = pruned(@layout, choose_cut(@layout, @words.size, edit @rng))
   @rng.shuffle(edit @words)
-  growth.link_all(edit regrown, @words, spares, edit @rng, jitter: @rng.between(0, most_jitter))
+  jitter = @rng.between(0, most_jitter)
+
+  // Linking only looks one spare ahead, so a chain has to start from spares that are added on a
+  // guess.
+  if not spares.is_empty() and @rng.chance(chance_to_sow_spares) {
+    sown = @rng.sample(spares, @rng.between(1, most_spares_sown))
+    growth.attach_all(edit regrown, sown, edit @rng, jitter)
+  }
+
+  growth.link_all(edit regrown, @words, spares, edit @rng, jitter)
   if regrown.score() >= @layout.score() { @layout = regrown }
 }
 

@@ -93,6 +93,15 @@ test "two spares get a whole family in" {
   expect puzzle.score.words == 5 and puzzle.score.spares() == 2
 }
 
+test "spares form a chain where no one of them is enough" {
+  (seed, pins) = (each(1..=5), [cat].first_items(each(0, 1)))
+  two = grown(["CAT", "FUN"], ["BIRD", "TOE", "ELF"], seed, pins: pins)
+  expect two.score.words == 2 and two.unused_spares == [0]
+
+  three = grown(["CAT", "FUN"], ["MILD", "DOWN", "THEM"], seed, pins: pins)
+  expect three.score.words == 2 and three.unused_spares.is_empty()
+}
+
 // A small call in which words often have nothing to cross, and some words and spares are hopeless.
 data Call { words: List<List<u8>>, spares: List<List<u8>>, limits: Limits, pins: List<Pin> }
 
