@@ -202,6 +202,7 @@ fn numbered_entries(placed: [Placed], word_count: Size, frame: Bounds) -> List<E
   in_reading_order =
     placed.sorted_by(entry => (entry.place.row, entry.place.column, entry.place.direction is :down))
   var entries = List<Entry>(), number: Size = 0
+  entries.reserve(placed.size)
   for at, entry in in_reading_order {
     invariant every index: Size {
       entries.count(done => done.index(word_count) == index)

@@ -32,6 +32,7 @@ fn encode_list<S: Key + Owned + Copy>(
   claim every symbol, code in old codes { codes.get(symbol) == code }
 
   var coded = List<Word>()
+  coded.reserve(words.size)
   for at, word in words {
     invariant coded.size == at and every i, done in coded {
       done.index == start + i

@@ -51,7 +51,7 @@ fn with_a_link(
   hooks = hooks_of(layout, words)
   if hooks.is_empty() { return none }
 
-  anchors = anchors_of(layout)
+  anchors = open_anchors(layout)
   var best: Layout? = none, best_points = Int.min_value()
   for spare in spares {
     if layout.has(spare.index) or not spare.symbols.any(symbol => hooks.has(symbol)) { continue }
@@ -71,6 +71,19 @@ fn with_a_link(
   }
 
   best
+}
+
+// Leaves out the anchors at crossings, since it's slow to try hundreds of spares at each.
+fn open_anchors(layout: Layout) -> Anchors {
+  var anchors = anchors_of(layout)
+  for _, edit places in anchors {
+    places.retain(
+      place => not layout.board.cells.has(place.cell(-1))
+        and not layout.board.cells.has(place.cell(1))
+    )
+  }
+
+  anchors
 }
 
 fn hooks_of(layout: Layout, words: [Word]) -> Hooks {

@@ -28,7 +28,7 @@ fn Layout.without(self, gone: Size, crossers: Crossers) -> Layout? {
   frame = @frame()
   rest = order.map(at => Placed { ..entries[at], place: entries[at].place.within(frame) })
   laid = Layout.new(@limits, rest) catch _ { return none }
-  Layout { ..laid, pins: @pins }
+  Layout { ..laid, pins: copy @pins }
 }
 
 // Returns the positions from `start` up to `end`, and then all that can be reached from them

@@ -152,7 +152,7 @@ fn pruned(layout: Layout, cut: Set<Size>) -> Layout {
   for _round in spared {
     placed_before = kept.board.entries.size
     for entry in spared { _ = kept.try_add(entry) }
-    if kept.board.entries.size == placed_before { break }
+    if kept.board.entries.size == placed_before or kept.added().size == spared.size { break }
   }
 
   kept
@@ -168,6 +168,7 @@ fn spared_by(cut: Set<Size>, layout: Layout) -> List<Placed> {
 
   frame = layout.frame()
   var spared = List<Placed>()
+  spared.reserve(layout.added().size)
   for entry in layout.added() {
     if not cut.has(entry.word.index) {
       spared.push(Placed { ..entry, place: entry.place.within(frame) })
