@@ -3,6 +3,8 @@
 
 pub module
 
+part core/replaying
+
 import random { Rng }
 import ./core/board { Placed, Word }
 import ./core/crossword
@@ -76,10 +78,7 @@ pub fn grow<S: Key + Owned + Copy>(
   }
 
   // Every spare is either placed once or listed once as unused.
-  claim if succeeds {
-    (every spare in 0..spares.size { result.times_spare_listed(spare) == 1 })
-      and every spare in result.unused_spares { spare < spares.size }
-  }
+  claim if succeeds { result.lists_each_spare_once(spares.size) }
 
   // A word is only left out if the finished crossword has no place for it.
   claim if succeeds {
@@ -115,36 +114,39 @@ pub fn grow<S: Key + Owned + Copy>(
     }
   }
 
-  // A pinned word stays where it was put.
+  // core/laws.stet compares the scores of two calls by way of this.
   claim if succeeds {
-    every wanted in pins {
-      any entry in result.entries {
-        not entry.is_spare
-          and entry.word == wanted.word
-          and entry.row == wanted.row
-          and entry.column == wanted.column
-          and entry.direction == wanted.direction
-      }
-    }
+    result.score == replayed_score(words, limits, old rng, pins, budget, spares)
   }
+
+  // A pinned word stays where it was put.
+  claim if succeeds { result.keeps(pins) }
 
   capped = limits.capped()
   (own, offered) = encoding.encode(words, spares)
   var queue = own
   spec coded = queue
-  resolved = pins.map(wanted => resolve(wanted, queue))
+  resolved = resolve_all(pins, queue)
   proof pin_rules.sound_pins_start_a_layout(pins, resolved, words, coded, capped)
   var grown = Layout.new(capped, resolved)
-
-  // A word that can never be placed would only mislead the search, and slow every regrowth.
-  queue.retain(word => fits_alone(word.symbols.size, capped))
-  growth.sort_most_crossable_first(edit queue, edit rng)
-  growth.attach_all(edit grown, queue, edit rng)
+  grow_first(edit grown, edit queue, edit rng)
   spec tried = queue
   usable = growth.usable_spares(offered, queue, capped)
   best = regrowth.improved(grown, queue, usable, budget, edit rng)
-  proof layout.misfits_have_no_place(best, tried, coded)
+  proof layout.misfits_change_nothing(best, tried, usable, coded, offered)
   crossword.finish(best, words, spares, proof_only(coded + offered))
+}
+
+// Grows the first layout, which has no spares.
+fn grow_first(edit grown: Layout, edit queue: List<Word>, edit rng: Rng) {
+  // A word that can never be placed would only mislead the search, and slow every regrowth.
+  queue.retain(word => fits_alone(word.symbols.size, grown.limits))
+  growth.sort_most_crossable_first(edit queue, edit rng)
+  growth.attach_all(edit grown, queue, edit rng)
+}
+
+fn resolve_all(pins: [Pin], words: [Word]) -> List<Placed> fails PinError {
+  pins.map(wanted => resolve(wanted, words))
 }
 
 fn resolve(wanted: Pin, words: [Word]) -> Placed fails PinError {

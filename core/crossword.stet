@@ -96,7 +96,7 @@ pub fn finish<S: Key + Owned + Copy>(
   spec is_grown = encodes(coded, words + spares)
     and (every word in coded { word.is_spare == (word.index >= words.size) })
     and (every pin in layout.pins { not pin.word.is_spare })
-    and layout.is_made_of(coded)
+    and layout.is_made_of(coded, [])
     and layout.is_full(coded[..words.size])
   spec lists = Lists { words, spares }
   spec is_pinned = not layout.pins.is_empty()
@@ -126,8 +126,7 @@ pub fn finish<S: Key + Owned + Copy>(
   }
 
   claim every word in 0..words.size { result.times_listed(word) == 1 }
-  claim every spare in 0..spares.size { result.times_spare_listed(spare) == 1 }
-  claim every spare in result.unused_spares { spare < spares.size }
+  claim result.lists_each_spare_once(spares.size)
   claim every left in result.left_out {
     left.word < words.size and left.reason.is_right_for(words[left.word].size, layout.limits)
   }
@@ -150,7 +149,30 @@ pub fn finish<S: Key + Owned + Copy>(
     squares: squares_of(entries, words, spares),
   }
 
+  prove every word in 0..words.size { puzzle.times_listed(word) == 1 } by {
+    prove puzzle.entries.count(entry => not entry.is_spare and entry.word == word)
+      == puzzle.entries.count(entry => entry.index(words.size) == word)
+    prove puzzle.entries.count(entry => entry.index(words.size) == word)
+      == layout.times_placed(word)
+  }
+
+  prove every spare in 0..spares.size { puzzle.times_spare_listed(spare) == 1 } by {
+    index = words.size + spare
+    prove puzzle.entries.count(entry => entry.is_spare and entry.word == spare)
+      == puzzle.entries.count(entry => entry.index(words.size) == index)
+    prove puzzle.entries.count(entry => entry.index(words.size) == index)
+      == layout.times_placed(index)
+  }
+
   spec view = View { puzzle, layout, lists, words: words + spares, coded }
+  prove if is_grown {
+    puzzle.entries.count(entry => entry.is_spare) == layout.spare_count
+  } by {
+    prove every entry in layout.board.entries {
+      entry.word.is_spare == (entry.word.index >= words.size)
+    }
+  }
+
   prove if is_grown { view.is_faithful() }
   proof if is_grown {
     entries_are_runs(view)

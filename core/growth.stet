@@ -40,7 +40,13 @@ pub fn sort_most_crossable_first(edit words: List<Word>, edit rng: Rng) {
 // Each place gets up to `jitter` extra points at random, so that a slightly worse one can win.
 pub fn attach_all(edit layout: Layout, words: [Word], edit rng: Rng, jitter: Size = 0) {
   claim layout.is_full(words)
-  claim if (old layout).is_made_of(words) { layout.is_made_of(words) }
+  claim every entry in layout.board.entries {
+    (old layout).board.entries.has(entry) or words.has(entry.word)
+  }
+
+  claim identical(layout, old layout) or layout.board.entries.size > old layout.board.entries.size
+  claim layout.score().words >= (old layout).score().words
+  claim if are_own(words) { layout.spare_count == old layout.spare_count }
   claim never panics
   claim layout.limits == old layout.limits and layout.pins == old layout.pins
 

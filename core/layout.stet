@@ -172,6 +172,7 @@ pub fn Layout.try_add(edit self, entry: Placed) -> Bool {
 
   claim if result {
     @board.entries == old @board.entries + [entry]
+      and @spare_count == old @spare_count + Int(entry.word.is_spare)
   } else {
     identical(self, old self)
   }
@@ -200,15 +201,23 @@ pub fn fits_alone(size: Size, limits: Limits) -> Bool {
   2 <= size <= max(limits.rows, limits.columns) and limits.rows > 0 and limits.columns > 0
 }
 
-// A layout that's grown from just the words that fit alone has no place for the others either.
-pub proof fn misfits_have_no_place(layout: Layout, tried: [Word], words: [Word]) {
-  require layout.is_made_of(tried), layout.is_full(tried)
+// A layout that's grown from just the words that fit alone has no place for the others either, and
+// is made of the whole list too.
+pub proof fn misfits_change_nothing(
+  layout: Layout,
+  tried: [Word],
+  usable: [Word],
+  words: [Word],
+  spares: [Word],
+) {
+  require layout.is_made_of(tried, usable), layout.is_full(tried)
   require every word in tried { words.has(word) }
+  require every spare in usable { spares.has(spare) }
   require every word in words {
     tried.has(word) == fits_alone(word.symbols.size, layout.limits)
   }
 
-  claim layout.is_made_of(words) and layout.is_full(words)
+  claim layout.is_made_of(words + spares, []) and layout.is_full(words)
 }
 
 // Whether a layout can start from these pins.
@@ -224,9 +233,9 @@ pub spec fn Layout.accepts(self, word: Word, place: Place) -> Bool {
     and (@board.entries.is_empty() or meets(@board.cells, word, place))
 }
 
-// Whether each entry is one of the words.
-pub spec fn Layout.is_made_of(self, words: [Word]) -> Bool {
-  every entry in @board.entries { words.has(entry.word) }
+// Whether each entry is one of the words, or one of the spares.
+pub spec fn Layout.is_made_of(self, words: [Word], spares: [Word]) -> Bool {
+  every entry in @board.entries { words.has(entry.word) or spares.has(entry.word) }
 }
 
 // Whether each of the words is placed, or else has nowhere to go.

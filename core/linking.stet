@@ -9,6 +9,9 @@ type Hooks = Map<Symbol, List<Hook>>
 
 // Returns the spares that could be placed, and that repeat neither a word nor an earlier spare.
 pub fn usable_spares(spares: [Word], words: [Word], limits: Limits) -> List<Word> {
+  claim every spare in result { spares.has(spare) }
+  claim if spares.is_empty() { result.is_empty() }
+
   if spares.is_empty() { return [] }
   var seen = Set.of(words.map(word => word.symbols)), usable = List<Word>()
   for spare in spares {
@@ -30,8 +33,21 @@ pub fn link_all(
   edit rng: Rng,
   jitter: Size = 0,
 ) {
+  proved require are_own(words)
+  claim never panics
+  claim terminates
+  claim layout.is_full(words)
+  claim layout.score() >= (old layout).score()
+  claim if (old layout).is_made_of(words, spares) { layout.is_made_of(words, spares) }
+  claim layout.limits == old layout.limits and layout.pins == old layout.pins
+
   // A later word can make a spare needless, and taking that out can make room for another link.
   loop {
+    invariant layout.score() >= (old layout).score()
+    invariant if (old layout).is_made_of(words, spares) { layout.is_made_of(words, spares) }
+    invariant layout.limits == old layout.limits and layout.pins == old layout.pins
+    decreases ((1 << 56) - layout.score().words, layout.spare_count)
+
     attach_all(edit layout, words, edit rng, jitter)
     layout =
       with_a_link(layout, words, spares, jitter, edit rng) else layout.less_a_spare() else break
@@ -47,6 +63,10 @@ fn with_a_link(
   jitter: Size,
   edit rng: Rng,
 ) -> Layout? {
+  proved require are_own(words)
+  claim never panics
+  claim if result is some(linked) { is_linked(linked, layout, words, spares) }
+
   if spares.is_empty() { return none }
   hooks = hooks_of(layout, words)
   if hooks.is_empty() { return none }
@@ -54,10 +74,17 @@ fn with_a_link(
   anchors = open_anchors(layout)
   var best: Layout? = none, best_points = Int.min_value()
   for spare in spares {
+    invariant if best is some(linked) { is_linked(linked, layout, words, spares) }
+
     if layout.has(spare.index) or not spare.symbols.any(symbol => hooks.has(symbol)) { continue }
     for offset, symbol in spare.symbols {
+      invariant if best is some(linked) { is_linked(linked, layout, words, spares) }
+
       matching = anchors.get(symbol) else continue
       for anchor in matching {
+        invariant if best is some(linked) { is_linked(linked, layout, words, spares) }
+
+        prove has_anchor(anchors, symbol, anchor.cell(0), anchor.direction)
         place = anchor.moved(-offset)
         score = layout.score_with(spare, place) else continue
         points = score.points + rng.between(0, jitter)
@@ -75,6 +102,8 @@ fn with_a_link(
 
 // Leaves out the anchors at crossings, since it's slow to try hundreds of spares at each.
 fn open_anchors(layout: Layout) -> Anchors {
+  claim are_on(result, layout)
+
   var anchors = anchors_of(layout)
   for _, edit places in anchors {
     places.retain(
@@ -87,10 +116,16 @@ fn open_anchors(layout: Layout) -> Anchors {
 }
 
 fn hooks_of(layout: Layout, words: [Word]) -> Hooks {
+  claim are_of(result, words)
+
   var hooks = Hooks()
   for word in words {
+    invariant are_of(hooks, words)
+
     if layout.has(word.index) { continue }
     for offset, symbol in word.symbols {
+      invariant are_of(hooks, words)
+
       hooks.get_or_insert(symbol, []).push(Hook { word, offset })
     }
   }
@@ -101,6 +136,18 @@ fn hooks_of(layout: Layout, words: [Word]) -> Hooks {
 // Returns the layout with this spare and a word that crosses it, or none if no word can.
 // A spare only takes places away from a word that doesn't cross it at a new square.
 fn linked_by(spare: Placed, layout: Layout, hooks: Hooks) -> Layout? {
+  proved require not layout.board.entries.is_empty()
+  proved require spare.place.row.abs() <= 1 << 58 and spare.place.column.abs() <= 1 << 58
+  claim never panics
+  claim every words: List<Word>, spares: List<Word> {
+    if are_of(hooks, words)
+        and are_own(words)
+        and spares.has(spare.word)
+        and result is some(linked) {
+      is_linked(linked, layout, words, spares)
+    }
+  }
+
   for along, symbol in spare.word.symbols {
     matching = hooks.get(symbol) else continue
     if layout.board.cells.has(spare.place.cell(along)) { continue }
@@ -134,4 +181,23 @@ fn might_hang(hook: Hook, place: Place, layout: Layout) -> Bool {
   }
 
   true
+}
+
+pub spec fn are_own(words: [Word]) -> Bool {
+  every word in words { not word.is_spare }
+}
+
+spec fn are_of(hooks: Hooks, words: [Word]) -> Bool {
+  every symbol: Symbol {
+    if hooks.get(symbol) is some(matching) {
+      every hook in matching { words.has(hook.word) }
+    }
+  }
+}
+
+spec fn is_linked(linked: Layout, layout: Layout, words: [Word], spares: [Word]) -> Bool {
+  linked.score().words > layout.score().words
+    and linked.limits == layout.limits
+    and linked.pins == layout.pins
+    and (not layout.is_made_of(words, spares) or linked.is_made_of(words, spares))
 }

@@ -7,6 +7,10 @@ type Crossers = List<List<Size>>
 
 // Returns the layout with one spare fewer, or none if every spare is needed.
 pub fn Layout.less_a_spare(self) -> Layout? {
+  claim never panics
+  claim terminates
+  claim if result is some(rest) { @has_one_spare_more_than(rest) }
+
   if @spare_count == 0 { return none }
   crossers = crossers_of(@board.entries)
   for at in @pins.size..@board.entries.size {
@@ -18,6 +22,10 @@ pub fn Layout.less_a_spare(self) -> Layout? {
 
 // Returns the layout without the entry at this position, or none if that would break a rule.
 fn Layout.without(self, gone: Size, crossers: Crossers) -> Layout? {
+  proved require @pins.size <= gone < @board.entries.size and @board.entries[gone].word.is_spare
+  proved require are_crossers(crossers, @board.entries)
+  claim if result is some(rest) { @has_one_spare_more_than(rest) }
+
   entries = @board.entries
   first = if gone == 0 { 1 } else { 0 }
   order = reached_from(first, min(max(@pins.size, first + 1), entries.size), gone, crossers)
@@ -28,17 +36,58 @@ fn Layout.without(self, gone: Size, crossers: Crossers) -> Layout? {
   frame = @frame()
   rest = order.map(at => Placed { ..entries[at], place: entries[at].place.within(frame) })
   laid = Layout.new(@limits, rest) catch _ { return none }
+  prove every i in 0..@pins.size { order[i] == i and rest[i] == @pins[i] }
+  prove @pins == rest[..@pins.size]
+  prove every j in max(@pins.size, 1)..rest.size {
+    any i in 0..j { rest[j].crosses(rest[i]) }
+  } by {
+    prove every i in 0..j {
+      if entries[order[i]].crosses(entries[order[j]]) { rest[j].crosses(rest[i]) }
+    }
+  }
+
+  proof {
+    prove every entry in rest {
+      any other in entries.without(gone) { other.word == entry.word }
+    }
+
+    counts_no_more(rest, entries.without(gone), true)
+    counts_no_more(rest, entries.without(gone), false)
+  }
+
   Layout { ..laid, pins: copy @pins }
 }
 
 // Returns the positions from `start` up to `end`, and then all that can be reached from them
 // without passing through `gone`, each after one that crosses it.
 fn reached_from(start: Size, end: Size, gone: Size, crossers: Crossers) -> List<Size> {
+  proved require start <= end <= crossers.size and not start <= gone < end
+  proved require every at in 0..crossers.size {
+    every next in crossers[at] { next < crossers.size }
+  }
+
+  claim terminates
+  claim is_walk(result, start, end, gone, crossers)
+
   var order: List<Size> = List.filled_by(end - start, at => start + at)
   var is_reached = List.filled_by(crossers.size, at => start <= at < end)
   var done: Size = 0
+  prove every at in start..end { order[at - start] == at }
   while done < order.size {
-    for next in crossers[order[done]] {
+    invariant is_walk(order, start, end, gone, crossers)
+    invariant is_reached.size == crossers.size
+      and every at in 0..crossers.size { is_reached[at] == order.has(at) }
+    decreases crossers.size - done
+
+    proof pigeonhole_in_range(order, at => at, 0, crossers.size)
+    from = order[done]
+    for next in crossers[from] {
+      invariant is_walk(order, start, end, gone, crossers)
+        and done < order.size
+        and order[done] == from
+      invariant is_reached.size == crossers.size
+        and every at in 0..crossers.size { is_reached[at] == order.has(at) }
+
       if next != gone and not is_reached[next] {
         is_reached[next] = true
         order.push(next)
@@ -52,14 +101,26 @@ fn reached_from(start: Size, end: Size, gone: Size, crossers: Crossers) -> List<
 }
 
 fn crossers_of(entries: [Placed]) -> Crossers {
-  entries.map(entry => {
-    var crossers = List<Size>()
-    for at, other in entries {
-      if cross(entry, other) { crossers.push(at) }
+  claim are_crossers(result, entries)
+
+  entries.map(entry => positions_crossing(entry, entries))
+}
+
+fn positions_crossing(entry: Placed, entries: [Placed]) -> List<Size> {
+  claim every at: Size {
+    result.has(at) == (at < entries.size and entry.crosses(entries[at]))
+  }
+
+  var positions = List<Size>()
+  for at, other in entries {
+    invariant every done: Size {
+      positions.has(done) == (done < at and entry.crosses(entries[done]))
     }
 
-    crossers
-  })
+    if cross(entry, other) { positions.push(at) }
+  }
+
+  positions
 }
 
 fn cross(one: Placed, other: Placed) -> Bool {
@@ -69,4 +130,50 @@ fn cross(one: Placed, other: Placed) -> Bool {
   one.place.direction != other.place.direction
     and max(a.top, b.top) < min(a.bottom, b.bottom)
     and max(a.left, b.left) < min(a.right, b.right)
+}
+
+pub spec fn Layout.has_one_spare_more_than(self, rest: Layout) -> Bool {
+  rest.spare_count == @spare_count - 1
+    and rest.board.entries.size == @board.entries.size - 1
+    and rest.limits == @limits
+    and rest.pins == @pins
+    and every entry in rest.board.entries {
+      any original in @board.entries { original.word == entry.word }
+    }
+}
+
+spec fn are_crossers(crossers: Crossers, entries: [Placed]) -> Bool {
+  crossers.size == entries.size and every i in 0..entries.size {
+    every at: Size {
+      crossers[i].has(at) == (at < entries.size and entries[i].crosses(entries[at]))
+    }
+  }
+}
+
+spec fn is_walk(order: [Size], start: Size, end: Size, gone: Size, crossers: Crossers) -> Bool {
+  order.all_distinct(at => at)
+    and (every at in order { at < crossers.size and at != gone })
+    and end - start <= order.size
+    and (every i in 0..end - start { order[i] == start + i })
+    and every j in end - start..order.size {
+      any i in 0..j { crossers[order[i]].has(order[j]) }
+    }
+}
+
+proof fn counts_no_more(some_of: [Placed], all_of: [Placed], is_spare: Bool) {
+  require some_of.all_distinct(entry => entry.word.index)
+  require every entry in some_of {
+    any other in all_of { other.word == entry.word }
+  }
+
+  claim some_of.count(entry => entry.word.is_spare == is_spare)
+    <= all_of.count(entry => entry.word.is_spare == is_spare)
+
+  filter_is(some_of, entry => entry.word.is_spare == is_spare)
+  filter_is(all_of, entry => entry.word.is_spare == is_spare)
+  pigeonhole(
+    some_of.filter(entry => entry.word.is_spare == is_spare),
+    entry => entry.word.index,
+    all_of.filter(entry => entry.word.is_spare == is_spare).map(entry => entry.word.index),
+  )
 }

@@ -1,10 +1,12 @@
 // Improves a layout by cutting off weak branches and growing them again.
 
+part stepping
+
 import random { Rng }
 import ./board { Placed, Word }
 import ./geometry { Bounds }
-import ./growth
-import ./layout { Layout }
+import ./growth { are_own }
+import ./layout { Layout, Score }
 
 const most_weak_words_per_cut = 5
 const chance_to_trim_a_side = 0.3
@@ -32,21 +34,46 @@ pub fn improved(
   budget: Size,
   edit rng: Rng,
 ) -> Layout {
+  proved require are_own(words)
   claim never panics
 
   // Regrowth never lowers the score, and so never costs the layout a word.
   claim result.score() >= (old first).score()
   claim result.score().words >= (old first).score().words
   claim if budget == 0 and spares.is_empty() { result.score() == (old first).score() }
+  claim score_without_spares(old first, old words, old rng, budget) is some(score)
+    and if spares.is_empty() { result.score() == score } else { result.score() >= score }
+  claim if not spares.is_empty() {
+    score_once_linked(old first, old words, old rng, spares) is some(score)
+      and if budget == 0 { result.score() == score } else { result.score() >= score }
+  }
+
   claim result.limits == (old first).limits and result.pins == (old first).pins
   claim if (old first).is_full(old words) { result.is_full(old words) }
-  claim if (old first).is_made_of(old words) { result.is_made_of(old words + spares) }
+  claim if (old first).is_made_of(old words, []) { result.is_made_of(old words, spares) }
 
   var plain = Search { layout: first, words, rng }
   var linked = if spares.is_empty() { none } else { some(plain.linked(spares)) }
-  for _attempt in 0..budget {
+  spec start = plain
+  spec start_linked = linked
+  for done in 0..budget {
+    invariant identical(after(start, done), some(plain))
+    invariant if linked is some(search) and start_linked is some(at_first) {
+      search.layout.score() >= plain.layout.score()
+        and search.layout.score() >= at_first.layout.score()
+        and (done > 0 or identical(search, at_first))
+    }
+
+    invariant plain.follows(old first, old words, [])
+    invariant (linked is none) == spares.is_empty()
+    invariant if linked is some(search) { search.follows(old first, old words, spares) }
+
     spares_may_help = linked is not none and plain.layout.score().words < plain.words.size
-    if plain.layout.added().is_empty() and not spares_may_help { break }
+    if plain.layout.added().is_empty() and not spares_may_help {
+      proof stays_stuck(start, done, budget)
+      break
+    }
+
     if not plain.layout.added().is_empty() { plain.attempt([]) }
     if edit linked is some(search) {
       if spares_may_help { search.attempt(spares) }
@@ -59,6 +86,12 @@ pub fn improved(
 }
 
 fn Search.linked(self, spares: [Word]) -> Search {
+  proved require are_own(@words)
+  claim result.layout.score() >= @layout.score()
+  claim every first: Layout, words: List<Word> {
+    if @follows(first, words, []) { result.follows(first, words, spares) }
+  }
+
   var search = self
   growth.link_all(edit search.layout, search.words, spares, edit search.rng)
   search
@@ -67,19 +100,41 @@ fn Search.linked(self, spares: [Word]) -> Search {
 // Cuts some entries and grows the layout again, and keeps that if it scores no worse. Keeping a tie
 // lets the search drift to a layout that's easier to improve.
 fn Search.attempt(edit self, spares: [Word]) {
+  proved require are_own(@words)
+  claim never panics
+  claim @layout.score() >= (old @layout).score()
+  claim every first: Layout, words: List<Word> {
+    if (old self).follows(first, words, spares) { @follows(first, words, spares) }
+  }
+
+  spec is_made = @layout.is_made_of(@words, spares)
   var regrown = pruned(@layout, choose_cut(@layout, @words.size, edit @rng))
   @rng.shuffle(edit @words)
   jitter = @rng.between(0, most_jitter)
+  prove if is_made { regrown.is_made_of(@words, spares) }
 
   // Linking only looks one spare ahead, so a chain has to start from spares that are added on a
   // guess.
   if not spares.is_empty() and @rng.chance(chance_to_sow_spares) {
     sown = @rng.sample(spares, @rng.between(1, most_spares_sown))
+    prove every spare in sown { spares.has(spare) }
     growth.attach_all(edit regrown, sown, edit @rng, jitter)
   }
 
+  prove if is_made { regrown.is_made_of(@words, spares) }
   growth.link_all(edit regrown, @words, spares, edit @rng, jitter)
+  prove if is_made { regrown.is_made_of(old @words, spares) }
   if regrown.score() >= @layout.score() { @layout = regrown }
+}
+
+// Whether this has the same words as a search from `first`, and a layout that's as good.
+spec fn Search.follows(self, first: Layout, words: [Word], spares: [Word]) -> Bool {
+  is_permutation(@words, words)
+    and @layout.score() >= first.score()
+    and @layout.limits == first.limits
+    and @layout.pins == first.pins
+    and (not first.is_full(words) or @layout.is_full(words))
+    and (not first.is_made_of(words, []) or @layout.is_made_of(words, spares))
 }
 
 // Returns the indexes of the words to take out.

@@ -27,10 +27,23 @@ pub spec fn Crossword.times_listed(self, word: Int) -> Int {
     + @left_out.count(left => left.word == word)
 }
 
-// How often a spare appears among the entries and the unused spares.
-pub spec fn Crossword.times_spare_listed(self, spare: Int) -> Int {
+// Whether each of this many spares appears once among the entries and the unused spares, and no
+// other is listed as unused.
+pub spec fn Crossword.lists_each_spare_once(self, spare_count: Int) -> Bool {
+  (every spare in @unused_spares { spare < spare_count })
+    and every spare in 0..spare_count { @times_spare_listed(spare) == 1 }
+}
+
+spec fn Crossword.times_spare_listed(self, spare: Int) -> Int {
   @entries.count(entry => entry.is_spare and entry.word == spare)
     + @unused_spares.count(unused => unused == spare)
+}
+
+// Whether each pin has an entry just where it was put.
+pub spec fn Crossword.keeps(self, pins: [Pin]) -> Bool {
+  every pin in pins {
+    any entry in @entries { entry.is_at(pin) }
+  }
 }
 
 // Whether this is the reason to give for leaving out a word of this size.
