@@ -80,6 +80,9 @@ pub fn grow<S: Key + Owned + Copy>(
   // Every spare is either placed once or listed once as unused.
   claim if succeeds { result.lists_each_spare_once(spares.size) }
 
+  // Every placed spare is needed.
+  claim if succeeds { result.needs_its_spares(pins, lists) }
+
   // A word is only left out if the finished crossword has no place for it.
   claim if succeeds {
     every left in result.left_out {
@@ -129,6 +132,8 @@ pub fn grow<S: Key + Owned + Copy>(
   resolved = resolve_all(pins, queue)
   proof pin_rules.sound_pins_start_a_layout(pins, resolved, words, coded, capped)
   var grown = Layout.new(capped, resolved)
+  prove every entry in grown.board.entries { not entry.word.is_spare }
+  prove grown.spare_count == 0
   grow_first(edit grown, edit queue, edit rng)
   spec tried = queue
   usable = growth.usable_spares(offered, queue, capped)
@@ -139,6 +144,8 @@ pub fn grow<S: Key + Owned + Copy>(
 
 // Grows the first layout, which has no spares.
 fn grow_first(edit grown: Layout, edit queue: List<Word>, edit rng: Rng) {
+  claim if growth.are_own(old queue) { grown.spare_count == old grown.spare_count }
+
   // A word that can never be placed would only mislead the search, and slow every regrowth.
   queue.retain(word => fits_alone(word.symbols.size, grown.limits))
   growth.sort_most_crossable_first(edit queue, edit rng)

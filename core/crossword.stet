@@ -1,6 +1,6 @@
 // The finished crossword, as the caller sees it.
 
-part rules, showing
+part rules, showing, showing_spares
 
 import ./board { Placed, Word, fits, symbol_fits, run_starts_an_entry, is_run }
 import ./encoding { encodes }
@@ -98,6 +98,7 @@ pub fn finish<S: Key + Owned + Copy>(
     and (every pin in layout.pins { not pin.word.is_spare })
     and layout.is_made_of(coded, [])
     and layout.is_full(coded[..words.size])
+    and layout.needs_its_spares()
   spec lists = Lists { words, spares }
   spec is_pinned = not layout.pins.is_empty()
 
@@ -122,7 +123,9 @@ pub fn finish<S: Key + Owned + Copy>(
   }
 
   claim every pins: List<Pin> {
-    if is_grown and are_resolved(pins, layout.pins) { result.grows_from(pins, lists) }
+    if is_grown and are_resolved(pins, layout.pins) {
+      result.grows_from(pins, lists) and result.needs_its_spares(pins, lists)
+    }
   }
 
   claim every word in 0..words.size { result.times_listed(word) == 1 }
@@ -183,9 +186,12 @@ pub fn finish<S: Key + Owned + Copy>(
   }
 
   prove every pins: List<Pin> {
-    if is_grown and are_resolved(pins, layout.pins) { puzzle.grows_from(pins, lists) }
+    if is_grown and are_resolved(pins, layout.pins) {
+      puzzle.grows_from(pins, lists) and puzzle.needs_its_spares(pins, lists)
+    }
   } by {
     entries_cross(view, pins)
+    spares_are_needed(view, pins)
   }
 
   prove every left in puzzle.left_out {

@@ -1,11 +1,12 @@
 // A board that only grows by crossing itself, stays inside its limits and keeps its score.
 
-part needing
+part needing, sparing
 
 import ./board {
-  Board, Placed, Word, each_crossing_saves_a_cell, fits, make_a_board, meeting_is_crossing, meets,
+  Board, Placed, Word, each_crossing_saves_a_cell, agree, fits, is_covered, is_run, leaves_gaps,
+  lie_apart, make_a_board, meeting_is_crossing, meets,
 }
-import ./geometry { Bounds, Cell, Place }
+import ./geometry { Bounds, Cell, Direction, Place }
 import ./pin { PinError }
 
 // The most rows or columns of any grid, so that it can always be drawn.

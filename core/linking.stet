@@ -36,7 +36,7 @@ pub fn link_all(
   proved require are_own(words)
   claim never panics
   claim terminates
-  claim layout.is_full(words)
+  claim layout.is_full(words) and layout.needs_its_spares()
   claim layout.score() >= (old layout).score()
   claim if (old layout).is_made_of(words, spares) { layout.is_made_of(words, spares) }
   claim layout.limits == old layout.limits and layout.pins == old layout.pins

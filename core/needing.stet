@@ -9,11 +9,15 @@ type Crossers = List<List<Size>>
 pub fn Layout.less_a_spare(self) -> Layout? {
   claim never panics
   claim terminates
-  claim if result is some(rest) { @has_one_spare_more_than(rest) }
+  claim if result is some(rest) { @has_one_spare_more_than(rest) } else { @needs_its_spares() }
 
   if @spare_count == 0 { return none }
   crossers = crossers_of(@board.entries)
   for at in @pins.size..@board.entries.size {
+    invariant every done in @pins.size..at {
+      if @board.entries[done].word.is_spare { @needs(done) }
+    }
+
     if @board.entries[at].word.is_spare and @without(at, crossers) is some(rest) { return rest }
   }
 
@@ -24,17 +28,25 @@ pub fn Layout.less_a_spare(self) -> Layout? {
 fn Layout.without(self, gone: Size, crossers: Crossers) -> Layout? {
   proved require @pins.size <= gone < @board.entries.size and @board.entries[gone].word.is_spare
   proved require are_crossers(crossers, @board.entries)
-  claim if result is some(rest) { @has_one_spare_more_than(rest) }
+  claim if result is some(rest) { @has_one_spare_more_than(rest) } else { @needs(gone) }
 
   entries = @board.entries
   first = if gone == 0 { 1 } else { 0 }
   order = reached_from(first, min(max(@pins.size, first + 1), entries.size), gone, crossers)
-  if order.size < entries.size - 1 { return none }
+  if order.size < entries.size - 1 {
+    proof short_walk_is_cut(self, gone, order)
+    prove every at in 0..@pins.size { order[at] == at }
+    prove @is_cut_by(gone, order)
+    return none
+  }
 
   // The others are judged together, as pins are. Laying them one by one could refuse a sound grid,
   // since two words may touch only while a third runs through both.
   frame = @frame()
   rest = order.map(at => Placed { ..entries[at], place: entries[at].place.within(frame) })
+  proof pigeonhole_in_range(order + [gone], at => at, 0, entries.size)
+  prove are_the_others(rest, self, gone, order)
+  proof if not @leaves_a_run(gone) { others_can_start(rest, self, gone, order) }
   laid = Layout.new(@limits, rest) catch _ { return none }
   prove every i in 0..@pins.size { order[i] == i and rest[i] == @pins[i] }
   prove @pins == rest[..@pins.size]
@@ -68,6 +80,7 @@ fn reached_from(start: Size, end: Size, gone: Size, crossers: Crossers) -> List<
 
   claim terminates
   claim is_walk(result, start, end, gone, crossers)
+  claim every at in result { is_followed(result, at, gone, crossers) }
 
   var order: List<Size> = List.filled_by(end - start, at => start + at)
   var is_reached = List.filled_by(crossers.size, at => start <= at < end)
@@ -77,11 +90,15 @@ fn reached_from(start: Size, end: Size, gone: Size, crossers: Crossers) -> List<
     invariant is_walk(order, start, end, gone, crossers)
     invariant is_reached.size == crossers.size
       and every at in 0..crossers.size { is_reached[at] == order.has(at) }
+    invariant done <= order.size
+      and every i in 0..done { is_followed(order, order[i], gone, crossers) }
     decreases crossers.size - done
 
     proof pigeonhole_in_range(order, at => at, 0, crossers.size)
     from = order[done]
-    for next in crossers[from] {
+    for tried, next in crossers[from] {
+      invariant every i in 0..done { is_followed(order, order[i], gone, crossers) }
+      invariant every other in crossers[from][..tried] { other == gone or order.has(other) }
       invariant is_walk(order, start, end, gone, crossers)
         and done < order.size
         and order[done] == from
@@ -142,38 +159,42 @@ pub spec fn Layout.has_one_spare_more_than(self, rest: Layout) -> Bool {
     }
 }
 
-spec fn are_crossers(crossers: Crossers, entries: [Placed]) -> Bool {
-  crossers.size == entries.size and every i in 0..entries.size {
-    every at: Size {
-      crossers[i].has(at) == (at < entries.size and entries[i].crosses(entries[at]))
-    }
+// Whether every spare that isn't pinned is needed.
+pub spec fn Layout.needs_its_spares(self) -> Bool {
+  every at in @pins.size..@board.entries.size {
+    if @board.entries[at].word.is_spare { @needs(at) }
   }
 }
 
-spec fn is_walk(order: [Size], start: Size, end: Size, gone: Size, crossers: Crossers) -> Bool {
-  order.all_distinct(at => at)
-    and (every at in order { at < crossers.size and at != gone })
-    and end - start <= order.size
-    and (every i in 0..end - start { order[i] == start + i })
-    and every j in end - start..order.size {
-      any i in 0..j { crossers[order[i]].has(order[j]) }
-    }
+pub spec fn Layout.needs(self, gone: Size) -> Bool {
+  @leaves_a_run(gone) or any held: List<Size> { @is_cut_by(gone, held) }
 }
 
-proof fn counts_no_more(some_of: [Placed], all_of: [Placed], is_spare: Bool) {
-  require some_of.all_distinct(entry => entry.word.index)
-  require every entry in some_of {
-    any other in all_of { other.word == entry.word }
+pub spec fn Layout.leaves_a_run(self, gone: Size) -> Bool {
+  gone < @board.entries.size and any cell: Cell, next: Cell {
+    cell.is_just_before(next, @board.entries[gone].place.direction)
+      and @is_shared(cell, gone)
+      and @is_shared(next, gone)
   }
+}
 
-  claim some_of.count(entry => entry.word.is_spare == is_spare)
-    <= all_of.count(entry => entry.word.is_spare == is_spare)
+pub spec fn Layout.is_shared(self, cell: Cell, gone: Size) -> Bool {
+  entries = @board.entries
+  gone < entries.size
+    and entries[gone].covers(cell)
+    and any at in 0..entries.size { at != gone and entries[at].covers(cell) }
+}
 
-  filter_is(some_of, entry => entry.word.is_spare == is_spare)
-  filter_is(all_of, entry => entry.word.is_spare == is_spare)
-  pigeonhole(
-    some_of.filter(entry => entry.word.is_spare == is_spare),
-    entry => entry.word.index,
-    all_of.filter(entry => entry.word.is_spare == is_spare).map(entry => entry.word.index),
-  )
+// This is `Crossword.is_cut_by`, for the entries at these positions.
+pub spec fn Layout.is_cut_by(self, gone: Size, held: [Size]) -> Bool {
+  entries = @board.entries
+  held.size > 0
+    and (every at in held { at != gone and at < entries.size })
+    and (any at in 0..entries.size { at != gone and not held.has(at) })
+    and (every at in 0..@pins.size { held.has(at) })
+    and every at in held {
+      every other in 0..entries.size {
+        if other != gone and entries[at].crosses(entries[other]) { held.has(other) }
+      }
+    }
 }

@@ -50,6 +50,7 @@ pub fn improved(
 
   claim result.limits == (old first).limits and result.pins == (old first).pins
   claim if (old first).is_full(old words) { result.is_full(old words) }
+  claim if (old first).spare_count == 0 { result.needs_its_spares() }
   claim if (old first).is_made_of(old words, []) { result.is_made_of(old words, spares) }
 
   var plain = Search { layout: first, words, rng }
@@ -133,6 +134,7 @@ spec fn Search.follows(self, first: Layout, words: [Word], spares: [Word]) -> Bo
     and @layout.score() >= first.score()
     and @layout.limits == first.limits
     and @layout.pins == first.pins
+    and (first.spare_count > 0 or @layout.needs_its_spares())
     and (not first.is_full(words) or @layout.is_full(words))
     and (not first.is_made_of(words, []) or @layout.is_made_of(words, spares))
 }

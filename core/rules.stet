@@ -115,6 +115,53 @@ spec fn Entry.crosses<S: Owned>(self, other: Entry, lists: Lists<S>) -> Bool {
     and any cell: Cell { @covers(cell, lists) and other.covers(cell, lists) }
 }
 
+// Whether taking out any one spare, with the squares that only it fills, would break a rule.
+pub spec fn Crossword.needs_its_spares(self, pins: [Pin], lists: Lists<S>) -> Bool {
+  every spare in @entries {
+    if spare.is_spare { @needs(spare, pins, lists) }
+  }
+}
+
+spec fn Crossword.needs(self, spare: Entry, pins: [Pin], lists: Lists<S>) -> Bool {
+  @leaves_a_run(spare, lists) or any held: List<Entry> { @is_cut_by(spare, held, pins, lists) }
+}
+
+// Whether two of the spare's squares in a row would stay filled, as a run that's no entry.
+spec fn Crossword.leaves_a_run(self, spare: Entry, lists: Lists<S>) -> Bool {
+  any cell: Cell, next: Cell {
+    cell.is_just_before(next, spare.direction)
+      and @is_shared(cell, spare, lists)
+      and @is_shared(next, spare, lists)
+  }
+}
+
+spec fn Crossword.is_shared(self, cell: Cell, spare: Entry, lists: Lists<S>) -> Bool {
+  spare.covers(cell, lists)
+    and any other in @entries { other != spare and other.covers(cell, lists) }
+}
+
+// Whether `held` is some of the other entries, but not all, that has every pin, and that nothing
+// but the spare crosses from outside.
+spec fn Crossword.is_cut_by(
+  self,
+  spare: Entry,
+  held: [Entry],
+  pins: [Pin],
+  lists: Lists<S>,
+) -> Bool {
+  held.size > 0
+    and (every entry in held { entry != spare and @entries.has(entry) })
+    and (any entry in @entries { entry != spare and not held.has(entry) })
+    and (every pin in pins {
+      any entry in held { entry.is_at(pin) }
+    })
+    and every entry in held {
+      every other in @entries {
+        if other != spare and entry.crosses(other, lists) { held.has(other) }
+      }
+    }
+}
+
 // Whether the word could be added to the crossword as it stands.
 pub spec fn Crossword.has_place_for<S: Key + Owned + Copy>(
   self,
