@@ -93,6 +93,14 @@ test "two spares get a whole family in" {
   expect puzzle.score.words == 5 and puzzle.score.spares() == 2
 }
 
+test "a spare lets in a word that could only cross the others by touching one" (seed: Int) {
+  // OWL can end on the L of LOG, but then its O lies under the T of CAT.
+  (pins, limits) =
+    ([cat, Pin { word: 1, row: 1, column: 4, direction: :down }], Limits { columns: 5 })
+  expect grown(["CAT", "LOG", "OWL"], [], seed, 0, pins, limits).score.words == 2
+  expect grown(["CAT", "LOG", "OWL"], ["TO"], seed, 0, pins, limits).score.words == 3
+}
+
 test "spares form a chain where no one of them is enough" {
   (seed, pins) = (each(1..=5), [cat].first_items(each(0, 1)))
   two = grown(["CAT", "FUN"], ["BIRD", "TOE", "ELF"], seed, pins: pins)
