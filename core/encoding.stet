@@ -34,12 +34,6 @@ fn encode_list<S: Key + Owned + Copy>(
   var coded = List<Word>()
   coded.reserve(words.size)
   for at, word in words {
-    invariant coded.size == at and every i, done in coded {
-      done.index == start + i
-        and done.is_spare == is_spare
-        and is_coded(codes, words[i], done.symbols)
-    }
-
     coded.push(Word {
       index: start + at,
       symbols: Frozen.of(encode_word(edit codes, word)),

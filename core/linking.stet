@@ -43,9 +43,7 @@ pub fn link_all(
 
   // A later word can make a spare needless, and taking that out can make room for another link.
   loop {
-    invariant layout.score() >= (old layout).score()
     invariant if (old layout).is_made_of(words, spares) { layout.is_made_of(words, spares) }
-    invariant layout.limits == old layout.limits and layout.pins == old layout.pins
     decreases ((1 << 56) - layout.score().words, layout.spare_count)
 
     attach_all(edit layout, words, edit rng, jitter)

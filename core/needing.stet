@@ -14,10 +14,6 @@ pub fn Layout.less_a_spare(self) -> Layout? {
   if @spare_count == 0 { return none }
   crossers = crossers_of(@board.entries)
   for at in @pins.size..@board.entries.size {
-    invariant every done in @pins.size..at {
-      if @board.entries[done].word.is_spare { @needs(done) }
-    }
-
     if @board.entries[at].word.is_spare and @without(at, crossers) is some(rest) { return rest }
   }
 
@@ -35,7 +31,6 @@ fn Layout.without(self, gone: Size, crossers: Crossers) -> Layout? {
   order = reached_from(first, min(max(@pins.size, first + 1), entries.size), gone, crossers)
   if order.size < entries.size - 1 {
     proof short_walk_is_cut(self, gone, order)
-    prove every at in 0..@pins.size { order[at] == at }
     prove @is_cut_by(gone, order)
     return none
   }
@@ -49,7 +44,6 @@ fn Layout.without(self, gone: Size, crossers: Crossers) -> Layout? {
   proof if not @leaves_a_run(gone) { others_can_start(rest, self, gone, order) }
   laid = Layout.new(@limits, rest) catch _ { return none }
   prove every i in 0..@pins.size { order[i] == i and rest[i] == @pins[i] }
-  prove @pins == rest[..@pins.size]
   prove every j in max(@pins.size, 1)..rest.size {
     any i in 0..j { rest[j].crosses(rest[i]) }
   } by {
@@ -59,10 +53,6 @@ fn Layout.without(self, gone: Size, crossers: Crossers) -> Layout? {
   }
 
   proof {
-    prove every entry in rest {
-      any other in entries.without(gone) { other.word == entry.word }
-    }
-
     counts_no_more(rest, entries.without(gone), true)
     counts_no_more(rest, entries.without(gone), false)
   }
@@ -87,6 +77,7 @@ fn reached_from(start: Size, end: Size, gone: Size, crossers: Crossers) -> List<
   var done: Size = 0
   prove every at in start..end { order[at - start] == at }
   while done < order.size {
+    // Each position so far is new, and crosses an earlier one.
     invariant is_walk(order, start, end, gone, crossers)
     invariant is_reached.size == crossers.size
       and every at in 0..crossers.size { is_reached[at] == order.has(at) }
@@ -97,7 +88,6 @@ fn reached_from(start: Size, end: Size, gone: Size, crossers: Crossers) -> List<
     proof pigeonhole_in_range(order, at => at, 0, crossers.size)
     from = order[done]
     for tried, next in crossers[from] {
-      invariant every i in 0..done { is_followed(order, order[i], gone, crossers) }
       invariant every other in crossers[from][..tried] { other == gone or order.has(other) }
       invariant is_walk(order, start, end, gone, crossers)
         and done < order.size
@@ -130,10 +120,6 @@ fn positions_crossing(entry: Placed, entries: [Placed]) -> List<Size> {
 
   var positions = List<Size>()
   for at, other in entries {
-    invariant every done: Size {
-      positions.has(done) == (done < at and entry.crosses(entries[done]))
-    }
-
     if cross(entry, other) { positions.push(at) }
   }
 

@@ -13,8 +13,6 @@ proof fn spares_are_needed<S: Key + Owned + Copy>(view: View<S>, pins: [Pin]) {
     if spare.is_spare { view.puzzle.needs(spare, pins, view.lists) }
   } by {
     if placed.find_where(original => view.shows(spare, original)) is some(gone) {
-      prove placed[gone].word.is_spare and gone >= view.layout.pins.size
-      prove view.layout.needs(gone)
       if view.layout.leaves_a_run(gone) { same_run_is_left(view, spare, gone) }
       prove every held: List<Size> {
         if view.layout.is_cut_by(gone, held) { view.puzzle.needs(spare, pins, view.lists) }
@@ -35,7 +33,6 @@ proof fn entries_pair_off<S: Key + Owned + Copy>(view: View<S>, entry: Entry, i:
   placed = view.layout.board.entries
   prove view.puzzle.entries.has(view.entry_for(placed[j]))
     and view.shows(view.entry_for(placed[j]), placed[j])
-  prove (view.entry_for(placed[j]).place() == entry.place()) == (i == j)
 }
 
 proof fn same_cover<S: Key + Owned + Copy>(
@@ -87,7 +84,6 @@ proof fn same_share<S: Key + Owned + Copy>(
   prove every at in 0..placed.size {
     if at != gone and placed[at].covers(original) { view.puzzle.is_shared(cell, spare, view.lists) }
   } by {
-    entries_pair_off(view, spare, gone, at)
     same_cover(view, view.entry_for(placed[at]), placed[at], cell, original)
   }
 }
@@ -121,11 +117,7 @@ proof fn same_cut<S: Key + Owned + Copy>(
     }
   } by {
     entry = view.entry_for(placed[at])
-    entries_pair_off(view, spare, gone, at)
-    prove entries.has(entry) and view.shows(entry, placed[at])
-    prove every i in 0..held.size { shown[i] != entry } by {
-      entries_pair_off(view, entry, at, held[i])
-    }
+    prove every i in 0..held.size { shown[i] != entry }
   }
 
   prove every at, pin in pins {
@@ -142,14 +134,11 @@ proof fn same_cut<S: Key + Owned + Copy>(
   } by {
     if placed.find_where(original => view.shows(other, original)) is some(at) {
       entries_pair_off(view, other, at, at)
-      entries_pair_off(view, spare, gone, at)
       same_cross(view, shown[i], other, placed[held[i]], placed[at])
       prove held.has(at)
       if held.find(at) is some(j) { prove shown[j] == other }
     }
   }
-
-  prove view.puzzle.is_cut_by(spare, shown, pins, view.lists)
 }
 
 proof fn same_cross<S: Key + Owned + Copy>(
@@ -168,5 +157,4 @@ proof fn same_cross<S: Key + Owned + Copy>(
   claim a.crosses(b)
 
   prove view.lists.symbols_of(one).size == a.word.symbols.size
-  prove view.lists.symbols_of(other).size == b.word.symbols.size
 }

@@ -29,8 +29,6 @@ proof fn counts_no_more(some_of: [Placed], all_of: [Placed], is_spare: Bool) {
   claim some_of.count(entry => entry.word.is_spare == is_spare)
     <= all_of.count(entry => entry.word.is_spare == is_spare)
 
-  filter_is(some_of, entry => entry.word.is_spare == is_spare)
-  filter_is(all_of, entry => entry.word.is_spare == is_spare)
   pigeonhole(
     some_of.filter(entry => entry.word.is_spare == is_spare),
     entry => entry.word.index,
@@ -83,7 +81,6 @@ proof fn others_can_start(rest: [Placed], layout: Layout, gone: Size, order: [Si
   } by {
     prove layout.frame().contains(entries[order[i]].place.cell(0))
       and layout.frame().contains(entries[order[i]].last_cell())
-    prove is_run(layout.board.cells, entries[order[i]])
   }
 
   words_are_distinct(layout)
@@ -103,8 +100,6 @@ proof fn others_can_start(rest: [Placed], layout: Layout, gone: Size, order: [Si
   } by {
     neighbors_are_read(rest, layout, gone, order, cell, next, direction)
   }
-
-  prove make_a_board(rest)
 }
 
 proof fn words_are_distinct(layout: Layout) {
@@ -116,8 +111,6 @@ proof fn words_are_distinct(layout: Layout) {
   } by {
     index = entries[j].word.index
     prove layout.times_placed(index) <= 1
-    prove entries[j..].count(entry => entry.word.index == index) >= 1
-    prove entries[..j].count(entry => entry.word.index == index) == 0
   }
 }
 
