@@ -43,16 +43,67 @@ No Gus: there's nowhere for it to cross the others
 ```
 demo/main.stet also prints an empty, numbered worksheet, and a crossword of numbers.
 
+## Spare words
+A short list often loses words, since they share too few symbols. Only three of these five names can cross each other. Offer some `spares`, and they're placed just where they link your own words in.
+
+```stet
+import random
+import words/crosswise { Limits }
+import words/crosswise/lettering
+
+fn main() {
+  names = ["Mum", "Dad", "Emma", "Jack", "Lily"]
+  spares = ["love", "family", "home", "together"]
+  var rng = random.new(1)
+  puzzle = crosswise.grow(
+    names.map(lettering.letters),
+    Limits {},
+    edit rng,
+    spares: spares.map(lettering.letters),
+  )
+
+  Console.print(lettering.draw(puzzle))
+  for entry in puzzle.entries {
+    word = if entry.is_spare { "{spares[entry.word]} (spare)" } else { "{names[entry.word]}" }
+    Console.print("{entry.number} {entry.direction.name}: {word}")
+  }
+
+  Console.print("Unused: {puzzle.unused_spares.map(spare => spares[spare]).join(", ")}")
+}
+```
+```text
+. . F .
+. D A D
+. . M .
+. . I .
+L I L Y
+O . Y .
+V . . J
+E M M A
+. U . C
+. M . K
+1 down: family (spare)
+2 across: Dad
+3 across: Lily
+3 down: love (spare)
+4 down: Jack
+5 across: Emma
+6 down: Mum
+Unused: home, together
+```
+Every placed spare is needed: without it, an entry would be cut off from every pin, or from the others if there are no pins, or a run would be no entry. Offering spares never lowers the score, so if all your words fit without them, you get none. A spare is never used if it's too short, too long, or has the same symbols as one of your words or an earlier spare.
+
 ## Calling it
-`crosswise.grow(words, limits, edit rng, pins: [], budget: 500)`
+`crosswise.grow(words, limits, edit rng, pins: [], budget: 500, spares: [])`
 
 | Argument | What it is |
 |-|-|
 | `words` | Lists of symbols, of any type that can be a Map's key. Pins and results name a word by its position in this list. |
 | `limits` | The most `rows` and `columns`. Each counts as 1,000 if it's left out or above 1,000, so no grid is larger than 1,000 by 1,000. A `Limit` is any Int from 0 up, so check a typed number with `Limit.of`. |
 | `rng` | The random numbers. The same seed and arguments give the same crossword. |
-| `pins` | Words that have to start at a given `row` and `column`, counted from 0. They may stand apart. |
-| `budget` | How many times to cut off some words and grow them again. With 0, the first layout stands. |
+| `pins` | Words of your own that have to start at a given `row` and `column`, counted from 0. They may stand apart. |
+| `budget` | How many times to cut off some words and grow them again. With 0, the first layout stands, with any words that spares can link to it. |
+| `spares` | Other lists of the same symbols, which are only placed to get `words` in. |
 
 It fails, with a `PinError`, only if a pin can't stay where it was put. Otherwise it returns a `Crossword`:
 
@@ -61,14 +112,15 @@ It fails, with a `PinError`, only if a pin can't stay where it was put. Otherwis
 | `rows`, `columns` | The grid's size. It's trimmed to the words, except that with pins it keeps any blank rows above and columns to the left, so that they stay put. |
 | `grid()` | The symbols row by row, with none for a blank. |
 | `square(row, column)` | One square's `symbol` and `number`, or none for a blank. |
-| `entries` | Each placed word's `number`, `word`, `row`, `column` and `direction`, numbered as in a newspaper. |
-| `left_out` | Each other `word`, and its `reason`: `too_short` (under two symbols), `too_long` or `no_crossing`. |
-| `crossings` | How many squares two words share. |
-| `score` | Compare two with `<`. More `words` wins, and `points` break a tie: two for each crossing, less one for each row and column that the words span. |
+| `entries` | Each placed word's `number`, `word`, `row`, `column` and `direction`, numbered as in a newspaper. If it `is_spare`, `word` is a position in `spares`. |
+| `left_out` | Each other `word` of your own, and its `reason`: `too_short` (under two symbols), `too_long` or `no_crossing`. |
+| `unused_spares` | The position of each other spare, in order. |
+| `crossings` | How many squares two entries share. |
+| `score` | Compare two with `<`. More `words` of your own wins, then fewer `spares()`, and then more `points`: two for each crossing, less one for each row and column that the entries span. |
 
 For written words, `lettering.letters` makes capitals, keeps accents and drops spaces, punctuation and invisible characters. `lettering.draw` shows a grid as text, with an escape for any control character.
 
-The search isn't exhaustive. If a word is left out, another seed, a larger budget or wider limits may place it.
+The search isn't exhaustive. If a word is left out, another seed, a larger budget, wider limits or more spares may place it. A chain of spares, with none of your words between them, is only found by chance during regrowth.
 
 ## Speed
 These times are from bench/main.stet, for words of 3 to 10 letters.
@@ -76,6 +128,8 @@ These times are from bench/main.stet, for words of 3 to 10 letters.
 | Words | Budget 0 | Budget 500 |
 |-|-:|-:|
 | 30 | 0.1 ms | 20 ms |
+| 30, with 300 spares | 0.5 ms | 30 ms |
+| 30 that compete for a 15 by 15 grid, with 300 spares | 2 ms | 0.5 s |
 | 100 | 1 ms | 60 ms |
 | 1,000 | 60 ms | 0.5 s |
 | 1,000 that compete for a 15 by 15 grid | 3 ms | 2 s |
@@ -84,27 +138,33 @@ These times are from bench/main.stet, for words of 3 to 10 letters.
 Time can grow with the cube of a word's length, so lower the budget for long sequences. Twenty of 100 symbols each, from an alphabet of four, take 0.3 s with a budget of 0 and 20 s with 500.
 
 ## What's proved
-These are claims on `grow`, about the crossword that it returns, in your own symbols. They hold for any words, limits, pins, budget and random numbers, with a limit above 1,000 counted as 1,000.
+These are claims on `grow`, about the crossword that it returns, in your own symbols. They hold for any words, spares, limits, pins, budget and random numbers, with a limit above 1,000 counted as 1,000. A placed spare is an entry like any other.
 - Every run of two or more adjacent symbols, across or down, is exactly one entry. Every entry is such a run and spells its word, and there are no other symbols. `grid()` and `square` show the same symbols.
 - The entries can be put in an order in which each crosses an earlier one, apart from the pins, which come first, or the first word if there are none.
-- Every supplied word is either placed once or listed once as left out.
-- A word is left out only if the finished crossword has no place for it, and its reason is the right one. Another layout might still have had room.
+- Each of your words is either placed once or listed once as left out, and each spare is either placed once or listed once as unused.
+- Every placed spare is needed, as described above.
+- A word is left out only if the finished crossword has no place for it, and its reason is the right one. Another layout might still have had room. That no unused spare would give it a place is only tested.
 - Every entry lies inside `rows` and `columns`, which are within the limits and never above 1,000. The grid is trimmed as described above.
 - Each pin has an entry just where it was put. `grow` fails exactly when the pins break the rules by themselves, so never if there are none.
-- `crossings` and `score` are what you'd count on the grid.
+- `crossings`, and the `score`'s words, spares and points, are what you'd count on the grid.
 - The score is the one that regrowth kept, and is no lower than the first layout's. From the same random numbers, no budget scores lower than a budget of 0.
+- From the same random numbers and budget, offering spares never gives a lower score than offering none.
 - `grow` always ends. It never panics, and nor do `grid`, `square`, `lettering.letters` and `lettering.draw`.
 
 core/rules.stet and core/pin_rules.stet define the terms of these claims.
 
 Where the proofs stop:
-- They're checked with Text and Int as the symbol type, and the comparison with a budget of 0 just with Text. The search is the same code for every type, and only sees numbers.
+- They're checked with Text and Int as the symbol type, and the two comparisons of scores just with Text. The search is the same code for every type, and only sees numbers.
 - They take the claims of Stet's own libraries as given.
 - They set no limit on time or memory, and running out of memory isn't counted as a panic. Memory grows with the size of the input, and a drawing with its widest symbol, since every square is padded to that width.
 - They don't say that a layout is good. Regrowth that changed nothing would meet them all.
 
 ## What's only tested
-- The entries' numbers and their order, and the order of `left_out`.
+- The entries' numbers and their order, and the order of `left_out` and `unused_spares`.
+- That a word is left out only if it has no place even after adding any one usable, unused spare, anywhere that the spare can go.
+- That a spare which is too short, too long or a repeat is never used, and changes nothing for the others.
+- That the grid is empty if none of your words is placed.
+- That regrowth swaps spares for fewer and finds chains of them, and that 30 words with 300 spares take under five seconds.
 - Which word and problem a `PinError` names.
 - That growth chooses good places, and that regrowth cuts the weaker words and makes a grid fuller, smaller and better crossed. Examples with a pin check that it places more words and gains points there too.
 - That each larger budget scores no lower than a smaller one, and that other seeds give other crosswords.
@@ -113,4 +173,4 @@ Where the proofs stop:
 - That `grow`'s memory grows in step with the number of symbols and pins.
 - What `lettering` returns.
 
-A separate model also reads the returned grid, and checks the rules on it for generated words and pins. It looks for a left-out word's place by trying every position near the entries.
+A separate model also reads the returned grid, and checks the rules on it for generated words, spares and pins. It looks for a left-out word's place by trying every position near the entries, and again after adding each unused spare in each of its places.

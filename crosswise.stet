@@ -41,8 +41,9 @@ pub type Lists<S> = crossword.Lists<S>
 // `budget` is how many times to try cutting off weak branches and growing them again.
 // `spares` are other words, which are only placed where they're needed to link one of `words` in.
 //
-// The same arguments, with `rng` in the same state, give the same crossword, and a larger budget
-// never gives a lower score. It fails only if a pin can't stay where it was put.
+// The same arguments, with `rng` in the same state, give the same crossword, and neither a larger
+// budget nor offering spares ever gives a lower score. It fails only if a pin can't stay where it
+// was put.
 pub fn grow<S: Key + Owned + Copy>(
   words: [List<S>],
   limits: Limits,
