@@ -149,7 +149,7 @@ pub fn finish<S: Key + Owned + Copy>(
     unused_spares: unused_spares(layout, words.size, spares.size),
     crossings: layout.crossings,
     score: layout.score(),
-    squares: squares_of(entries, words, spares),
+    squares: squares_of(entries, words, spares, layout.board.cells.size),
   }
 
   prove every word in 0..words.size { puzzle.times_listed(word) == 1 } by {
@@ -313,6 +313,7 @@ fn squares_of<S: Key + Owned + Copy>(
   entries: [Entry],
   words: [List<S>],
   spares: [List<S>],
+  filled: Size,
 ) -> Map<Cell, Square<S>> {
   require every entry in entries {
     entry.word < if entry.is_spare { spares.size } else { words.size }
@@ -324,6 +325,7 @@ fn squares_of<S: Key + Owned + Copy>(
   }
 
   var squares = Map<Cell, Square<S>>()
+  squares.reserve(filled)
   for at, entry in entries {
     invariant every cell: Cell {
       is_taken_from(squares.get(cell)?.symbol, cell, entries[..at], lists)
