@@ -99,7 +99,7 @@ proof fn same_cut<S: Key + Owned + Copy>(
     view.layout.is_cut_by(gone, held),
     gone < view.layout.board.entries.size
   require view.puzzle.entries.has(spare), view.shows(spare, view.layout.board.entries[gone])
-  require are_resolved(pins, view.layout.pins)
+  require are_resolved(pins, view.layout.pins), held.size <= Size.max_items()
   require every pin in view.layout.pins { pin.word.index < view.lists.words.size }
   claim view.puzzle.needs(spare, pins, view.lists)
 
@@ -139,6 +139,9 @@ proof fn same_cut<S: Key + Owned + Copy>(
       if held.find(at) is some(j) { prove shown[j] == other }
     }
   }
+
+  // So the entries that show the held ones are cut off in the same way.
+  prove view.puzzle.is_cut_by(spare, shown, pins, view.lists)
 }
 
 proof fn same_cross<S: Key + Owned + Copy>(
