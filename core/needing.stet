@@ -52,19 +52,7 @@ fn Layout.without(self, gone: Size, crossers: Crossers) -> Layout? {
     }
   }
 
-  // Neither the spares nor the other words can be more than they were, and just one entry has gone.
-  proof {
-    prove every entry in rest {
-      any other in entries.without(gone) { other.word == entry.word }
-    }
-
-    counts_no_more(rest, entries.without(gone), true)
-    counts_no_more(rest, entries.without(gone), false)
-    prove rest.size == entries.size - 1
-    prove entries.without(gone).count(entry => entry.word.is_spare) == @spare_count - 1
-    prove rest.count(entry => entry.word.is_spare) == @spare_count - 1
-  }
-
+  proof one_spare_fewer(rest, self, gone, order)
   Layout { ..laid, pins: copy @pins }
 }
 

@@ -20,14 +20,45 @@ spec fn is_walk(order: [Size], start: Size, end: Size, gone: Size, crossers: Cro
     }
 }
 
+// Neither the spares nor the other words can be more than they were, and just one entry has gone.
+proof fn one_spare_fewer(rest: [Placed], layout: Layout, gone: Size, order: [Size]) {
+  require are_the_others(rest, layout, gone, order), rest.all_distinct(entry => entry.word.index)
+  require gone < layout.board.entries.size, layout.board.entries[gone].word.is_spare
+  require rest.size >= layout.board.entries.size - 1
+  claim rest.size == layout.board.entries.size - 1
+  claim rest.count(entry => entry.word.is_spare) == layout.spare_count - 1
+
+  others = layout.board.entries.without(gone)
+  prove every i in 0..rest.size {
+    any other in others { other.word == rest[i].word }
+  } by {
+    at = if order[i] < gone { order[i] } else { order[i] - 1 }
+    prove others[at].word == rest[i].word
+  }
+
+  counts_no_more(rest, others, true)
+  counts_no_more(rest, others, false)
+  counts_add_up(rest)
+  counts_add_up(others)
+  prove others.count(entry => entry.word.is_spare) == layout.spare_count - 1
+}
+
+proof fn counts_add_up(entries: [Placed]) {
+  claim count_of_kind(entries, true) + count_of_kind(entries, false) == entries.size
+  claim count_of_kind(entries, true) == entries.count(entry => entry.word.is_spare)
+}
+
+spec fn count_of_kind(entries: [Placed], is_spare: Bool) -> Int {
+  entries.count(entry => entry.word.is_spare == is_spare)
+}
+
 proof fn counts_no_more(some_of: [Placed], all_of: [Placed], is_spare: Bool) {
   require some_of.all_distinct(entry => entry.word.index)
   require every entry in some_of {
     any other in all_of { other.word == entry.word }
   }
 
-  claim some_of.count(entry => entry.word.is_spare == is_spare)
-    <= all_of.count(entry => entry.word.is_spare == is_spare)
+  claim count_of_kind(some_of, is_spare) <= count_of_kind(all_of, is_spare)
 
   pigeonhole(
     some_of.filter(entry => entry.word.is_spare == is_spare),
