@@ -116,7 +116,7 @@ It fails, with a `PinError`, only if a pin can't stay where it was put. Otherwis
 | `left_out` | Each other `word` of your own, and its `reason`: `too_short` (under two symbols), `too_long` or `no_crossing`. |
 | `unused_spares` | The position of each other spare, in order. |
 | `crossings` | How many squares two entries share. |
-| `score` | Compare two with `<`. More `words` of your own wins, then fewer `spares()`, and then more `points`: two for each crossing, less one for each row and column that the entries span. |
+| `score` | Compare two with `<`. More `words` of your own wins, then fewer `spares()`, and then more `points`: two for each crossing, less one for each row and column that the entries span. The field `minus_spares` is `-spares()`, so that `<` works. |
 
 For written words, `lettering.letters` makes capitals, keeps accents and drops spaces, punctuation and invisible characters. `lettering.draw` shows a grid as text, with an escape for any control character.
 
