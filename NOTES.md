@@ -1,7 +1,7 @@
 # Notes
 
 ## Open questions
-None.
+- A crossword is turned to my shape "whenever it can be turned", and the ticket doesn't say when it can't. It's taken to mean whenever the turned one keeps rules 5, 6 and 7. So one that would fit the limits still isn't turned if a left-out word would then have a place, since placing that word would break rule 13. Should rule 7 give way there instead?
 
 ## Rules that must always hold
 1. Whatever I can read in the grid, two symbols or more, across or down, is exactly one entry, and every entry can be read there.
@@ -16,6 +16,7 @@ None.
 10. Every spare in my crossword is needed. Without it, an entry would be cut off from every pin, or from the other entries if there are no pins, or a run would be no entry.
 11. With the same seed and budget, offering spares never lowers my score.
 12. Each spare is either placed once or listed as unused.
+13. With the same seed and budget, asking for a shape never changes my score, or which words and spares are placed.
 
 ## Other rules
 - Every rule that speaks of limits means them as they're counted, so 1,000 at most. A pin that reaches past them is outside the limits, a word of more than 1,000 symbols is too long, and a place that reaches past them is no place.
@@ -30,6 +31,10 @@ None.
 - Pins name only my own words, and a spare isn't placed just to join two pins.
 - If none of my words is placed, no spare is either.
 - A word that takes a chain of two or more spares may be left out, since only regrowth looks for chains.
+- If I ask for wide or tall, I get the crossword that no shape gives. It's turned, and numbered afresh, just if it has the opposite shape and can be turned. A shape never makes a call fail.
+- A crossword with pins is never turned, since each pin would change its direction.
+- The limits don't turn with the crossword. It isn't turned if it would pass them, or if they'd then leave a place for a left-out word, by itself or after adding one usable, unused spare.
+- Asking for a shape draws no random numbers of mine, so it doesn't change a later call.
 - Very long sequences needn't be fast.
 - A symbol has to be a Map's key, so it can't be a float or a Set.
 - `lettering.letters` makes Unicode's default capitals, so ß becomes SS, and Turkish i and ı both become I. A caller can pass capitals of their own.
