@@ -72,6 +72,15 @@ pub fn Board.add(edit self, take entry: Placed) {
   @entries.push(entry)
 }
 
+pub fn Board.transposed(self) -> Board {
+  var cells = Cells()
+  for cell, symbol in @cells { cells[cell.transposed()] = symbol }
+
+  Board { entries: @entries.map(entry => entry.transposed()), cells }
+}
+
+pub fn Placed.transposed(self) -> Placed { Placed { ..self, place: @place.transposed() } }
+
 fn write(edit cells: Cells, entry: Placed) {
   claim every cell: Cell {
     if entry.covers(cell) {

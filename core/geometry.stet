@@ -53,6 +53,17 @@ pub fn Place.moved(self, offset: Coordinate) -> Place {
 // Returns the place that starts at the same cell, and reads the other way.
 pub fn Place.turned(self) -> Place { Place { ..self, direction: @direction.turned() } }
 
+// Each `transposed` swaps rows with columns, which is how a whole crossword is turned.
+pub fn Cell.transposed(self) -> Cell { Cell { row: @column, column: @row } }
+
+pub fn Place.transposed(self) -> Place {
+  Place { row: @column, column: @row, direction: @direction.turned() }
+}
+
+pub fn Bounds.transposed(self) -> Bounds {
+  Bounds { top: @left, left: @top, bottom: @right, right: @bottom }
+}
+
 // Returns the same place, counted from the frame's top left corner.
 pub fn Place.within(self, frame: Bounds) -> Place {
   proved require frame.contains(@cell(0)) and frame.rows() <= 1 << 56 and frame.columns() <= 1 << 56

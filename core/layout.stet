@@ -192,6 +192,14 @@ pub fn Layout.try_add(edit self, entry: Placed) -> Bool {
   true
 }
 
+// Returns the layout with its rows and columns swapped, or none if that would move a pin or pass
+// the limits, which stay as they are.
+pub fn Layout.transposed(self) -> Layout? {
+  bounds = @bounds.map(bounds => bounds.transposed())
+  if not @pins.is_empty() or not @has_room_for(bounds else no_bounds) { return none }
+  Layout { ..self, board: @board.transposed(), bounds }
+}
+
 // Returns the limits that a layout keeps to.
 pub fn Limits.capped(self) -> Limits {
   Limits { rows: min(@rows, ceiling), columns: min(@columns, ceiling) }

@@ -46,6 +46,27 @@ expect Score { words: 3, minus_spares: -9, points: -99 } > Score { words: 2, poi
 expect Score { words: 3, minus_spares: -1, points: -99 }
   > Score { words: 3, minus_spares: -2, points: 99 }
 
+test "a transposed layout has its rows and columns swapped, and the same score" {
+  layout = layout_of([across("CAT", 0, 0), spare(down("ATOM", -1, 2))])
+  turned = layout.transposed() else panic("it has room")
+  expect turned.board.entries == [down("CAT", 0, 0), spare(across("ATOM", 2, -1, index: 1))]
+  expect turned.board.cells == layout_of([down("CAT", 0, 0), across("ATOM", 2, -1)]).board.cells
+  expect turned.frame() == Bounds { top: 0, left: -1, bottom: 3, right: 3 }
+  expect turned.score() == layout.score()
+}
+
+test "a layout isn't transposed past its limits" {
+  (flat, upright) = ([across("CAT", 0, 0)], [down("CAT", 0, 0)])
+  expect layout_of(flat, Limits { rows: 2 }).transposed() is none
+  expect layout_of(flat, Limits { rows: 3 }).transposed() is not none
+  expect layout_of(upright, Limits { columns: 2 }).transposed() is none
+  expect layout_of(upright, Limits { columns: 3 }).transposed() is not none
+}
+
+test "a layout with a pin isn't transposed" {
+  expect Layout.new(Limits {}, [across("CAT", 0, 0)]).transposed() is none
+}
+
 fn left_by_a_spare(layout: Layout) -> List<Size>? {
   layout.less_a_spare().map(rest => rest.board.entries.map(entry => entry.word.index))
 }
