@@ -60,3 +60,17 @@ test "taking out a spare makes room for a word" (seed: Int) {
   start = [across("CAT", 0, 0), spare(down("ASK", 0, 1))]
   expect linked(start, ["CAT", "XYZ", "TOP"], [], seed) == [0, 2]
 }
+
+test "a layout could gain a word that has a place, by itself or after one spare" {
+  cat = layout_of([across("CAT", 0, 0)])
+  expect could_gain_a_word(cat, words(["CAT", "DOG", "TAP"]), [])
+  expect could_gain_a_word(cat, words(["CAT", "DOG"]), spares(["GUM", "TOAD"]))
+  expect not could_gain_a_word(cat, words(["CAT"]), spares(["TOAD"]))
+  expect not could_gain_a_word(cat, words(["CAT", "DOG"]), spares(["GUM", "ACT"]))
+  expect not could_gain_a_word(cat, words(["CAT", "FUN"]), spares(["TOE", "ELF"]))
+}
+
+test "a layout can't gain a word whose places are all past the limits" {
+  cat = layout_of([across("CAT", 0, 0)], Limits { rows: 4, columns: 3 })
+  expect not could_gain_a_word(cat, words(["CAT", "TIGER", "DOVE"]), spares(["TOAD"]))
+}

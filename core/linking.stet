@@ -52,6 +52,22 @@ pub fn link_all(
   }
 }
 
+// Whether a word that isn't placed has a place, either now or after adding one of the spares.
+pub fn could_gain_a_word(layout: Layout, words: [Word], spares: [Word]) -> Bool {
+  proved require are_own(words)
+
+  // Random numbers only choose among the places, so any will do.
+  var rng = random.new(0)
+  anchors = anchors_of(layout)
+  for word in words {
+    if not layout.has(word.index) and best_place(layout, anchors, word, 0, edit rng) is not none {
+      return true
+    }
+  }
+
+  with_a_link(layout, words, spares, 0, edit rng) is not none
+}
+
 // Returns the layout with one more word and the spare that it hangs on, or none if no spare lets a
 // word in. Of the spares that do, it takes the one that scores best, give or take `jitter`.
 fn with_a_link(
