@@ -15,6 +15,7 @@ import ./core/layout { Layout, fits_alone }
 import ./core/pin
 import ./core/pin_rules
 import ./core/regrowth
+import ./core/shaping
 
 pub type MinusSize = layout.MinusSize
 
@@ -32,6 +33,7 @@ pub type PinError = pin.PinError
 pub type PinProblem = pin.PinProblem
 pub type Reason = crossword.Reason
 pub type Score = layout.Score
+pub type Shape = shaping.Shape
 pub type Square<S: Owned> = crossword.Square<S>
 
 // Only `grow`'s claims use this.
@@ -40,6 +42,8 @@ pub type Lists<S> = crossword.Lists<S>
 // Grows a crossword from the words. A symbol can be of any type that a Map takes as its key.
 // `budget` is how many times to try cutting off weak branches and growing them again.
 // `spares` are other words, which are only placed where they're needed to link one of `words` in.
+// With a `shape`, a crossword of the opposite shape is turned, so that its rows become its columns,
+// unless it has pins, or would then pass the limits or have a place for a word that's left out.
 //
 // The same arguments, with `rng` in the same state, give the same crossword, and neither a larger
 // budget nor offering spares ever gives a lower score. It fails only if a pin can't stay where it
@@ -51,6 +55,7 @@ pub fn grow<S: Key + Owned + Copy>(
   pins: [Pin] = [],
   budget: Size = default_budget,
   spares: [List<S>] = [],
+  shape: Shape? = none,
 ) -> Crossword<S> fails PinError {
   // This isn't a `must not panic` line, since each importer would then have to prove it again for
   // its own symbols, and its release would fail if it couldn't.
@@ -138,7 +143,14 @@ pub fn grow<S: Key + Owned + Copy>(
   grow_first(edit grown, edit queue, edit rng)
   spec tried = queue
   usable = growth.usable_spares(offered, queue, capped)
-  best = regrowth.improved(grown, queue, usable, budget, edit rng)
+
+  // Regrowth uses the queue up, and only a call with a shape should pay for a copy.
+  waiting: List<Word> = if shape is none { [] } else { queue }
+  var best = regrowth.improved(grown, queue, usable, budget, edit rng)
+  if shape is some(wanted) and shaping.turned_to(wanted, best, waiting, usable) is some(turned) {
+    best = turned
+  }
+
   proof layout.misfits_change_nothing(best, tried, usable, coded, offered)
   crossword.finish(best, words, spares, proof_only(coded + offered))
 }

@@ -73,10 +73,11 @@ pub fn Board.add(edit self, take entry: Placed) {
 }
 
 pub fn Board.transposed(self) -> Board {
+  entries = @entries.map(entry => entry.transposed())
   var cells = Cells()
-  for cell, symbol in @cells { cells[cell.transposed()] = symbol }
+  for entry in entries { write(edit cells, entry) }
 
-  Board { entries: @entries.map(entry => entry.transposed()), cells }
+  Board { entries, cells }
 }
 
 pub fn Placed.transposed(self) -> Placed { Placed { ..self, place: @place.transposed() } }
