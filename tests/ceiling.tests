@@ -63,6 +63,14 @@ test "a word may have 1,000 symbols, but no more" {
     == [LeftOut { word: 0, reason: :too_long }]
 }
 
+test "a word of 1,000 symbols can be turned" {
+  (seed, words) = (each(0..4), [List.filled(1000, 7)])
+  var one = random.new(seed), other = random.new(seed)
+  wide = crosswise.grow(words, Limits {}, edit one, budget: 0, shape: :wide)
+  tall = crosswise.grow(words, Limits {}, edit other, budget: 0, shape: :tall)
+  expect (wide.rows, wide.columns, tall.rows, tall.columns) == (1, 1000, 1000, 1)
+}
+
 test "the others cross without a word of 1,001 symbols" {
   puzzle = grown(["Z".repeat(1001), "cat", "tap"], each(0..5))
   expect puzzle.left_out == [LeftOut { word: 0, reason: :too_long }]

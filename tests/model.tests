@@ -1,7 +1,7 @@
 // The rules, written from the spec's words. They judge a crossword as a reader would, by scanning
 // its grid, and share no code with the package.
 
-import crosswise { Crossword, Direction, Entry, Limits, Pin, PinError, Reason }
+import crosswise { Crossword, Direction, Entry, Limits, Pin, PinError, Reason, Shape }
 
 pub type Sheet = Map<(Int, Int), u8>
 pub data Run { row: Int, column: Int, direction: Direction, symbols: List<u8> }
@@ -62,15 +62,77 @@ fn check_spares(
   expect placed.all(entry => is_usable(entry.word, words, spares, limits))
   expect runs_of(placed, words, spares).all(run => is_needed(run, entries, pinned))
 
-  if puzzle.left_out.is_empty() { return }
-  is_pinned = not pinned.is_empty()
+  expect not has_link(puzzle, entries, words, spares, limits, not pinned.is_empty())
+}
+
+// Whether adding one unused spare to these entries would give a left-out word a place.
+fn has_link(
+  puzzle: Crossword<u8>,
+  entries: List<Run>,
+  words: [List<u8>],
+  spares: [List<u8>],
+  limits: Limits,
+  is_pinned: Bool,
+) -> Bool {
+  if puzzle.left_out.is_empty() { return false }
   for spare in puzzle.unused_spares.filter(spare => is_usable(spare, words, spares, limits)) {
     for added in places(spares[spare], entries, limits, is_pinned) {
-      expect not puzzle.left_out.any(
-        left => has_place(words[left.word], entries + [added], limits, is_pinned)
-      )
+      for left in puzzle.left_out {
+        if has_place(words[left.word], entries + [added], limits, is_pinned) { return true }
+      }
     }
   }
+
+  false
+}
+
+// What asking for a shape does to a crossword: it's turned, or else why it isn't.
+pub type Outcome = turned | not_opposite | moves_a_pin | past_limits | makes_a_place | makes_a_link
+
+// `plain` is what the same call gives with no shape.
+pub fn outcome_for(
+  shape: Shape,
+  plain: Crossword<u8>,
+  words: [List<u8>],
+  given: Limits,
+  pins: [Pin],
+  spares: [List<u8>],
+) -> Outcome {
+  limits = counted(given)
+  is_opposite = (shape is :wide and plain.rows > plain.columns)
+    or (shape is :tall and plain.columns > plain.rows)
+  if not is_opposite { return :not_opposite }
+
+  entries = runs_of(plain.entries.map(turned), words, spares)
+  if not pins.all(pin => plain.entries.map(turned).any(entry => is_at(entry, pin))) {
+    return :moves_a_pin
+  }
+
+  if not is_within(written(entries), limits, false) { return :past_limits }
+  if plain.left_out.any(left => has_place(words[left.word], entries, limits)) {
+    return :makes_a_place
+  }
+
+  if has_link(plain, entries, words, spares, limits, false) { :makes_a_link } else { :turned }
+}
+
+fn is_at(entry: Entry, pin: Pin) -> Bool {
+  (Int(entry.word), Int(entry.row), Int(entry.column), entry.direction, entry.is_spare)
+    == (pin.word, pin.row, pin.column, pin.direction, false)
+}
+
+fn turned(entry: Entry) -> Entry {
+  direction = if entry.direction is :across { Direction.down } else { Direction.across }
+  Entry { ..entry, row: entry.column, column: entry.row, direction }
+}
+
+// `check_rules` judges the numbers, and that the grid shows the entries.
+pub fn check_shaped(shaped: Crossword<u8>, plain: Crossword<u8>, outcome: Outcome) {
+  expected = if outcome is :turned { plain.entries.map(turned) } else { plain.entries }
+  expect Set.of(shaped.entries.map(entry => Entry { ..entry, number: 0 }))
+    == Set.of(expected.map(entry => Entry { ..entry, number: 0 }))
+  expect shaped.score == plain.score and shaped.crossings == plain.crossings
+  expect shaped.left_out == plain.left_out and shaped.unused_spares == plain.unused_spares
 }
 
 pub fn is_usable(spare: Size, words: [List<u8>], spares: [List<u8>], limits: Limits) -> Bool {

@@ -1,8 +1,8 @@
 // Asking for a wide or a tall crossword.
 
 import crosswise { Crossword, Direction, LeftOut, Limits, Pin, PinError, Score, Shape }
-import random
-import ./model { check_rules, spelled }
+import random { Rng }
+import ./model { Outcome, check_rules, check_shaped, outcome_for, spelled }
 
 type Budget = Int where 0 <= it <= 20
 
@@ -133,4 +133,42 @@ test "a crossword isn't turned if that would make a place for a word" {
 test "a word with no place either way doesn't keep a crossword from turning" (seed: Int) {
   limits = Limits { rows: 3, columns: 5 }
   expect size_of(grown(["CAT", "DOG"], :tall, seed, 0, limits, spare_texts: ["TREES"])) == (3, 1)
+}
+
+fn any_words(count: Size, letters: Int, edit rng: Rng) -> List<List<u8>> {
+  List.filled_by(count, _ => List.filled_by(rng.between(1, 5), _ => u8(rng.below(letters))))
+}
+
+// Turning mostly makes a place when words are left out, so these have many spares and little
+// budget.
+test "any crossword is turned just when it can be, and nothing else changes" {
+  var rng = random.new(each(0..4)), seen = Set<Outcome>()
+  for seed in 0..1000 {
+    letters = rng.between(3, 16)
+    words = any_words(rng.between(1, 10), letters, edit rng)
+    spares = any_words(rng.below(24), letters, edit rng)
+    limits = Limits { rows: rng.between(2, 8), columns: rng.between(2, 8) }
+    pin = Pin { word: 0, row: rng.below(2), column: 0, direction: Direction.all[rng.below(2)] }
+    pins = [pin].first_items(Int(rng.chance(0.15)))
+    (budget, shape) = (5 * Int(rng.chance(0.2)), Shape.all[rng.below(2)])
+
+    var one = random.new(seed), other = random.new(seed)
+    plain = crosswise.grow(words, limits, edit one, pins, budget, spares) catch refusal {
+      expect crosswise.grow(words, limits, edit other, pins, budget, spares, shape) fails PinError {
+        word: 0,
+        problem: refusal.problem,
+      }
+
+      continue
+    }
+
+    shaped = crosswise.grow(words, limits, edit other, pins, budget, spares, shape)
+    outcome = outcome_for(shape, plain, words, limits, pins, spares)
+    check_shaped(shaped, plain, outcome)
+    check_rules(shaped, words, limits, pins, spares)
+    expect one.below(1 << 60) == other.below(1 << 60)
+    seen.add(outcome)
+  }
+
+  expect seen.size == Outcome.all.size
 }
