@@ -1,6 +1,6 @@
 // Words on a sheet of squares, laid so that nothing else can be read there.
 
-part counting, pinning
+part counting, pinning, turning_board
 
 import ./geometry { Cell, Direction, Place }
 import ./pin { PinError }
@@ -73,11 +73,25 @@ pub fn Board.add(edit self, take entry: Placed) {
 }
 
 pub fn Board.transposed(self) -> Board {
+  claim result.entries == @entries.map(entry => entry.transposed())
+  claim every cell: Cell { result.cells.get(cell) == @cells.get(cell.transposed()) }
+  claim result.crossings() == @crossings()
+
   entries = @entries.map(entry => entry.transposed())
   var cells = Cells()
-  for entry in entries { write(edit cells, entry) }
+  for at, entry in entries {
+    invariant every cell: Cell {
+      cells.get(cell)
+        == if is_covered(entries[..at], cell) { @cells.get(cell.transposed()) } else { none }
+    }
 
-  Board { entries, cells }
+    write(edit cells, entry)
+  }
+
+  proof transposed_is_sound(self, entries, cells)
+  turned = Board { entries, cells }
+  proof transposed_has_same_crossings(self, turned)
+  turned
 }
 
 pub fn Placed.transposed(self) -> Placed { Placed { ..self, place: @place.transposed() } }

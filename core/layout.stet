@@ -1,6 +1,6 @@
 // A board that only grows by crossing itself, stays inside its limits and keeps its score.
 
-part needing, sparing
+part needing, sparing, turning_layout
 
 import ./board {
   Board, Placed, Word, each_crossing_saves_a_cell, agree, fits, is_covered, is_run, leaves_gaps,
@@ -195,9 +195,15 @@ pub fn Layout.try_add(edit self, entry: Placed) -> Bool {
 // Returns the layout with its rows and columns swapped, or none if that would move a pin or pass
 // the limits, which stay as they are.
 pub fn Layout.transposed(self) -> Layout? {
+  claim (result is not none) == @can_be_transposed()
+  claim if result is some(turned) { turned.is_turned_from(self) }
+
   bounds = @bounds.map(bounds => bounds.transposed())
   if not @pins.is_empty() or not @has_room_for(bounds else no_bounds) { return none }
-  Layout { ..self, board: @board.transposed(), bounds }
+  turned = @board.transposed()
+  proof if @bounds is some(before) { sides_stay_reached(@board.entries, turned.entries, before) }
+  proof words_stay_counted(@board.entries, turned.entries)
+  Layout { ..self, board: turned, bounds }
 }
 
 // Returns the limits that a layout keeps to.
@@ -247,9 +253,29 @@ pub spec fn Layout.is_made_of(self, words: [Word], spares: [Word]) -> Bool {
   every entry in @board.entries { words.has(entry.word) or spares.has(entry.word) }
 }
 
+pub spec fn Layout.can_be_transposed(self) -> Bool {
+  @pins.is_empty() and @frame().columns() <= @limits.rows and @frame().rows() <= @limits.columns
+}
+
+// Whether this is the other layout, which has no pins, with its rows and columns swapped.
+pub spec fn Layout.is_turned_from(self, other: Layout) -> Bool {
+  @board.entries == other.board.entries.map(entry => entry.transposed())
+    and @bounds == (if other.bounds is some(bounds) { some(bounds.transposed()) } else { none })
+    and @crossings == other.crossings
+    and @spare_count == other.spare_count
+    and identical(@placed_indexes, other.placed_indexes)
+    and @limits == other.limits
+    and @pins.is_empty()
+    and other.pins.is_empty()
+}
+
 // Whether each of the words is placed, or else has nowhere to go.
 pub spec fn Layout.is_full(self, words: [Word]) -> Bool {
   every word in words { @has(word.index) or not @has_place_for(word) }
+}
+
+pub spec fn Layout.has_all(self, words: [Word]) -> Bool {
+  every word in words { @has(word.index) }
 }
 
 pub spec fn Layout.has_place_for(self, word: Word) -> Bool {

@@ -55,6 +55,9 @@ pub fn link_all(
 // Whether a word that isn't placed has a place, either now or after adding one of the spares.
 pub fn could_gain_a_word(layout: Layout, words: [Word], spares: [Word]) -> Bool {
   proved require are_own(words)
+  claim never panics
+  claim if not result { layout.is_full(words) }
+  claim if layout.has_all(words) { not result }
 
   // Random numbers only choose among the places, so any will do.
   var rng = random.new(0)
@@ -80,6 +83,7 @@ fn with_a_link(
   proved require are_own(words)
   claim never panics
   claim if result is some(linked) { is_linked(linked, layout, words, spares) }
+  claim if layout.has_all(words) { result is none }
 
   if spares.is_empty() { return none }
   hooks = hooks_of(layout, words)
@@ -131,10 +135,12 @@ fn open_anchors(layout: Layout) -> Anchors {
 
 fn hooks_of(layout: Layout, words: [Word]) -> Hooks {
   claim are_of(result, words)
+  claim if layout.has_all(words) { result.is_empty() }
 
   var hooks = Hooks()
   for word in words {
     invariant are_of(hooks, words)
+    invariant if layout.has_all(words) { hooks.is_empty() }
 
     if layout.has(word.index) { continue }
     for offset, symbol in word.symbols {

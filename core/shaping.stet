@@ -2,7 +2,7 @@
 
 import ./board { Word }
 import ./growth { are_own }
-import ./layout { Layout }
+import ./layout { Layout, spares_stay_needed }
 
 // A wide grid has more columns than rows, and a tall one has more rows than columns.
 pub type Shape = wide | tall
@@ -10,6 +10,22 @@ pub type Shape = wide | tall
 // Returns the layout turned to the shape, or none if it's to stay as it is.
 pub fn turned_to(shape: Shape, layout: Layout, words: [Word], spares: [Word]) -> Layout? {
   proved require are_own(words)
+  claim never panics
+  claim if result is some(turned) {
+    turned.is_turned_from(layout)
+      and turned.score() == layout.score()
+      and shape.fits(turned.frame().rows(), turned.frame().columns())
+  }
+
+  claim if result is some(turned) {
+    turned.is_full(words)
+      and (not layout.is_made_of(words, spares) or turned.is_made_of(words, spares))
+      and (not layout.needs_its_spares() or turned.needs_its_spares())
+  }
+
+  claim if result is none and layout.has_all(words) and layout.can_be_transposed() {
+    not shape.fits(layout.frame().columns(), layout.frame().rows())
+  }
 
   frame = layout.frame()
   is_opposite = match shape {
@@ -23,5 +39,11 @@ pub fn turned_to(shape: Shape, layout: Layout, words: [Word], spares: [Word]) ->
   // The limits don't turn with the layout, so they may now have room for a word that was left out.
   // It can't stay out if it has a place, and placing it would change the score.
   if growth.could_gain_a_word(turned, words, spares) { return none }
+  proof if layout.needs_its_spares() { spares_stay_needed(layout, turned) }
   turned
+}
+
+// Whether a grid of this size has the shape.
+pub spec fn Shape.fits(self, rows: Int, columns: Int) -> Bool {
+  if self is :wide { columns > rows } else { rows > columns }
 }

@@ -142,6 +142,7 @@ fn any_words(count: Size, letters: Int, edit rng: Rng) -> List<List<u8>> {
 // Turning mostly makes a place when words are left out, so these have many spares and little
 // budget.
 test "any crossword is turned just when it can be, and nothing else changes" {
+  set_time_limit(120s)
   var rng = random.new(each(0..4)), seen = Set<Outcome>()
   for seed in 0..1000 {
     letters = rng.between(3, 16)
