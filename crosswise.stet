@@ -123,9 +123,20 @@ pub fn grow<S: Key + Owned + Copy>(
     }
   }
 
-  // core/laws.stet compares the scores of two calls by way of this.
+  // core/laws.stet compares two calls by way of this.
   claim if succeeds {
-    result.score == replayed_score(words, limits, old rng, pins, budget, spares)
+    replayed(words, limits, old rng, pins, budget, spares) is some(plain)
+      and result.score == plain.score()
+      and crossword.has_the_words_of(result, plain, lists)
+  }
+
+  // A crossword that has the opposite shape has pins, or would pass the limits if it were turned,
+  // or has left out a word that could fit by itself.
+  claim if succeeds and shape is some(wanted) and wanted.fits(result.columns, result.rows) {
+    not pins.is_empty()
+      or result.columns > counted.rows
+      or result.rows > counted.columns
+      or any left in result.left_out { left.reason is :no_crossing }
   }
 
   // A pinned word stays where it was put.

@@ -83,6 +83,20 @@ spec fn Entry.shows(self, placed: Placed, word_count: Int, top: Int, left: Int) 
     and @column == placed.place.column - left
 }
 
+// Whether the crossword has entries for just the words and spares that the layout has.
+pub spec fn has_the_words_of<S: Owned + Copy>(
+  puzzle: Crossword<S>,
+  layout: Layout,
+  lists: Lists<S>,
+) -> Bool {
+  (every word in 0..lists.words.size {
+    puzzle.times_placed(word, false) == layout.times_placed(word)
+  })
+    and every spare in 0..lists.spares.size {
+      puzzle.times_placed(spare, true) == layout.times_placed(lists.words.size + spare)
+    }
+}
+
 // The layout's indexes refer to `words` and then `spares`, and `coded` is how it knows them all.
 pub fn finish<S: Key + Owned + Copy>(
   layout: Layout,
@@ -103,7 +117,12 @@ pub fn finish<S: Key + Owned + Copy>(
   spec is_pinned = not layout.pins.is_empty()
 
   claim never panics
-  claim result.score == layout.score()
+  claim result.score == layout.score() and has_the_words_of(result, layout, lists)
+  claim result.rows == layout.frame().rows() and result.columns == layout.frame().columns()
+  claim every word in 0..words.size {
+    layout.has(word) or any left in result.left_out { left.word == word }
+  }
+
   claim if is_grown {
     result.spells_its_entries(lists) and result.has_one_entry_per_run()
   }

@@ -39,6 +39,25 @@ spec fn Crossword.times_spare_listed(self, spare: Int) -> Int {
     + @unused_spares.count(unused => unused == spare)
 }
 
+// Whether both have entries for the same words, and for the same spares.
+pub spec fn Crossword.places_the_same(
+  self,
+  other: Crossword<S>,
+  word_count: Int,
+  spare_count: Int,
+) -> Bool {
+  (every word in 0..word_count {
+    @times_placed(word, false) == other.times_placed(word, false)
+  })
+    and every spare in 0..spare_count {
+      @times_placed(spare, true) == other.times_placed(spare, true)
+    }
+}
+
+spec fn Crossword.times_placed(self, word: Int, is_spare: Bool) -> Int {
+  @entries.count(entry => entry.is_spare == is_spare and entry.word == word)
+}
+
 // Whether each pin has an entry just where it was put.
 pub spec fn Crossword.keeps(self, pins: [Pin]) -> Bool {
   every pin in pins {

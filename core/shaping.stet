@@ -18,6 +18,10 @@ pub fn turned_to(shape: Shape, layout: Layout, words: [Word], spares: [Word]) ->
   }
 
   claim if result is some(turned) {
+    every index: Int { turned.times_placed(index) == layout.times_placed(index) }
+  }
+
+  claim if result is some(turned) {
     turned.is_full(words)
       and (not layout.is_made_of(words, spares) or turned.is_made_of(words, spares))
       and (not layout.needs_its_spares() or turned.needs_its_spares())
