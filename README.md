@@ -93,8 +93,35 @@ Unused: home, together
 ```
 Every placed spare is needed: without it, an entry would be cut off from every pin, or from the others if there are no pins, or a run would be no entry. Offering spares never lowers the score, so if all your words fit without them, you get none. A spare is never used if it's too short, too long, or has the same symbols as one of your words or an earlier spare.
 
+## Wide or tall
+To suit a frame, ask for a `shape`, which is `:wide` or `:tall`. Here is the family from above, for a landscape frame.
+
+```stet
+puzzle = crosswise.grow(
+  names.map(lettering.letters),
+  Limits {},
+  edit rng,
+  spares: spares.map(lettering.letters),
+  shape: :wide,
+)
+```
+```text
+. . . . L O V E . .
+. D . . I . . M U M
+F A M I L Y . M . .
+. D . . Y . J A C K
+```
+You get the crossword that the same call gives with no shape. If that has the opposite shape, it's turned: rows become columns, across entries become down entries and the other way round, and it's numbered afresh. The score, the crossings, the words left out and the unused spares stay the same. A square or empty grid stays as it is.
+
+A shape is only a wish, and never makes a call fail. A crossword isn't turned if:
+- it has pins, which would move.
+- it would pass your limits, which don't turn with it.
+- a word that's left out would then have a place, by itself or after adding one unused spare. That can only happen if your limits for rows and columns differ.
+
+Compare `rows` with `columns` to see what you got.
+
 ## Calling it
-`crosswise.grow(words, limits, edit rng, pins: [], budget: 500, spares: [])`
+`crosswise.grow(words, limits, edit rng, pins: [], budget: 500, spares: [], shape: none)`
 
 | Argument | What it is |
 |-|-|
@@ -104,6 +131,7 @@ Every placed spare is needed: without it, an entry would be cut off from every p
 | `pins` | Words of your own that have to start at a given `row` and `column`, counted from 0. They may stand apart. |
 | `budget` | How many times to cut off some words and grow them again. With 0, the first layout stands, with any words that spares can link to it. |
 | `spares` | Other lists of the same symbols, which are only placed to get `words` in. |
+| `shape` | `:wide` or `:tall`, to have a crossword of the opposite `Shape` turned if it can be. |
 
 It fails, with a `PinError`, only if a pin can't stay where it was put. Otherwise it returns a `Crossword`:
 
@@ -138,7 +166,7 @@ These times are from bench/main.stet, for words of 3 to 10 letters.
 Time can grow with the cube of a word's length, so lower the budget for long sequences. Twenty of 100 symbols each, from an alphabet of four, take 0.3 s with a budget of 0 and 20 s with 500.
 
 ## What's proved
-These are claims on `grow`, about the crossword that it returns, in your own symbols. They hold for any words, spares, limits, pins, budget and random numbers, with a limit above 1,000 counted as 1,000. A placed spare is an entry like any other.
+These are claims on `grow`, about the crossword that it returns, in your own symbols. They hold for any words, spares, limits, pins, budget, shape and random numbers, with a limit above 1,000 counted as 1,000. A placed spare is an entry like any other.
 - Every run of two or more adjacent symbols, across or down, is exactly one entry. Every entry is such a run and spells its word, and there are no other symbols. `grid()` and `square` show the same symbols.
 - The entries can be put in an order in which each crosses an earlier one, apart from the pins, which come first, or the first word if there are none.
 - Each of your words is either placed once or listed once as left out, and each spare is either placed once or listed once as unused.
@@ -149,12 +177,14 @@ These are claims on `grow`, about the crossword that it returns, in your own sym
 - `crossings`, and the `score`'s words, spares and points, are what you'd count on the grid.
 - The score is the one that regrowth kept, and is no lower than the first layout's. From the same random numbers, no budget scores lower than a budget of 0.
 - From the same random numbers and budget, offering spares never gives a lower score than offering none.
+- From the same random numbers and budget, asking for a shape changes neither the score, nor which words and spares are placed.
+- You never get the opposite of the shape that you asked for, unless there are pins, turning would pass the limits, or a word is left out with `no_crossing`. What happens in that last case is only tested.
 - `grow` always ends. It never panics, and nor do `grid`, `square`, `lettering.letters` and `lettering.draw`.
 
 core/rules.stet and core/pin_rules.stet define the terms of these claims.
 
 Where the proofs stop:
-- They're checked with Text and Int as the symbol type, and the two comparisons of scores just with Text. The search is the same code for every type, and only sees numbers.
+- They're checked with Text and Int as the symbol type, and the three comparisons of two calls just with Text. The search is the same code for every type, and only sees numbers.
 - They take the claims of Stet's own libraries as given.
 - They set no limit on time or memory, and running out of memory isn't counted as a panic. Memory grows with the size of the input, and a drawing with its widest symbol, since every square is padded to that width.
 - They don't say that a layout is good. Regrowth that changed nothing would meet them all.
@@ -165,6 +195,8 @@ Where the proofs stop:
 - That a spare which is too short, too long or a repeat is never used, and changes nothing for the others.
 - That the grid is empty if none of your words is placed.
 - That regrowth swaps spares for fewer and finds chains of them, and that 30 words with 300 spares take under five seconds.
+- That a shape gives just the crossword that no shape gives, as it is or turned, that it's only turned if it has the opposite shape, and that `rng` is left in the same state.
+- That a crossword with words left out is turned unless one of them would then have a place.
 - Which word and problem a `PinError` names.
 - That growth chooses good places, and that regrowth cuts the weaker words and makes a grid fuller, smaller and better crossed. Examples with a pin check that it places more words and gains points there too.
 - That each larger budget scores no lower than a smaller one, and that other seeds give other crosswords.
@@ -173,4 +205,4 @@ Where the proofs stop:
 - That `grow`'s memory grows in step with the number of symbols and pins.
 - What `lettering` returns.
 
-A separate model also reads the returned grid, and checks the rules on it for generated words, spares and pins. It looks for a left-out word's place by trying every position near the entries, and again after adding each unused spare in each of its places.
+A separate model also reads the returned grid, and checks the rules on it for generated words, spares and pins. It looks for a left-out word's place by trying every position near the entries, and again after adding each unused spare in each of its places. It searches the turned grid in the same way, to say whether a crossword should have been turned.
