@@ -17,7 +17,6 @@ proof fn transposed_is_sound(board: Board, entries: [Placed], cells: Cells) {
     }
   } by {
     prove cell.transposed().is_just_before(next.transposed(), direction.turned())
-    prove board.cells.has(cell.transposed()) and board.cells.has(next.transposed())
     prove is_read(board.entries, cell.transposed(), direction.turned())
   }
 }

@@ -40,19 +40,7 @@ proof fn run_is_still_left(layout: Layout, turned: Layout, gone: Size) {
   require turned.is_turned_from(layout), layout.leaves_a_run(gone)
   claim turned.leaves_a_run(gone)
 
-  direction = layout.board.entries[gone].place.direction
   prove every cell: Cell {
     if layout.is_shared(cell, gone) { turned.is_shared(cell.transposed(), gone) }
-  }
-
-  prove every cell: Cell, next: Cell {
-    if cell.is_just_before(next, direction)
-        and layout.is_shared(cell, gone)
-        and layout.is_shared(next, gone) {
-      turned.leaves_a_run(gone)
-    }
-  } by {
-    prove cell.transposed().is_just_before(next.transposed(), direction.turned())
-    prove turned.is_shared(cell.transposed(), gone) and turned.is_shared(next.transposed(), gone)
   }
 }
