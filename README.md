@@ -166,28 +166,35 @@ These times are from bench/main.stet, for words of 3 to 10 letters.
 Time can grow with the cube of a word's length, so lower the budget for long sequences. Twenty of 100 symbols each, from an alphabet of four, take 0.3 s with a budget of 0 and 20 s with 500.
 
 ## What's proved
-These are claims on `grow`, about the crossword that it returns, in your own symbols. They hold for any words, spares, limits, pins, budget, shape and random numbers, with a limit above 1,000 counted as 1,000. A placed spare is an entry like any other.
+These hold for any words, spares, limits, pins, budget, shape and random numbers, with a limit above 1,000 counted as 1,000. A placed spare is an entry like any other.
+
+In every crossword that `grow` returns:
 - Every run of two or more adjacent symbols, across or down, is exactly one entry. Every entry is such a run and spells its word, and there are no other symbols. `grid()` and `square` show the same symbols.
-- The entries can be put in an order in which each crosses an earlier one, apart from the pins, which come first, or the first word if there are none.
+- Every entry is joined by crossings to a pin, or to all the other entries if there are no pins.
 - Each of your words is either placed once or listed once as left out, and each spare is either placed once or listed once as unused.
-- Every placed spare is needed, as described above.
-- A word is left out only if the finished crossword has no place for it, and its reason is the right one. Another layout might still have had room. That no unused spare would give it a place is only tested.
-- Every entry lies inside `rows` and `columns`, which are within the limits and never above 1,000. The grid is trimmed as described above.
-- Each pin has an entry just where it was put. `grow` fails exactly when the pins break the rules by themselves, so never if there are none.
+- Every placed spare is needed in this layout, as described above. Another layout might do without it.
+- A word is left out only if this layout has no place for it, and its reason is the right one. Another layout might have room. That no unused spare would give it a place is only tested.
+- Every entry lies inside `rows` and `columns`, which are within your limits. The grid has no blank margin, except above and to the left if there are pins.
+- Each pinned word is just where you put it.
 - `crossings`, and the `score`'s words, spares and points, are what you'd count on the grid.
-- The score is the one that regrowth kept, and is no lower than the first layout's. From the same random numbers, no budget scores lower than a budget of 0.
-- From the same random numbers and budget, offering spares never gives a lower score than offering none.
-- From the same random numbers and budget, asking for a shape changes neither the score, nor which words and spares are placed.
-- You never get the opposite of the shape that you asked for, unless there are pins, turning would pass the limits, or a word is left out with `no_crossing`. What happens in that last case is only tested.
+- You never get the opposite of the shape that you asked for, unless there are pins, turning would pass the limits, or a word is left out with `no_crossing`. Whether it's turned in that last case is only tested.
+
+If you change one argument, and keep the others and the seed:
+- No budget scores lower than a budget of 0, so regrowth never lowers the score.
+- Offering spares never scores lower than offering none.
+- Asking for a shape changes neither the score, nor which words and spares are placed. That it's the same crossword, as it is or turned, is only tested.
+
+On every call:
+- `grow` fails just if the pins aren't valid by themselves, so never if there are none. Each has to name a different word of yours, of two or more symbols, and lie inside the limits. Pins may only overlap by crossing at the same symbol, and every run that they make has to be a pinned word.
 - `grow` always ends. It never panics, and nor do `grid`, `square`, `lettering.letters` and `lettering.draw`.
 
-core/rules.stet and core/pin_rules.stet define the terms of these claims.
+The claims are on `grow` and in core/laws.stet, and core/rules.stet and core/pin_rules.stet define their terms.
 
 Where the proofs stop:
-- They're checked with Text and Int as the symbol type, and the three comparisons of two calls just with Text. The search is the same code for every type, and only sees numbers.
+- They're checked with Text and Int as the symbol type, and the three rules about changing one argument just with Text. The search is the same code for every type, and only sees numbers.
 - They take the claims of Stet's own libraries as given.
 - They set no limit on time or memory, and running out of memory isn't counted as a panic. Memory grows with the size of the input, and a drawing with its widest symbol, since every square is padded to that width.
-- They don't say that a layout is good. Regrowth that changed nothing would meet them all.
+- They don't say that a layout is good. A search that never improved its first layout, or never used a spare, would meet them all.
 
 ## What's only tested
 - The entries' numbers and their order, and the order of `left_out` and `unused_spares`.
