@@ -1,8 +1,5 @@
 # Notes
 
-## Open questions
-- A crossword is turned to my shape "whenever it can be turned", and the ticket doesn't say when it can't. It's taken to mean whenever the turned one keeps rules 5, 6 and 7. So one that would fit the limits still isn't turned if a left-out word would then have a place, since placing that word would break rule 13. Should rule 7 give way there instead?
-
 ## Rules that must always hold
 1. Whatever I can read in the grid, two symbols or more, across or down, is exactly one entry, and every entry can be read there.
 2. Every word, mine or a spare, crosses one that was there before it, apart from my pins, or the first word if I pinned none.
@@ -10,13 +7,14 @@
 4. Regrowth never lowers the score.
 5. The grid is never larger than my limits, and never larger than 1,000 by 1,000.
 6. A pinned word stays just where I put it. If it can't, I'm told why, and get no crossword.
-7. One of my words is only left out if the finished layout has no place for it, even after adding any one usable, unused spare in any place that the spare has.
+7. However long my list, one of my words is only left out if the finished layout has no place for it, even after adding any one usable, unused spare in any place that the spare has.
 8. The score and the crossings that I'm told are those of the grid that I get.
 9. No words, limits or pins make the package stop my program. I can always get and draw the grid of a crossword that I was given.
 10. Every spare in my crossword is needed. Without it, an entry would be cut off from every pin, or from the other entries if there are no pins, or a run would be no entry.
 11. With the same seed and budget, offering spares never lowers my score.
 12. Each spare is either placed once or listed as unused.
 13. With the same seed and budget, asking for a shape never changes my score, or which words and spares are placed.
+14. With up to 100 words, the same symbols, arguments and seed give the same crossword as they always have, no slower.
 
 ## Other rules
 - Every rule that speaks of limits means them as they're counted, so 1,000 at most. A pin that reaches past them is outside the limits, a word of more than 1,000 symbols is too long, and a place that reaches past them is no place.
