@@ -1,4 +1,7 @@
 import random
+import /test/made_up
+import ./encoding
+import ./geometry { Direction, Place }
 import ./helpers { across, down, layout_of }
 import ./layout { Limits, Score }
 
@@ -77,4 +80,41 @@ test "regrowth drifts among layouts that score the same" {
   ends = List.filled_by(10, seed => regrow(start, seed))
   expect ends.all(layout => layout.score() == start.score())
   expect ends.any(layout => layout.board.entries != start.board.entries)
+}
+
+// Tries the word at every position inside the limits, wherever the layout might grow.
+fn places_for(word: Word, layout: Layout) -> List<Place> {
+  frame = layout.frame()
+  var places = List<Place>()
+  for row in frame.bottom - layout.limits.rows..frame.top + layout.limits.rows {
+    for column in frame.right - layout.limits.columns..frame.left + layout.limits.columns {
+      for direction in Direction.all {
+        place = Place { row, column, direction }
+        if layout.score_with(word, place) is not none { places.push(place) }
+      }
+    }
+  }
+
+  places
+}
+
+// The model in tests/ is too slow for lists of this length.
+test "no word that a long list leaves out has a place, even after adding one spare" {
+  var rng = random.new(each(0..4))
+  limits = each(Limits { rows: 18, columns: 18 }, Limits { rows: 6, columns: 40 })
+  (words, spares) =
+    encoding.encode(made_up.words(120, edit rng), made_up.words(each(4, 80), edit rng))
+  var first = Layout.new(limits)
+  growth.attach_all(edit first, words, edit rng)
+  layout = improved(first, words, spares, each(0, 5), edit rng)
+  left_out = words.filter(word => not layout.has(word.index))
+  expect left_out.size > 50 and left_out.all(word => places_for(word, layout).is_empty())
+
+  for spare in spares.filter(spare => not layout.has(spare.index)) {
+    for place in places_for(spare, layout) {
+      var linked = copy layout
+      expect linked.try_add(Placed { word: spare, place })
+      expect left_out.all(word => places_for(word, linked).is_empty())
+    }
+  }
 }

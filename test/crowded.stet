@@ -21,6 +21,18 @@ const posters = [
   Trial { words: 2000, limits: square(100), most_times_slower: 20, least_placed: 1192 },
 ]
 
+// Limits that leave out anything from a few words to nearly all, in any shape.
+fn other_trials() -> List<Trial> {
+  half_out = Trial { words: 500, limits: square(45), most_times_slower: 14 }
+  middle = Pin { word: 0, row: 20, column: 15, direction: :across }
+  [20, 35, 45, 55, 62].map(side => Trial { ..half_out, limits: square(side) }) + [
+    Trial { ..half_out, limits: Limits { rows: 10, columns: 200 } },
+    Trial { ..half_out, pins: [middle] },
+    Trial { ..half_out, spares: 4, most_times_slower: 28 },
+    Trial { ..half_out, spares: 500, most_times_slower: 40 },
+  ]
+}
+
 fn square(side: Size) -> Limits { Limits { rows: side, columns: side } }
 
 // Returns how many words were placed, and how long that took.
@@ -41,5 +53,5 @@ fn Trial.passes(self) -> Bool {
 }
 
 fn main() -> u8 {
-  if posters.count(trial => not trial.passes()) == 0 { 0 } else { 1 }
+  if (posters + other_trials()).count(trial => not trial.passes()) == 0 { 0 } else { 1 }
 }
