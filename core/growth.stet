@@ -1,10 +1,12 @@
 // Chooses where each word goes. This only proposes places, and the Layout enforces the rules.
 
-part anchoring, linking
+part admitting, anchoring, linking, openings
 
 import random { Rng }
-import ./board { Placed, Symbol, Word, meeting_is_crossing }
-import ./geometry { Cell, Direction, Place }
+import ./board {
+  Cells, Placed, Symbol, Word, fits, is_run, meeting_is_crossing, meets, symbol_fits,
+}
+import ./geometry { Cell, Coordinate, Direction, Place }
 import ./layout { Layout, Limits, Score, fits_alone }
 
 const lowest_score = Score { words: 0, minus_spares: -(1 << 56), points: Int.min_value() }
@@ -52,16 +54,23 @@ pub fn attach_all(edit layout: Layout, words: [Word], edit rng: Rng, jitter: Siz
 
   var anchors = anchors_of(layout)
 
+  // Once many words have found no place, these pass over the others that have none. A word that has
+  // one is still tried at every anchor, so they never change the layout or the random numbers.
+  var openings: Openings? = none
+
   // Each round but the last places a word, so there are enough of them.
   for round in 0..words.size {
     invariant every entry in layout.board.entries { is_anchored(anchors, entry) }
+    invariant if openings is some(measured) { are_up_to_date(measured, layout) }
     invariant words.count(word => layout.has(word.index)) >= round
 
     placed_before = layout.board.entries.size
     spec before = layout
+    var misses: Size = 0
     for at, word in words {
       invariant every entry in layout.board.entries { is_anchored(anchors, entry) }
       invariant are_on(anchors, layout)
+      invariant if openings is some(measured) { are_up_to_date(measured, layout) }
       invariant every index: Size {
         if before.has(index) { layout.has(index) }
       }
@@ -73,10 +82,25 @@ pub fn attach_all(edit layout: Layout, words: [Word], edit rng: Rng, jitter: Siz
       }
 
       if layout.has(word.index) { continue }
-      place = best_place(layout, anchors, word, jitter, edit rng) else continue
+      if openings is some(measured) and not fits_an_opening(layout, measured, word) { continue }
+      place = best_place(layout, anchors, word, jitter, edit rng) else {
+        misses.increment_capped()
+        if misses == words_worth_measuring_for and not layout.board.entries.is_empty() {
+          openings = openings_of(layout, full_sight)
+        }
+
+        continue
+      }
+
       entry = Placed { word, place }
+      spec earlier = layout
       if not layout.try_add(entry) { panic("the layout refused a place that it had scored") }
       add_anchors(edit anchors, entry)
+      if edit openings is some(measured) {
+        spec stale = measured
+        add_openings(edit measured, entry, layout, full_sight)
+        proof openings_keep_up(stale, measured, earlier, entry, layout)
+      }
     }
 
     if layout.board.entries.size == placed_before { break }
