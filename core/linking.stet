@@ -89,21 +89,27 @@ fn with_a_link(
   hooks = hooks_of(layout, words)
   if hooks.is_empty() { return none }
 
-  anchors = open_anchors(layout)
+  hooked = spares.filter(
+    spare => not layout.has(spare.index) and spare.symbols.any(symbol => hooks.has(symbol))
+  )
+  if hooked.is_empty() { return none }
+
+  sight: Sight = if hooked.size >= words_worth_measuring_for { full_sight } else { 0 }
+  openings = openings_of(layout, sight)
   var best: Layout? = none, best_points = Int.min_value()
-  for spare in spares {
+  for spare in hooked {
     invariant if best is some(linked) { is_linked(linked, layout, words, spares) }
 
-    if layout.has(spare.index) or not spare.symbols.any(symbol => hooks.has(symbol)) { continue }
     for offset, symbol in spare.symbols {
       invariant if best is some(linked) { is_linked(linked, layout, words, spares) }
 
-      matching = anchors.get(symbol) else continue
-      for anchor in matching {
+      matching = openings.get(symbol) else continue
+      for opening in matching {
         invariant if best is some(linked) { is_linked(linked, layout, words, spares) }
 
-        prove has_anchor(anchors, symbol, anchor.cell(0), anchor.direction)
-        place = anchor.moved(-offset)
+        prove has_opening(openings, symbol, opening)
+        if not opening.has_room_for(spare.symbols.size, offset) { continue }
+        place = opening.anchor.moved(-offset)
         score = layout.score_with(spare, place) else continue
         points = score.points + rng.between(0, jitter)
         if points > best_points
@@ -116,21 +122,6 @@ fn with_a_link(
   }
 
   best
-}
-
-// Leaves out the anchors at crossings, since it's slow to try hundreds of spares at each.
-fn open_anchors(layout: Layout) -> Anchors {
-  claim are_on(result, layout)
-
-  var anchors = anchors_of(layout)
-  for _, edit places in anchors {
-    places.retain(
-      place => not layout.board.cells.has(place.cell(-1))
-        and not layout.board.cells.has(place.cell(1))
-    )
-  }
-
-  anchors
 }
 
 fn hooks_of(layout: Layout, words: [Word]) -> Hooks {
