@@ -155,13 +155,19 @@ These times are from bench/main.stet, for words of 3 to 10 letters.
 
 | Words | Budget 0 | Budget 500 |
 |-|-:|-:|
-| 30 | 0.1 ms | 20 ms |
-| 30, with 300 spares | 0.5 ms | 30 ms |
-| 30 that compete for a 15 by 15 grid, with 300 spares | 2 ms | 0.5 s |
-| 100 | 1 ms | 60 ms |
-| 1,000 | 60 ms | 0.5 s |
-| 1,000 that compete for a 15 by 15 grid | 3 ms | 2 s |
-| 10,000 | 7 s | 13 s |
+| 30 | 0.1 ms | 12 ms |
+| 30, with 300 spares | 0.2 ms | 13 ms |
+| 30 that compete for a 15 by 15 grid, with 300 spares | 0.5 ms | 0.2 s |
+| 100 | 0.6 ms | 45 ms |
+| 1,000 | 50 ms | 0.4 s |
+| 1,000 that compete for a 15 by 15 grid | 1 ms | 0.3 s |
+| 1,000 in 70 by 70, where about 600 fit | 20 ms | 2 s |
+| 1,000 in 70 by 70, with 300 spares | 30 ms | 5 s |
+| 2,000 in 100 by 100, where about 1,200 fit | 90 ms | 4 s |
+| 10,000 | 6 s | 10 s |
+| 10,000 in 200 by 200, where about 5,400 fit | 2 s | 60 s |
+
+A long list is slowest when its limits leave about half of it out, since regrowth keeps looking for those words' places. A lower budget saves time in proportion, and places fewer words.
 
 Time can grow with the cube of a word's length, so lower the budget for long sequences. Twenty of 100 symbols each, from an alphabet of four, take 0.3 s with a budget of 0 and 20 s with 500.
 
@@ -202,6 +208,8 @@ Where the proofs stop:
 - That a spare which is too short, too long or a repeat is never used, and changes nothing for the others.
 - That the grid is empty if none of your words is placed.
 - That regrowth swaps spares for fewer and finds chains of them, and that 30 words with 300 spares take under five seconds.
+- That a long list takes about the times above, compared with the same list with no limits.
+- That a list of up to 100 words gets the same crossword as in earlier versions.
 - That a shape gives just the crossword that no shape gives, as it is or turned, that it's only turned if it has the opposite shape, and that `rng` is left in the same state.
 - That a crossword with words left out is turned unless one of them would then have a place.
 - Which word and problem a `PinError` names.

@@ -17,6 +17,10 @@ const trials = [
   Trial { words: 100, side: 100, runs: 10 },
   Trial { words: 1000, side: 1000, runs: 1 },
   Trial { words: 1000, side: 15, runs: 1 },
+  Trial { words: 1000, side: 70, runs: 1 },
+  Trial { words: 1000, side: 70, runs: 1, spares: 300 },
+  Trial { words: 2000, side: 100, runs: 1 },
+  Trial { words: 10_000, side: 200, runs: 1 },
   Trial { words: 10_000, side: 1000, runs: 1 },
 ]
 
