@@ -7,6 +7,7 @@ import ./model { check_rules, is_usable, spelled }
 type Budget = Int where 0 <= it <= 20
 
 const cat = Pin { word: 0, row: 0, column: 0, direction: :across }
+const four_spares: [Str] = ["LOVE", "FAMILY", "HOME", "TOGETHER"]
 
 fn grown(
   texts: [Str],
@@ -89,8 +90,29 @@ test "one spare that links every word beats two" {
 
 test "two spares get a whole family in" {
   names = ["MUM", "DAD", "EMMA", "JACK", "LILY"]
-  puzzle = grown(names, ["LOVE", "FAMILY", "HOME", "TOGETHER"], each(1..=20))
+  puzzle = grown(names, four_spares, each(1..=20))
   expect puzzle.score.words == 5 and puzzle.score.spares() == 2
+}
+
+const eight_names: [Str] = ["ZOE", "KATE", "MOLLY", "BEN", "JAMES", "CHLOE", "JOHN", "LILY"]
+
+test "a family gets no spare if the same call places it all without any" {
+  seeds = List
+    .filled_by(100, at => at + 1)
+    .filter(seed => grown(eight_names, [], seed).left_out.is_empty())
+  expect seeds.size == 77
+  for seed in seeds {
+    puzzle = grown(eight_names, four_spares, seed)
+    expect puzzle.left_out.is_empty() and puzzle.unused_spares == [0, 1, 2, 3]
+  }
+}
+
+test "another seed or a larger budget may do with fewer spares" {
+  puzzles = [(1, 500), (2, 500), (1, 2000)].map(
+    ((seed, budget)) => grown(eight_names, four_spares, seed, Size(budget))
+  )
+  expect puzzles.map(puzzle => (puzzle.score.words, puzzle.score.spares()))
+    == [(8, 1), (8, 0), (8, 0)]
 }
 
 test "a spare lets in a word that could only cross the others by touching one" (seed: Int) {
