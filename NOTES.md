@@ -15,6 +15,7 @@
 12. Each spare is either placed once or listed as unused.
 13. With the same seed and budget, asking for a shape never changes my score, or which words and spares are placed.
 14. With up to 100 words, the same symbols, arguments and seed give the same crossword as they always have, no slower.
+15. If the same call with no spares places all my words, I get no spare.
 
 ## Other rules
 - Every rule that speaks of limits means them as they're counted, so 1,000 at most. A pin that reaches past them is outside the limits, a word of more than 1,000 symbols is too long, and a place that reaches past them is no place.

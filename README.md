@@ -91,7 +91,7 @@ E M M A
 6 down: Mum
 Unused: home, together
 ```
-Every placed spare is needed: without it, an entry would be cut off from every pin, or from the others if there are no pins, or a run would be no entry. Offering spares never lowers the score, so if all your words fit without them, you get none. A spare is never used if it's too short, too long, or has the same symbols as one of your words or an earlier spare.
+Every placed spare is needed: without it, an entry would be cut off from every pin, or from the others if there are no pins, or a run would be no entry. Offering spares never lowers the score, so if the same call with no spares places all your words, you get no spare. The search isn't exhaustive, so another seed or a larger budget may do with fewer spares. A spare is never used if it's too short, too long, or has the same symbols as one of your words or an earlier spare.
 
 ## Wide or tall
 To suit a frame, ask for a `shape`, which is `:wide` or `:tall`. Here is the family from above, for a landscape frame.
@@ -188,6 +188,7 @@ In every crossword that `grow` returns:
 If you change one argument, and keep the others and the seed:
 - No budget scores lower than a budget of 0, so regrowth never lowers the score.
 - Offering spares never scores lower than offering none.
+- If offering no spares places all your words, offering some places them all too, and no spare.
 - Asking for a shape changes neither the score, nor which words and spares are placed. That it's the same crossword, as it is or turned, is only tested.
 
 On every call:
@@ -197,7 +198,7 @@ On every call:
 The claims are on `grow` and in core/laws.stet, and core/rules.stet and core/pin_rules.stet define their terms.
 
 Where the proofs stop:
-- They're checked with Text and Int as the symbol type, and the three rules about changing one argument just with Text. The search is the same code for every type, and only sees numbers.
+- They're checked with Text and Int as the symbol type, and the four rules about changing one argument just with Text. The search is the same code for every type, and only sees numbers.
 - They take the claims of Stet's own libraries as given.
 - They set no limit on time or memory, and running out of memory isn't counted as a panic. Memory grows with the size of the input, and a drawing with its widest symbol, since every square is padded to that width.
 - They don't say that a layout is good. A search that never improved its first layout, or never used a spare, would meet them all.
