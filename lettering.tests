@@ -1,6 +1,7 @@
 import random
 import unicode
-import ./crosswise { Limits }
+import ./crosswise { Limits, Pin }
+import ./tests/display { Document, shown, visible }
 
 expect letters("Mary-Jo O’Neil\r\n").join("") == "MARYJOONEIL"
 expect letters("Zoë") == ["Z", "O", "Ë"]
@@ -80,4 +81,31 @@ test "a control character is drawn as an escape, so it can't break a row or act 
   var rng = random.new(1)
   puzzle = crosswise.grow(["A\n\u{1b}".char_list()], Limits { rows: 1 }, edit rng)
   expect draw(puzzle) == `     A  \u{a} \u{1b}`
+}
+
+// Returns each line's squares, from the right of the display.
+fn squares_from_right(drawing: Str, document: Document) -> List<List<Text>> {
+  drawing.lines().map(line => shown(line, document).words().map(square => "{square}").reversed())
+}
+
+test "Hebrew words that cross are shown from the right, in a document of either direction" {
+  var rng = random.new(1)
+  pin = Pin { word: 0, row: 1, column: 0, direction: :across }
+  drawing = draw(crosswise.grow(["שלום", "משה"].map(letters), Limits {}, edit rng, [pin]))
+  expect visible(drawing) == "מ . . .\nש ל ו ם\nה . . ."
+  expect squares_from_right(drawing, each(Document.all))
+    == [["מ", ".", ".", "."], ["ש", "ל", "ו", "ם"], ["ה", ".", ".", "."]]
+}
+
+test "Latin letters and digits keep their columns beside a Hebrew letter" {
+  var rng = random.new(1)
+  pin = Pin { word: 0, row: 0, column: 0, direction: :across }
+  drawing = draw(crosswise.grow([letters("A1אB")], Limits {}, edit rng, [pin]))
+  expect squares_from_right(drawing, each(Document.all)) == [["A", "1", "א", "B"]]
+}
+
+test "a drawing of English words has no invisible character" {
+  var rng = random.new(1)
+  drawing = draw(crosswise.grow(["CAT", "TIGER"].map(letters), Limits { rows: 3 }, edit rng))
+  expect drawing == "C . . . .\nA . . . .\nT I G E R"
 }
