@@ -109,3 +109,78 @@ test "a drawing of English words has no invisible character" {
   drawing = draw(crosswise.grow(["CAT", "TIGER"].map(letters), Limits { rows: 3 }, edit rng))
   expect drawing == "C . . . .\nA . . . .\nT I G E R"
 }
+
+const right_to_left_symbols: [Str] = [
+  "א",
+  "ש",
+  "\u{fb2a}",
+  "م",
+  "پ",
+  "\u{fefb}",
+  "לא",
+  "ܐ",
+  "ހ",
+  "ߊ",
+  "𞤀",
+]
+
+const other_symbols: [Str] = ["A", "B", "1", "16", "-5", "٣", "?", " ", "日", "AB-"]
+
+// Draws words of two to five of these symbols, and shows each row's symbols beside its line.
+fn any_drawing(symbols: [Str], blank: Str, seed: Int) -> (List<List<Text>>, Text) {
+  var rng = random.new(seed)
+  words = List.filled_by(
+    6,
+    _ => List.filled_by(rng.between(2, 5), _ => "{symbols[rng.below(symbols.size)]}"),
+  )
+  puzzle = crosswise.grow(words, Limits {}, edit rng, budget: 0)
+  (puzzle.grid().map(row => row.map(square => square else "{blank}")), draw(puzzle, blank))
+}
+
+fn widest(rows: [List<Text>]) -> Int {
+  rows.flat_map(row => row.map(label => unicode.display_width(label))).max() else 0
+}
+
+fn as_typed(rows: [List<Text>]) -> Text {
+  rows.map(row => row.map(label => unicode.pad_start(label, widest(rows))).join(" ")).join("\n")
+}
+
+test "with any right-to-left letter, every column is lined up from the right" (seed: Int) {
+  var rng = random.new(seed)
+  symbols =
+    rng.sample(right_to_left_symbols, rng.between(1, 3)) + rng.sample(other_symbols, rng.below(4))
+  (rows, drawing) = any_drawing(symbols, each(".", " ", "", "0", "X"), seed)
+  expect visible(drawing) == as_typed(rows)
+  if not rows.any(row => row.any(label => right_to_left_symbols.has(label))) { return }
+
+  // Each symbol reads as it would by itself.
+  expected = rows.map(row => {
+    row.reversed()
+      .map(label => unicode.pad_end(shown(label, :left_to_right), widest(rows)))
+      .join(" ")
+  })
+
+  for document in Document.all {
+    expect drawing.lines().map(line => shown(line, document)) == expected
+  }
+}
+
+test "with no right-to-left letter in the grid, a drawing is just its squares" (seed: Int) {
+  (rows, drawing) = any_drawing(other_symbols, each(".", " ", "א"), seed)
+  expect drawing == as_typed(rows)
+}
+
+test "any letter of a right-to-left script turns a drawing round, and nothing else does" {
+  script = unicode.Script.all[each(0..unicode.Script.all.size)]
+  is_from_right = right_to_left_scripts.words().has(script.label)
+
+  // The Arabic stretching stroke is a letter that several scripts share.
+  for character in samples_of(script.label).filter(character => unicode.is_printable(character)) {
+    var rng = random.new(1)
+    drawing = draw(crosswise.grow([['A', character]], Limits { rows: 1 }, edit rng))
+    expect (drawing[0] != 'A' and drawing[0] != ' ')
+      == ((is_from_right and unicode.is_letter(character)) or character == '\u{640}')
+  }
+}
+
+const right_to_left_scripts = "Adlm Arab Armi Avst Chrs Cprt Elym Gara Hatr Hebr Hung Khar Lydi Mand Mani Mend Merc Mero Narb Nbat Nkoo Orkh Ougr Palm Phli Phlp Phnx Prti Rohg Samr Sarb Sidt Sogd Sogo Syrc Thaa Yezi"
