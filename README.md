@@ -148,6 +148,8 @@ It fails, with a `PinError`, only if a pin can't stay where it was put. Otherwis
 
 For written words, `lettering.letters` makes capitals, keeps accents and drops spaces, punctuation and invisible characters. `lettering.draw` shows a grid as text, with an escape for any control character.
 
+If the grid holds a letter of Hebrew, Arabic or another right-to-left script, the drawing shows column 0 at the right, with every column lined up, in a document of either direction. That holds even if other squares have Latin letters or digits. It's done by adding invisible characters, so it needs a display that follows Unicode's rules for direction (UAX 9, with isolates), and many terminals don't. Any other drawing has none added.
+
 The search isn't exhaustive. If a word is left out, another seed, a larger budget, wider limits or more spares may place it. A chain of spares, with none of your words between them, is only found by chance during regrowth.
 
 ## Speed
@@ -219,6 +221,6 @@ Where the proofs stop:
 - That a word which is too short or too long changes nothing for the others.
 - That a limit which is left out is 1,000, and that the largest grid can be drawn.
 - That `grow`'s memory grows in step with the number of symbols and pins.
-- What `lettering` returns.
+- What `lettering` returns. A model of Unicode's rules for direction checks how a drawing is shown.
 
 A separate model also reads the returned grid, and checks the rules on it for generated words, spares and pins. It looks for a left-out word's place by trying every position near the entries, and again after adding each unused spare in each of its places. It searches the turned grid in the same way, to say whether a crossword should have been turned.

@@ -11,7 +11,7 @@ table class_of(character: Char) -> Class {
   'A'..='Z' or '\u{4e00}'..='\u{9fff}' or '\u{200e}' => :left
   '\u{5d0}'..='\u{5ea}' or '\u{7ca}'..='\u{7ea}' or '\u{200f}' => :right
   '\u{fb2a}'..='\u{fb36}' or '\u{1e900}'..='\u{1e943}' => :right
-  '\u{621}'..='\u{64a}' or '\u{671}'..='\u{6d3}' or '\u{712}'..='\u{72f}' => :arabic
+  '\u{621}'..='\u{64a}' or '\u{671}'..='\u{6d3}' or '\u{710}' => :arabic
   '\u{780}'..='\u{7a5}' or '\u{fe80}'..='\u{fefc}' => :arabic
   '0'..='9'               => :number
   '\u{660}'..='\u{669}'   => :arabic_number
