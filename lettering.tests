@@ -63,6 +63,29 @@ test "only spaces, punctuation, controls and invisible characters get no square"
   }
 }
 
+const apostrophes: [Str] = ["'", "\u{2019}", "\u{b4}", "\u{60}", "\u{2bc}"]
+const stroke = "\u{640}"
+
+test "an apostrophe gets no square, however it's typed" {
+  apostrophe = apostrophes[each(0..apostrophes.size)]
+  names = ["O{apostrophe}Neil", "D{apostrophe}Arcy"].map(name => letters(name))
+  expect names[0] == ["O", "N", "E", "I", "L"]
+
+  var rng = random.new(1)
+  expect crosswise.grow(names[..1], Limits { rows: 5, columns: 5 }, edit rng).left_out.is_empty()
+  expect crosswise.grow(names, Limits {}, edit rng).left_out.map(left => left.reason)
+    == [:no_crossing]
+}
+
+expect letters("Hawai\u{2bb}i") == ["H", "A", "W", "A", "I", "\u{2bb}", "I"]
+expect letters("C++") == ["C", "+", "+"]
+expect letters("ケーキ") == ["ケ", "ー", "キ"]
+
+test "an Arabic stretching stroke gets no square, and a vowel mark on it stays with the letter" {
+  expect letters("مح{stroke.repeat(3)}مد") == ["م", "ح", "م", "د"]
+  expect letters("\u{628}{stroke}\u{64e}\u{627}\u{628}") == ["\u{628}\u{64e}", "\u{627}", "\u{628}"]
+}
+
 test "an accent stays with its letter when the capital is two letters" {
   // These are three ways to type ᾴ, whose small iota becomes a letter of its own.
   expect letters(each("\u{1fb4}", "\u{1fb3}\u{301}", "α\u{345}\u{301}")) == ["Ά", "Ι"]
