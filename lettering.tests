@@ -86,6 +86,55 @@ test "an Arabic stretching stroke gets no square, and a vowel mark on it stays w
   expect letters("\u{628}{stroke}\u{64e}\u{627}\u{628}") == ["\u{628}\u{64e}", "\u{627}", "\u{628}"]
 }
 
+// Characters that combine with their neighbors, or that change when they're made capitals.
+const pieces: [Str] = [
+  "o",
+  "N",
+  " ",
+  "ß",
+  "ŉ",
+  "\u{301}",
+  "\u{345}",
+  "ب",
+  "ا",
+  "\u{64e}",
+  "\u{653}",
+  "\u{600}",
+  "\u{200d}",
+  "\u{fe0f}",
+  "\u{20e3}",
+  "❤",
+  "🇬",
+  "\u{1100}",
+  "\u{1161}",
+  "क्",
+  "ष",
+]
+
+fn any_pieces(seed: Int) -> List<Text> {
+  var rng = random.new(seed)
+  List.filled_by(
+    rng.between(2, 6),
+    _ => List.filled_by(rng.below(3), _ => pieces[rng.below(pieces.size)]).join(""),
+  )
+}
+
+test "an accent or U+02BC that's typed for an apostrophe is just like one, wherever it is" (
+  seed: Int,
+) {
+  // The last two are Greek accents, which Unicode counts as the same characters as ´ and `.
+  typed = each("\u{b4}", "\u{60}", "\u{2bc}", "\u{1ffd}", "\u{1fef}")
+  expect letters(any_pieces(seed).join(typed)) == letters(any_pieces(seed).join("'"))
+}
+
+test "no stretching stroke changes a word's squares, wherever it's put" (seed: Int) {
+  expect letters(any_pieces(seed).join(stroke.repeat(each(1, 3))))
+    == letters(any_pieces(seed).join(""))
+}
+
+// Afrikaans has one character for 'n, and its capital starts with U+02BC.
+expect letters("ŉ") == ["N"]
+
 test "an accent stays with its letter when the capital is two letters" {
   // These are three ways to type ᾴ, whose small iota becomes a letter of its own.
   expect letters(each("\u{1fb4}", "\u{1fb3}\u{301}", "α\u{345}\u{301}")) == ["Ά", "Ι"]
