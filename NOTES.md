@@ -38,5 +38,5 @@
 - A symbol has to be a Map's key, so it can't be a float or a Set.
 - `lettering.letters` makes Unicode's default capitals, so ß becomes SS, and Turkish i and ı both become I. A caller can pass capitals of their own.
 - `lettering.letters` drops invisible characters, even a selector that picks a variant of a kanji. An emoji stays as it was typed, so one with a selector doesn't cross one without.
-- `lettering.letters` goes by Unicode's categories, so # is punctuation and gets no square, while +, ´ and the ʻ of Hawaiʻi each get one.
+- `lettering.letters` goes by Unicode's categories, so # is punctuation and gets no square, while + and the ʻ of Hawaiʻi each get one. The exceptions are the Arabic stretching stroke and the three apostrophes in README.md, whether they're typed or come from another character, as ʼ does from the capital of ŉ.
 - `lettering.draw` is only turned round by a right-to-left letter among the grid's symbols. Arabic digits, vowel marks or punctuation alone don't do it, and nor does the `blank`.

@@ -146,7 +146,7 @@ It fails, with a `PinError`, only if a pin can't stay where it was put. Otherwis
 | `crossings` | How many squares two entries share. |
 | `score` | Compare two with `<`. More `words` of your own wins, then fewer `spares()`, and then more `points`: two for each crossing, less one for each row and column that the entries span. The field `minus_spares` is `-spares()`, so that `<` works. |
 
-For written words, `lettering.letters` makes capitals, keeps accents and drops spaces, punctuation and invisible characters. `lettering.draw` shows a grid as text, with an escape for any control character.
+For written words, `lettering.letters` makes capitals, keeps accents and drops spaces, punctuation and invisible characters. It treats ´ (U+00B4), the backtick and ʼ (U+02BC) just as it does an apostrophe, and drops Arabic stretching strokes (U+0640). `lettering.draw` shows a grid as text, with an escape for any control character.
 
 If the grid holds a letter of Hebrew, Arabic or another right-to-left script, the drawing shows column 0 at the right, with every column lined up, in a document of either direction. That holds even if other squares have Latin letters or digits. It's done by adding invisible characters, so it needs a display that follows Unicode's rules for direction (UAX 9, with isolates), and many terminals don't. Any other drawing has none added.
 

@@ -9,6 +9,10 @@ import ./crosswise { Crossword }
 const pictographs = ranges_of("Extended_Pictographic")
 const keycap = '\u{20e3}'
 
+// Unicode counts these as symbols or letters, and not as punctuation.
+const typed_for_apostrophe: [Str] = ["\u{b4}", "`", "\u{2bc}"]
+const stretching_stroke = "\u{640}"
+
 // Invisible characters that tell a display which way text runs.
 const left_to_right_isolate = '\u{2066}'
 const right_to_left_isolate = '\u{2067}'
@@ -16,12 +20,18 @@ const end_of_isolate = '\u{2069}'
 const right_to_left_mark = '\u{200f}'
 
 // Splits a word or a name into capitals, one for each square. An accent stays with its letter.
-// Spaces, punctuation and invisible characters get no square, so "Mary-Jo" fills six.
+// Spaces, punctuation and invisible characters get no square, so "Mary-Jo" fills six. Nor does an
+// Arabic stretching stroke, or a ´, ` or ʼ, which is taken for an apostrophe.
 pub fn letters(word: Str) -> List<Text> {
   claim never panics
 
+  // A stroke goes first, so that a vowel mark on it joins the letter before.
+  written = without_invisibles(word.replace(stretching_stroke, ""))
+
   // NFD puts the marks in order first, since one of them, the Greek iota, has a capital of its own.
-  capitals = unicode.nfc(unicode.upper(unicode.nfd(without_invisibles(word))))
+  var capitals = unicode.nfc(unicode.upper(unicode.nfd(written)))
+  for look_alike in typed_for_apostrophe { capitals = capitals.replace(look_alike, "'") }
+
   var squares = List<Text>()
   for letter in unicode.graphemes(capitals) {
     if letter.chars.any(needs_square) { squares.push(letter) }

@@ -52,13 +52,14 @@ test "a name keeps a private-use character, or one that's newer than Stet's tabl
   expect letters("山{rare}子") == ["山", rare, "子"]
 }
 
-test "only spaces, punctuation, controls and invisible characters get no square" {
+test "only spaces, punctuation, apostrophes, strokes, controls and invisible characters get no square" {
   category = each(unicode.Category.all)
   for character in samples_of(category.label) {
     is_dropped = character.is_space()
       or category.name.ends_with("punctuation")
       or category is :control | :format
       or unicode.is_default_ignorable(character)
+      or character is '\u{b4}' | '\u{60}' | '\u{2bc}' | '\u{1ffd}' | '\u{1fef}' | '\u{640}'
     expect letters("{character}").is_empty() == is_dropped
   }
 }
