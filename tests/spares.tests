@@ -115,6 +115,14 @@ test "another seed or a larger budget may do with fewer spares" {
     == [(8, 1), (8, 0), (8, 0)]
 }
 
+test "a year that no name can cross is only linked in by a spare that has one of its digits" {
+  (texts, seed) = (["CAT", "TIGER", "1066"], each(1..=5))
+  unhelped = grown(texts, four_spares, seed)
+  expect unhelped.left_out == [LeftOut { word: 2, reason: :no_crossing }]
+  expect score_of(unhelped) == (2, 0, -6)
+  expect score_of(grown(texts, ["ROUTE66"], seed)) == (3, 1, -6)
+}
+
 test "a spare lets in a word that could only cross the others by touching one" (seed: Int) {
   // OWL can end on the L of LOG, but then its O lies under the T of CAT.
   (pins, limits) =
