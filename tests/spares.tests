@@ -2,6 +2,7 @@
 
 import crosswise { Crossword, Direction, Entry, LeftOut, Limits, Pin, PinError }
 import random { Rng }
+import /test/made_up
 import ./model { check_rules, is_usable, spelled }
 
 type Budget = Int where 0 <= it <= 20
@@ -138,6 +139,23 @@ test "spares form a chain where no one of them is enough" {
 
   three = grown(["CAT", "FUN"], ["MILD", "DOWN", "THEM"], seed, pins: pins)
   expect three.score.words == 2 and three.unused_spares.is_empty()
+}
+
+test "a long list still gets a stray in, by one spare or by a chain of them" {
+  (seed, pins) = (each(1..=3), [Pin { ..cat, row: 50, column: 50 }].first_items(each(0, 1)))
+  links = spelled([["ROUTE66"], ["7x6", "ROUTE77"]][each(0, 1)])
+  var rng = random.new(seed)
+  words = made_up.words(110, edit rng) + spelled(["1066"])
+  puzzle = crosswise.grow(words, Limits {}, edit rng, pins, spares: links + spelled(["LOVE"]))
+  expect puzzle.left_out.is_empty() and puzzle.unused_spares == [links.size]
+}
+
+test "a long list still gives up its first group of words for a larger one that a spare joins" {
+  texts = List.filled(40, "ABABABABA") + List.filled(35, "MNMNMNM") + List.filled(35, "XYXYXYX")
+  var rng = random.new(1)
+  puzzle =
+    crosswise.grow(spelled(texts), Limits {}, edit rng, budget: 100, spares: spelled(["MOOOX"]))
+  expect puzzle.score.words == 70 and puzzle.score.spares() == 1
 }
 
 // A small call in which words often have nothing to cross, and some words and spares are hopeless.
