@@ -5,6 +5,10 @@ part of layout
 // For each entry, the positions of the entries that cross it.
 type Crossers = List<List<Size>>
 
+// For each row or column, the positions of the entries that lie along it.
+type Lines = Map<Line, List<Size>>
+type Line = (Direction, Int)
+
 // Returns the layout with one spare fewer, or none if every spare is needed.
 pub fn Layout.less_a_spare(self) -> Layout? {
   claim never panics
@@ -106,20 +110,68 @@ fn reached_from(start: Size, end: Size, gone: Size, crossers: Crossers) -> List<
 fn crossers_of(entries: [Placed]) -> Crossers {
   claim are_crossers(result, entries)
 
-  entries.map(entry => positions_crossing(entry, entries))
+  lines = lines_of(entries)
+  var crossers = Crossers()
+  crossers.reserve(entries.size)
+  for entry in entries { crossers.push(positions_crossing(entry, entries, lines)) }
+
+  crossers
 }
 
-fn positions_crossing(entry: Placed, entries: [Placed]) -> List<Size> {
+fn lines_of(entries: [Placed]) -> Lines {
+  claim are_lines(result, entries)
+
+  var lines = Lines()
+  for at, entry in entries {
+    invariant are_lines(lines, entries[..at])
+
+    lines.get_or_insert(line_of(entry.place.cell(0), entry.place.direction), []).push(at)
+  }
+
+  lines
+}
+
+fn positions_crossing(entry: Placed, entries: [Placed], lines: Lines) -> List<Size> {
+  proved require are_lines(lines, entries)
   claim every at: Size {
     result.has(at) == (at < entries.size and entry.crosses(entries[at]))
   }
 
   var positions = List<Size>()
-  for at, other in entries {
-    if cross(entry, other) { positions.push(at) }
+  for offset in 0..entry.word.symbols.size {
+    invariant every at: Size {
+      positions.has(at)
+        == (at < entries.size
+          and entry.crosses(entries[at])
+          and entry.place.offset_of(entries[at].place.cell(0)) < offset)
+    }
+
+    line = line_of(entry.place.cell(offset), entry.place.direction.turned())
+    in_line = lines.get(line) else continue
+    spec before = positions
+    for tried, at in in_line {
+      invariant every other: Size {
+        positions.has(other)
+          == (before.has(other)
+            or (in_line[..tried].has(other)
+              and other < entries.size
+              and entry.crosses(entries[other])))
+      }
+
+      prove is_in_line(lines, line, at)
+      if cross(entry, entries[at]) { positions.push(at) }
+    }
+
+    prove every at: Size { in_line.has(at) == is_in_line(lines, line, at) }
   }
 
+  positions.sort()
   positions
+}
+
+// Returns the row or the column that runs through the cell in this direction.
+fn line_of(cell: Cell, direction: Direction) -> Line {
+  (direction, if direction is :across { cell.row } else { cell.column })
 }
 
 fn cross(one: Placed, other: Placed) -> Bool {

@@ -10,6 +10,18 @@ spec fn are_crossers(crossers: Crossers, entries: [Placed]) -> Bool {
   }
 }
 
+spec fn are_lines(lines: Lines, entries: [Placed]) -> Bool {
+  every line: Line, at: Size {
+    is_in_line(lines, line, at)
+      == (at < entries.size
+        and line == line_of(entries[at].place.cell(0), entries[at].place.direction))
+  }
+}
+
+spec fn is_in_line(lines: Lines, line: Line, at: Size) -> Bool {
+  lines.get(line) is some(positions) and positions.has(at)
+}
+
 spec fn is_walk(order: [Size], start: Size, end: Size, gone: Size, crossers: Crossers) -> Bool {
   order.all_distinct(at => at)
     and (every at in order { at < crossers.size and at != gone })
