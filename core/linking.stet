@@ -24,6 +24,34 @@ pub fn usable_spares(spares: [Word], words: [Word], limits: Limits) -> List<Word
   usable
 }
 
+// Returns how many of the words are placed, or are joined to the layout by shared symbols, through
+// any number of other words and spares.
+pub fn count_in_reach(layout: Layout, words: [Word], spares: [Word]) -> Size {
+  claim never panics
+  claim terminates
+
+  var reached = Set.of(layout.board.cells.values())
+  loop {
+    decreases (1 << 56) - reached.size
+
+    reached_before = reached.size
+    spread(edit reached, words)
+    spread(edit reached, spares)
+    if reached.size == reached_before { break }
+  }
+
+  words.count(word => word.symbols.any(symbol => reached.has(symbol)))
+}
+
+// Adds the symbols of each word that has one of these.
+fn spread(edit reached: Set<Symbol>, words: [Word]) {
+  claim reached.size >= old reached.size
+
+  for word in words {
+    if word.symbols.any(symbol => reached.has(symbol)) { reached.extend(word.symbols) }
+  }
+}
+
 // Attaches the words that aren't placed yet, with a spare wherever that lets one in. It ends when
 // no spare would let in another word, and none can be taken out.
 pub fn link_all(

@@ -17,6 +17,9 @@ const most_spares_sown = 4
 // Without any jitter, a word that's cut mostly grows straight back to where it was.
 const most_jitter = 8
 
+// A list of up to this many words has to keep its crossword from one version to the next.
+const longest_short_list = 100
+
 type Side = top | left | bottom | right
 
 // The best layout so far, and what the next attempt starts from.
@@ -55,6 +58,7 @@ pub fn improved(
 
   var plain = Search { layout: first, words, rng }
   var linked = if spares.is_empty() { none } else { some(plain.linked(spares)) }
+  goal = if spares.is_empty() { 0 } else { plain.goal_with(spares) }
   spec start = plain
   spec start_linked = linked
   for done in 0..budget {
@@ -69,7 +73,7 @@ pub fn improved(
     invariant (linked is none) == spares.is_empty()
     invariant if linked is some(search) { search.follows(old first, old words, spares) }
 
-    spares_may_help = linked is not none and plain.layout.score().words < plain.words.size
+    spares_may_help = plain.layout.score().words < goal
     if plain.layout.added().is_empty() and not spares_may_help {
       proof stays_stuck(start, done, budget)
       break
@@ -84,6 +88,16 @@ pub fn improved(
 
   rng = plain.rng
   if take linked is some(search) { search.layout } else { plain.layout }
+}
+
+// Returns a number of placed words that these spares can't improve on.
+fn Search.goal_with(self, spares: [Word]) -> Size {
+  // Even spares that can't help give a second search, which may happen on a tighter layout.
+  if @words.size <= longest_short_list { return @words.size }
+
+  // Without pins, regrowth may start over from the words that are out of this layout's reach.
+  in_reach = growth.count_in_reach(@layout, @words, spares)
+  if @layout.pins.is_empty() { max(in_reach, @words.size - in_reach) } else { in_reach }
 }
 
 fn Search.linked(self, spares: [Word]) -> Search {
