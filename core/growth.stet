@@ -9,6 +9,9 @@ import ./board {
 import ./geometry { Cell, Coordinate, Direction, Place }
 import ./layout { Layout, Limits, Score, fits_alone }
 
+// Most alphabets fit in a table of this size, which then needn't grow.
+const usual_symbol_count = 26
+
 const lowest_score = Score { words: 0, minus_spares: -(1 << 56), points: Int.min_value() }
 
 // For each symbol, the places from which a new word could cross the layout at that symbol.
@@ -112,6 +115,7 @@ fn anchors_of(layout: Layout) -> Anchors {
   claim are_on(result, layout)
 
   var anchors = Anchors()
+  anchors.reserve(usual_symbol_count)
   for at, entry in layout.board.entries {
     invariant every done in layout.board.entries[..at] { is_anchored(anchors, done) }
     invariant are_on(anchors, layout)

@@ -122,6 +122,7 @@ fn lines_of(entries: [Placed]) -> Lines {
   claim are_lines(result, entries)
 
   var lines = Lines()
+  lines.reserve(entries.size)
   for at, entry in entries {
     invariant are_lines(lines, entries[..at])
 

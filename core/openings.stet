@@ -24,6 +24,7 @@ fn openings_of(layout: Layout, sight: Sight) -> Openings {
   claim layout.board.entries.is_empty() or are_up_to_date(result, layout)
 
   var openings = Openings()
+  openings.reserve(usual_symbol_count)
   for at, entry in layout.board.entries {
     invariant lie_on(openings, layout)
     invariant every done in layout.board.entries[..at] { admit_crossers(openings, done, layout) }
