@@ -153,7 +153,7 @@ If the grid holds a letter of Hebrew, Arabic or another right-to-left script, th
 The search isn't exhaustive. If a word is left out, another seed, a larger budget, wider limits or more spares may place it. A chain of spares, with none of your words between them, is only found by chance during regrowth.
 
 ## Speed
-These times are from bench/main.stet, for words of 3 to 10 letters.
+These times are from bench/main.stet and slow/, for words of 3 to 10 letters.
 
 | Words | Budget 0 | Budget 500 |
 |-|-:|-:|
@@ -167,9 +167,10 @@ These times are from bench/main.stet, for words of 3 to 10 letters.
 | 1,000 in 70 by 70, with 300 spares | 30 ms | 5 s |
 | 2,000 in 100 by 100, where about 1,200 fit | 90 ms | 4 s |
 | 10,000 | 6 s | 10 s |
+| 10,000 and one that nothing can cross, with four spares | 6 s | 10 s |
 | 10,000 in 200 by 200, where about 5,400 fit | 2 s | 60 s |
 
-A long list is slowest when its limits leave about half of it out, since regrowth keeps looking for those words' places. A lower budget saves time in proportion, and places fewer words.
+A long list is slowest when its limits leave about half of it out, since regrowth keeps looking for those words' places. A lower budget saves time in proportion, and places fewer words. Spares make a long list two or three times slower while there's a left-out word that they might link in. They cost next to nothing if no chain of shared symbols joins that word to the rest.
 
 Time can grow with the cube of a word's length, so lower the budget for long sequences. Twenty of 100 symbols each, from an alphabet of four, take 0.3 s with a budget of 0 and 20 s with 500.
 
@@ -211,7 +212,7 @@ Where the proofs stop:
 - That a spare which is too short, too long or a repeat is never used, and changes nothing for the others.
 - That the grid is empty if none of your words is placed.
 - That regrowth swaps spares for fewer and finds chains of them, and that 30 words with 300 spares take under five seconds.
-- That a long list takes about the times above, compared with the same list with no limits.
+- That a long list isn't made many times slower by its limits or its spares, and that spares which can't reach a left-out word at most double its time.
 - That a list of up to 100 words gets the same crossword as in earlier versions.
 - That a shape gives just the crossword that no shape gives, as it is or turned, that it's only turned if it has the opposite shape, and that `rng` is left in the same state.
 - That a crossword with words left out is turned unless one of them would then have a place.
@@ -223,4 +224,4 @@ Where the proofs stop:
 - That `grow`'s memory grows in step with the number of symbols and pins.
 - What `lettering` returns. A model of Unicode's rules for direction checks how a drawing is shown.
 
-A separate model also reads the returned grid, and checks the rules on it for generated words, spares and pins. It looks for a left-out word's place by trying every position near the entries, and again after adding each unused spare in each of its places. It searches the turned grid in the same way, to say whether a crossword should have been turned.
+A separate model also reads the returned grid, and checks the rules on it for generated words, spares and pins. It looks for a left-out word's place by trying every position near the entries, and again after adding each unused spare in each of its places. It searches the turned grid in the same way, to say whether a crossword should have been turned. It's too slow for long lists, so another test tries every position for those, at 120 words.
