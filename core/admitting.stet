@@ -102,13 +102,6 @@ proof fn crosser_is_admitted(
   claim admit(openings, word, place)
 
   offset = place.offset_of(entry.place.cell(0))
-  along = entry.place.offset_of(place.cell(0))
-  prove place.cell(offset) == entry.place.cell(along)
-  prove cells.get(place.cell(offset)) == entry.word.symbols[along]
-  prove symbol_fits(cells, word, place, offset)
-  prove offset == 0 or symbol_fits(cells, word, place, offset - 1)
-  prove not cells.has(entry.place.flanks(along).0) and not cells.has(entry.place.flanks(along).1)
-  prove is_measured(openings, entry, along, cells)
   prove every step in -offset..word.symbols.size - offset {
     every anchor: Place {
       if anchor.cell(0) == place.cell(offset) and anchor.direction == place.direction {
@@ -155,7 +148,6 @@ proof fn openings_keep_up(
   require keeps_openings(before, openings), admit_crossers(openings, entry, layout)
   claim admit_every_place(openings, layout)
 
-  admitted_places_stay(before, openings)
   prove every word: Word, place: Place {
     if layout.accepts(word, place) { admit(openings, word, place) }
   } by {

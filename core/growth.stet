@@ -63,6 +63,7 @@ pub fn attach_all(edit layout: Layout, words: [Word], edit rng: Rng, jitter: Siz
 
   // Each round but the last places a word, so there are enough of them.
   for round in 0..words.size {
+    // The anchors and the openings carry over from one round to the next.
     invariant every entry in layout.board.entries { is_anchored(anchors, entry) }
     invariant if openings is some(measured) { are_up_to_date(measured, layout) }
     invariant words.count(word => layout.has(word.index)) >= round

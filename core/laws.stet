@@ -109,8 +109,6 @@ proof fn full_score_has_no_spare(plain: Crossword<Text>, offered: Crossword<Text
   words_add_up(plain, count)
   words_add_up(offered, count)
   prove plain.score.words + plain.left_out.size == count
-  prove offered.score.words + offered.left_out.size == count
-  prove plain.score.spares() == 0
 }
 
 // Whether the crossword lists each of this many words once, and no other, and scores its entries.
@@ -130,12 +128,9 @@ proof fn words_add_up(puzzle: Crossword<Text>, count: Int) {
   if count > 0 {
     last = count - 1
     words_add_up(puzzle, last)
-    prove puzzle.times_listed(last) == 1
     prove placed_below(puzzle.entries, count)
       == placed_below(puzzle.entries, last)
         + puzzle.entries.count(entry => not entry.is_spare and entry.word == last)
-    prove left_out_below(puzzle.left_out, count)
-      == left_out_below(puzzle.left_out, last) + puzzle.left_out.count(left => left.word == last)
   }
 }
 

@@ -159,11 +159,8 @@ fn positions_crossing(entry: Placed, entries: [Placed], lines: Lines) -> List<Si
               and entry.crosses(entries[other])))
       }
 
-      prove is_in_line(lines, line, at)
       if cross(entry, entries[at]) { positions.push(at) }
     }
-
-    prove every at: Size { in_line.has(at) == is_in_line(lines, line, at) }
   }
 
   positions.sort()

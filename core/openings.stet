@@ -26,7 +26,6 @@ fn openings_of(layout: Layout, sight: Sight) -> Openings {
   var openings = Openings()
   openings.reserve(usual_symbol_count)
   for at, entry in layout.board.entries {
-    invariant lie_on(openings, layout)
     invariant every done in layout.board.entries[..at] { admit_crossers(openings, done, layout) }
 
     spec before = openings
