@@ -14,7 +14,7 @@
 11. With the same seed and budget, offering spares never lowers my score.
 12. Each spare is either placed once or listed as unused.
 13. With the same seed and budget, asking for a shape never changes my score, or which words and spares are placed.
-14. With up to 100 words, the same symbols, arguments and seed give the same crossword as they always have, no slower.
+14. With up to 100 words, the same symbols, arguments and seed give the same crossword from one version of the package to the next, no slower.
 15. If the same call with no spares places all my words, I get no spare.
 
 ## Other rules
@@ -30,7 +30,7 @@
 - Pins name only my own words, and a spare isn't placed just to join two pins.
 - If none of my words is placed, no spare is either.
 - A word that takes a chain of two or more spares may be left out, since only regrowth looks for chains.
-- With more than 100 words, spares aren't tried in regrowth once the only words left out are ones that no chain of shared symbols, through my words or the spares, joins to the rest. With 100 or fewer they still are, so spares that can't be placed may still give another crossword.
+- With more than 100 words, spares aren't tried in regrowth once the only words left out are ones that no chain of shared symbols, through my words or the spares, joins to the rest, unless they outnumber the rest and there are no pins. With 100 or fewer they still are, so spares that can't be placed may still give another crossword.
 - If I ask for wide or tall, I get the crossword that no shape gives. It's turned, and numbered afresh, just if it has the opposite shape and can be turned. A shape never makes a call fail.
 - A crossword with pins is never turned, since each pin would change its direction.
 - The limits don't turn with the crossword. It isn't turned if it would pass them, or if they'd then leave a place for a left-out word, by itself or after adding one usable, unused spare.

@@ -170,7 +170,7 @@ These times are from bench/main.stet and slow/, for words of 3 to 10 letters.
 | 10,000 and one that nothing can cross, with four spares | 6 s | 10 s |
 | 10,000 in 200 by 200, where about 5,400 fit | 2 s | 60 s |
 
-A long list is slowest when its limits leave about half of it out, since regrowth keeps looking for those words' places. A lower budget saves time in proportion, and places fewer words. Spares make a long list two or three times slower while there's a left-out word that they might link in. They cost next to nothing if no chain of shared symbols joins that word to the rest.
+A long list is slowest when its limits leave about half of it out, since regrowth keeps looking for those words' places. A lower budget saves time in proportion, and places fewer words. Spares make a long list two or three times slower while there's a left-out word that they might link in. They cost next to nothing if all that's left out is a few words that no chain of shared symbols joins to the rest.
 
 Time can grow with the cube of a word's length, so lower the budget for long sequences. Twenty of 100 symbols each, from an alphabet of four, take 0.3 s with a budget of 0 and 20 s with 500.
 
@@ -213,7 +213,7 @@ Where the proofs stop:
 - That the grid is empty if none of your words is placed.
 - That regrowth swaps spares for fewer and finds chains of them, and that 30 words with 300 spares take under five seconds.
 - That a long list isn't made many times slower by its limits or its spares, and that spares which can't reach a left-out word at most double its time.
-- That a list of up to 100 words gets the same crossword as in earlier versions.
+- That a list of up to 100 words keeps its crossword from one version of the package to the next.
 - That a shape gives just the crossword that no shape gives, as it is or turned, that it's only turned if it has the opposite shape, and that `rng` is left in the same state.
 - That a crossword with words left out is turned unless one of them would then have a place.
 - Which word and problem a `PinError` names.

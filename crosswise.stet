@@ -42,8 +42,8 @@ pub type Lists<S> = crossword.Lists<S>
 // Grows a crossword from the words. A symbol can be of any type that a Map takes as its key.
 // `budget` is how many times to try cutting off weak branches and growing them again.
 // `spares` are other words, which are only placed where they're needed to link one of `words` in.
-// If the same call with no spares places every word, none is placed. Otherwise another seed or a
-// larger budget may do with fewer.
+// If the same call with no spares places every word, no spare is placed. Otherwise another seed or
+// a larger budget may do with fewer.
 // With a `shape`, a crossword of the opposite shape is turned, so that its rows become its columns,
 // unless it has pins, or would then pass the limits or have a place for a word that's left out.
 //
