@@ -1,84 +1,74 @@
 // No grid has more than 1,000 rows or 1,000 columns, whatever its limits.
 
-import crosswise { Crossword, Direction, Entry, LeftOut, Limits, Pin, PinError }
+import crosswise { Direction, Entry, LeftOut, Limits, Pin, PinError }
 import random { Rng }
-import ../lettering
+import ../lettering { letters }
+import ./helpers { across, down, unchecked }
 import ./model { check_rules, counted, is_to_blame }
 
+const cat = [letters("cat")]
 const outside = PinError { word: 0, problem: :outside_limits }
-
-fn across(row: Int, column: Int) -> Pin { Pin { word: 0, row, column, direction: :across } }
-
-fn down(row: Int, column: Int) -> Pin { Pin { word: 0, row, column, direction: :down } }
-
-fn grown(
-  texts: [Text],
-  seed: Int,
-  pins: [Pin] = [],
-  limits: Limits = Limits {},
-  budget: Size = crosswise.default_budget,
-) -> Crossword<Text> {
-  var rng = random.new(seed)
-  crosswise.grow(texts.map(lettering.letters), limits, edit rng, pins, budget)
-}
 
 test "a far pin is refused, with no limits or with huge ones" (seed: Int) {
   huge = Limits { rows: 2_000_000_000_000, columns: 2_000_000_000_000 }
-  expect grown(["cat"], seed, [across(0, 1_000_000_000_000)]) fails outside
-  expect grown(["cat"], seed, [across(0, 1_000_000_000_000)], huge) fails outside
+  expect unchecked(cat, seed, pins: [across(0, 0, 1_000_000_000_000)]) fails outside
+  expect unchecked(cat, seed, huge, [across(0, 0, 1_000_000_000_000)]) fails outside
 }
 
 test "the largest grid can be drawn" {
-  puzzle = grown(["cat"], 1, [across(999, 997)])
+  puzzle = unchecked(cat, 1, pins: [across(0, 999, 997)])
   expect puzzle.rows == 1000 and puzzle.columns == 1000
   drawing = lettering.draw(puzzle)
   expect drawing.lines().size == 1000 and drawing.ends_with("C A T")
 }
 
 test "a pin may reach the last row and column, but no further" (seed: Int) {
-  corner = grown(["cat"], seed, [across(999, 997)])
+  corner = unchecked(cat, seed, pins: [across(0, 999, 997)])
   expect corner.rows == 1000 and corner.columns == 1000
-  expect grown(["cat"], seed, [across(999, 998)]) fails outside
-  expect grown(["cat"], seed, [across(1000, 0)]) fails outside
+  expect unchecked(cat, seed, pins: [across(0, 999, 998)]) fails outside
+  expect unchecked(cat, seed, pins: [across(0, 1000, 0)]) fails outside
 
-  tall = grown(["cat"], seed, [down(997, 0)])
+  tall = unchecked(cat, seed, pins: [down(0, 997, 0)])
   expect tall.rows == 1000 and tall.columns == 1
-  expect grown(["cat"], seed, [down(998, 0)]) fails outside
+  expect unchecked(cat, seed, pins: [down(0, 998, 0)]) fails outside
 }
 
 test "nothing grows past the last row" {
   seed = each(0..5)
-  expect grown(["cat", "toe"], seed, [across(999, 997)]).left_out
+  expect unchecked(["cat", "toe"].map(letters), seed, pins: [across(0, 999, 997)]).left_out
     == [LeftOut { word: 1, reason: :no_crossing }]
-  expect grown(["cat", "hot"], seed, [across(999, 997)]).entries[0]
+  expect unchecked(["cat", "hot"].map(letters), seed, pins: [across(0, 999, 997)]).entries[0]
     == Entry { number: 1, word: 1, row: 997, column: 999, direction: :down }
 }
 
 test "a word may have 1,000 symbols, but no more" {
   (seed, limits) = (each(0..3), Limits { rows: 5000, columns: 3 })
-  puzzle = grown(["Z".repeat(1000)], seed, limits: limits)
+  puzzle = unchecked(["Z".repeat(1000)].map(letters), seed, limits)
   expect puzzle.entries == [Entry { number: 1, word: 0, row: 0, column: 0, direction: :down }]
   expect puzzle.rows == 1000 and puzzle.columns == 1
-  expect grown(["Z".repeat(1001)], seed, limits: limits).left_out
+  expect unchecked(["Z".repeat(1001)].map(letters), seed, limits).left_out
     == [LeftOut { word: 0, reason: :too_long }]
 }
 
 test "a word of 1,000 symbols can be turned" {
   (seed, words) = (each(0..4), [List.filled(1000, 7)])
-  var one = random.new(seed), other = random.new(seed)
-  wide = crosswise.grow(words, Limits {}, edit one, budget: 0, shape: :wide)
-  tall = crosswise.grow(words, Limits {}, edit other, budget: 0, shape: :tall)
+  wide = unchecked(words, seed, budget: 0, shape: :wide)
+  tall = unchecked(words, seed, budget: 0, shape: :tall)
   expect (wide.rows, wide.columns, tall.rows, tall.columns) == (1, 1000, 1000, 1)
 }
 
 test "the others cross without a word of 1,001 symbols" {
-  puzzle = grown(["Z".repeat(1001), "cat", "tap"], each(0..5))
+  puzzle = unchecked(["Z".repeat(1001), "cat", "tap"].map(letters), each(0..5))
   expect puzzle.left_out == [LeftOut { word: 0, reason: :too_long }]
   expect puzzle.crossings == 1 and puzzle.rows == 3 and puzzle.columns == 3
 }
 
 test "two huge words that could cross are both left out" {
-  puzzle = grown(["A".repeat(99_999) + "Z", "Z" + "B".repeat(99_999)], each(0..2), budget: 0)
+  puzzle = unchecked(
+    ["A".repeat(99_999) + "Z", "Z" + "B".repeat(99_999)].map(letters),
+    each(0..2),
+    budget: 0,
+  )
   expect puzzle.left_out
     == [LeftOut { word: 0, reason: :too_long }, LeftOut { word: 1, reason: :too_long }]
   expect puzzle.rows == 0 and puzzle.columns == 0 and lettering.draw(puzzle) == ""
@@ -87,8 +77,8 @@ test "two huge words that could cross are both left out" {
 test "a limit may be the largest Int" {
   most = "{Int.max_value()}".to_int() else panic("that's a number")
   limits = Limits { rows: most, columns: most }
-  expect grown(["cat"], 1, [across(999, 997)], limits).rows == 1000
-  expect grown(["cat"], 1, [across(999, 998)], limits) fails outside
+  expect unchecked(cat, 1, limits, [across(0, 999, 997)]).rows == 1000
+  expect unchecked(cat, 1, limits, [across(0, 999, 998)]) fails outside
 }
 
 fn limits_around_the_ceiling(edit rng: Rng) -> Limits {

@@ -1,33 +1,22 @@
-import crosswise { Crossword, LeftOut, Limits, Pin }
+import crosswise { LeftOut, Limits }
 import random
-import ./model { check_rules, spelled }
+import ./helpers { Budget, across, grown, unchecked }
+import ./model { check_rules }
 
 // A few symbols and a small grid make for many crossings and near misses.
 type Letter = u8 where 'A' <= it <= 'D'
 type Short = List<Letter> where it.size <= 6
 type Few = List<Short> where it.size <= 12
 type Side = Int where 0 <= it <= 9
-type Budget = Int where 0 <= it <= 10
 
 const planets: [Str] = [
   "MERCURY", "VENUS", "EARTH", "MARS", "JUPITER", "SATURN", "URANUS", "NEPTUNE",
 ]
 
-fn grown(
-  words: [List<u8>],
-  limits: Limits,
-  seed: Int,
-  budget: Size = 0,
-  pins: [Pin] = [],
-) -> Crossword<u8> {
-  var rng = random.new(seed)
-  crosswise.grow(words, limits, edit rng, pins, budget)
-}
-
 test "any words keep the rules" (few: Few, rows: Side, columns: Side, seed: Int, budget: Budget) {
   words = few.map(word => word.map(letter => u8(letter)))
   limits = Limits { rows, columns }
-  check_rules(grown(words, limits, seed, budget), words, limits)
+  check_rules(unchecked(words, seed, limits, budget: budget), words, limits)
 }
 
 test "a crowded grid keeps the rules" {
@@ -35,13 +24,13 @@ test "a crowded grid keeps the rules" {
   var rng = random.new(seed)
   words = List.filled_by(30, _ => List.filled_by(rng.between(2, 5), _ => u8(rng.below(3))))
   limits = Limits { rows: 7, columns: 8 }
-  check_rules(grown(words, limits, seed, budget: each(0, 20)), words, limits)
+  check_rules(unchecked(words, seed, limits, budget: each(0, 20)), words, limits)
 }
 
 test "a hundred words make a compact grid that keeps the rules" {
   var rng = random.new(1)
   words = List.filled_by(100, _ => List.filled_by(rng.between(3, 10), _ => u8(rng.below(16))))
-  puzzle = grown(words, Limits {}, 1, budget: 20)
+  puzzle = unchecked(words, 1, budget: 20)
   check_rules(puzzle, words, Limits {})
 
   // It takes only 99 crossings to join them, and they have about 650 symbols.
@@ -49,8 +38,8 @@ test "a hundred words make a compact grid that keeps the rules" {
 }
 
 test "each word that's left out says why" (seed: Int) {
-  words = spelled(["", "CAT", "A", "CATERPILLAR", "TAP", "DOG"])
-  expect grown(words, Limits { rows: 3, columns: 3 }, seed).left_out == [
+  words = ["", "CAT", "A", "CATERPILLAR", "TAP", "DOG"]
+  expect grown(words, seed, Limits { rows: 3, columns: 3 }, budget: 0).left_out == [
     LeftOut { word: 0, reason: :too_short },
     LeftOut { word: 2, reason: :too_short },
     LeftOut { word: 3, reason: :too_long },
@@ -60,9 +49,9 @@ test "each word that's left out says why" (seed: Int) {
 
 test "a word is only too long if it fits neither across nor down" {
   limits = each(Limits { rows: 3, columns: 10 }, Limits { rows: 10, columns: 3 })
-  words = spelled(["CAT", "TAP", "MOOSE", "WILDERNESS", "WONDERFULLY"])
-  pin = Pin { word: 0, row: 0, column: 0, direction: :across }
-  expect grown(words, limits, 1, pins: [pin]).left_out == [
+  words = ["CAT", "TAP", "MOOSE", "WILDERNESS", "WONDERFULLY"]
+  pin = across(0, 0, 0)
+  expect grown(words, 1, limits, [pin], budget: 0).left_out == [
     LeftOut { word: 2, reason: :no_crossing },
     LeftOut { word: 3, reason: :no_crossing },
     LeftOut { word: 4, reason: :too_long },
@@ -70,13 +59,13 @@ test "a word is only too long if it fits neither across nor down" {
 }
 
 test "any word is too long for a grid with no squares" {
-  puzzle = grown(spelled(["CAT"]), each(Limits { rows: 0 }, Limits { columns: 0 }), 1)
+  puzzle = grown(["CAT"], 1, each(Limits { rows: 0 }, Limits { columns: 0 }), budget: 0)
   expect puzzle.left_out == [LeftOut { word: 0, reason: :too_long }]
 }
 
 test "a word that can't fit doesn't make a dead end look like a good start" (seed: Int) {
-  words = spelled(["CAT", "TAP", "BUZZ", "BUZZWORDS"])
-  expect grown(words, Limits { rows: 5, columns: 5 }, seed).left_out
+  words = ["CAT", "TAP", "BUZZ", "BUZZWORDS"]
+  expect grown(words, seed, Limits { rows: 5, columns: 5 }, budget: 0).left_out
     == [LeftOut { word: 2, reason: :no_crossing }, LeftOut { word: 3, reason: :too_long }]
 }
 
@@ -89,67 +78,65 @@ test "words that can't fit change nothing for the others" (
 ) {
   words = few.map(word => word.map(letter => u8(letter)))
   limits = Limits { rows, columns }
-  all = grown(words, limits, seed, budget)
+  all = unchecked(words, seed, limits, budget: budget)
   hopeless =
     all.left_out.filter(left => left.reason is not :no_crossing).map(left => words[left.word])
-  others = grown(words.filter(word => not hopeless.has(word)), limits, seed, budget)
+  others = unchecked(words.filter(word => not hopeless.has(word)), seed, limits, budget: budget)
   expect all.grid() == others.grid()
 }
 
 test "no words make an empty grid" {
-  puzzle = grown([], Limits {}, 1)
+  puzzle = grown([], 1, budget: 0)
   expect puzzle.rows == 0 and puzzle.columns == 0 and puzzle.grid().is_empty()
   expect puzzle.square(each(Int.min_value(), 0, Int.max_value()), 0) is none
 }
 
 test "two Annas are both placed" {
-  expect grown(spelled(["ANNA", "ANNA"]), Limits {}, 1).entries.size == 2
+  expect grown(["ANNA", "ANNA"], 1, budget: 0).entries.size == 2
 }
 
 test "a seed repeats its crossword, and other seeds give others" {
-  words = spelled(planets)
-  first = grown(words, Limits {}, 1).entries
-  expect grown(words, Limits {}, 1).entries == first
-  expect [2, 3, 4].any(seed => grown(words, Limits {}, seed).entries != first)
+  first = grown(planets, 1, budget: 0).entries
+  expect grown(planets, 1, budget: 0).entries == first
+  expect [2, 3, 4].any(seed => grown(planets, seed, budget: 0).entries != first)
 }
 
 test "a larger budget never gives a lower score" {
   (seed, side) = (each(0..4), each(7, 20))
   limits = Limits { rows: side, columns: side }
   expect List
-    .filled_by(15, budget => grown(spelled(planets), limits, seed, budget).score)
+    .filled_by(15, budget => grown(planets, seed, limits, budget: budget).score)
     .is_sorted()
 }
 
 test "regrowth finds room for words that were left out" {
   limits = Limits { rows: 10, columns: 10 }
   seeds = [1, 2, 3, 4, 5]
-  expect seeds.any(seed => not grown(spelled(planets), limits, seed).left_out.is_empty())
-  expect seeds.all(seed => grown(spelled(planets), limits, seed, budget: 500).left_out.is_empty())
+  expect seeds.any(seed => not grown(planets, seed, limits, budget: 0).left_out.is_empty())
+  expect seeds.all(seed => grown(planets, seed, limits).left_out.is_empty())
 }
 
 test "regrowth tightens a grid that already has every word, with a pin or without" {
-  pins = [Pin { word: 3, row: 20, column: 20, direction: :across }].first_items(each(0, 1))
-  words = spelled(["EASTERN", "SENATOR", "TREASON", "ORANGES", "RESTORE", "ANOTHER", "STATION"])
+  pins = [across(3, 20, 20)].first_items(each(0, 1))
+  words = ["EASTERN", "SENATOR", "TREASON", "ORANGES", "RESTORE", "ANOTHER", "STATION"]
   seed = each(0..3)
-  first = grown(words, Limits {}, seed, 0, pins)
-  regrown = grown(words, Limits {}, seed, 500, pins)
-  check_rules(regrown, words, Limits {}, pins)
+  first = grown(words, seed, pins: pins, budget: 0)
+  regrown = grown(words, seed, pins: pins)
   expect first.left_out.is_empty() and regrown.score.points > first.score.points
 }
 
 test "regrowth finds room around a pin" {
-  (words, limits) = (spelled(planets), Limits { rows: 12, columns: 12 })
-  pins = [Pin { word: 0, row: 4, column: 2, direction: :across }]
+  (words, limits) = (planets, Limits { rows: 12, columns: 12 })
+  pins = [across(0, 4, 2)]
   seeds = [1, 2, 3, 4, 5]
-  expect seeds.any(seed => not grown(words, limits, seed, 0, pins).left_out.is_empty())
-  expect seeds.all(seed => grown(words, limits, seed, 500, pins).left_out.is_empty())
+  expect seeds.any(seed => not grown(words, seed, limits, pins, budget: 0).left_out.is_empty())
+  expect seeds.all(seed => grown(words, seed, limits, pins).left_out.is_empty())
 }
 
 test "regrowth gives up a group of words for a larger one that can't cross it" {
-  words = spelled(List.filled(7, "ABABABA") + List.filled(12, "XYXYX"))
-  expect grown(words, Limits {}, 1).entries.size == 7
-  expect grown(words, Limits {}, 1, budget: 100).entries.size == 12
+  words = List.filled(7, "ABABABA") + List.filled(12, "XYXYX")
+  expect grown(words, 1, budget: 0).entries.size == 7
+  expect grown(words, 1, budget: 100).entries.size == 12
 }
 
 data Note { name: Text, octave: Int }

@@ -1,40 +1,33 @@
-import crosswise { Crossword, Direction, Limits, Pin, PinError, PinProblem }
+import crosswise { Direction, Limits, Pin, PinError, PinProblem }
 import random
 import tasks
+import ./helpers { across, down, grown }
 import ./model { check_rules, is_exact, is_to_blame, is_within, pinned_runs, spelled, written }
 
 const small = Limits { rows: 5, columns: 6 }
 
-fn across(word: Int, row: Int, column: Int) -> Pin { Pin { word, row, column, direction: :across } }
-
-fn down(word: Int, row: Int, column: Int) -> Pin { Pin { word, row, column, direction: :down } }
-
-fn grown(texts: [Str], pins: [Pin]) -> Crossword<u8> {
-  var rng = random.new(1)
-  puzzle = crosswise.grow(spelled(texts), small, edit rng, pins)
-  check_rules(puzzle, spelled(texts), small, pins)
-  puzzle
-}
-
 test "a pin keeps its row and column, with blank squares before it" {
-  puzzle = grown(["TOP", "CAT"], [across(1, 2, 1)])
+  puzzle = grown(["TOP", "CAT"], 1, small, [across(1, 2, 1)])
   expect puzzle.rows == 5 and puzzle.columns == 4
   expect puzzle.square(2, 1)?.symbol == 'C' and puzzle.square(4, 3)?.symbol == 'P'
 }
 
 test "nothing grows past the edge that a pin lies on" {
-  expect grown(["CAT", "HOT"], [each(across(0, 0, 0), down(0, 0, 0))]).left_out.size == 1
+  expect grown(["CAT", "HOT"], 1, small, [each(across(0, 0, 0), down(0, 0, 0))]).left_out.size == 1
 }
 
 test "pins may stand apart, and a word joins them if it can" {
-  expect grown(["CAT", "DOG"], [across(0, 0, 0), across(1, 2, 0)]).crossings == 0
-  expect grown(["CAT", "DOG", "TAG"], [across(0, 0, 0), across(1, 2, 0)]).crossings == 2
+  expect grown(["CAT", "DOG"], 1, small, [across(0, 0, 0), across(1, 2, 0)]).crossings == 0
+  expect grown(["CAT", "DOG", "TAG"], 1, small, [across(0, 0, 0), across(1, 2, 0)]).crossings == 2
 }
 
 test "a word square can be pinned" {
   pins = [across(0, 0, 0), across(1, 1, 0), down(2, 0, 0), down(3, 0, 1)]
-  expect grown(["AT", "NO", "AN", "TO"], pins).crossings == 4
-  expect grown(["AT", "NO", "AN", "TO"], pins[..3]) fails PinError { word: 0, problem: :stray_run }
+  expect grown(["AT", "NO", "AN", "TO"], 1, small, pins).crossings == 4
+  expect grown(["AT", "NO", "AN", "TO"], 1, small, pins[..3]) fails PinError {
+    word: 0,
+    problem: :stray_run,
+  }
 }
 
 test "a pin outside the limits is refused" {
@@ -46,19 +39,23 @@ test "a pin outside the limits is refused" {
     across(0, Int.max_value(), 0),
     down(0, Int.min_value(), 0),
   )
-  expect grown(["CAT"], [pin]) fails PinError { word: 0, problem: :outside_limits }
+  expect grown(["CAT"], 1, small, [pin]) fails PinError { word: 0, problem: :outside_limits }
 }
 
 test "a refusal names the word and the problem" {
   words = ["CAT", "TO", "A"]
   cat = across(0, 0, 0)
-  expect grown(words, [across(3, 0, 0)]) fails PinError { word: 3, problem: :no_such_word }
-  expect grown(words, [across(-1, 0, 0)]) fails PinError { word: -1, problem: :no_such_word }
-  expect grown(words, [cat, down(0, 0, 0)]) fails PinError { word: 0, problem: :pinned_twice }
-  expect grown(words, [across(2, 0, 0)]) fails PinError { word: 2, problem: :too_short }
-  expect grown(words, [cat, across(1, 0, 2)]) fails PinError { word: 1, problem: :overlap }
-  expect grown(words, [cat, down(1, 0, 1)]) fails PinError { word: 0, problem: :mismatch }
-  expect grown(words, [cat, across(1, 0, 3)]) fails PinError { word: 0, problem: :stray_run }
+  refused: List<(List<Pin>, PinError)> = [
+    ([across(3, 0, 0)], PinError { word: 3, problem: :no_such_word }),
+    ([across(-1, 0, 0)], PinError { word: -1, problem: :no_such_word }),
+    ([cat, down(0, 0, 0)], PinError { word: 0, problem: :pinned_twice }),
+    ([across(2, 0, 0)], PinError { word: 2, problem: :too_short }),
+    ([cat, across(1, 0, 2)], PinError { word: 1, problem: :overlap }),
+    ([cat, down(1, 0, 1)], PinError { word: 0, problem: :mismatch }),
+    ([cat, across(1, 0, 3)], PinError { word: 0, problem: :stray_run }),
+  ]
+  for (pins, refusal) in refused { expect grown(words, 1, small, pins) fails refusal }
+
   expect "{PinError { word: 2, problem: :pinned_twice }}"
     == "word 2 can't be pinned: it's already pinned"
 }

@@ -4,6 +4,7 @@
 import crosswise { Limits, Pin }
 import random
 import /test/made_up
+import ./helpers { across }
 import ./model { spelled }
 
 // Sums up the crosswords of five such lists, and the state that each leaves `rng` in.
@@ -26,7 +27,7 @@ fn digest(
   sum
 }
 
-const pin = Pin { word: 0, row: 3, column: 0, direction: :across }
+const pin = across(0, 3, 0)
 
 expect digest(8, 1000) == 1707832760
 expect digest(30, 15) == 63344582

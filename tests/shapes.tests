@@ -1,38 +1,14 @@
 // Asking for a wide or a tall crossword.
 
-import crosswise { Crossword, Direction, LeftOut, Limits, Pin, PinError, Score, Shape }
-import random { Rng }
-import ./model { Outcome, check_rules, check_shaped, outcome_for, spelled }
-
-type Budget = Int where 0 <= it <= 20
-
-fn grown(
-  texts: [Str],
-  shape: Shape?,
-  seed: Int,
-  budget: Size = crosswise.default_budget,
-  limits: Limits = Limits {},
-  pins: [Pin] = [],
-  spare_texts: [Str] = [],
-) -> Crossword<u8> {
-  (words, spares) = (spelled(texts), spelled(spare_texts))
-  var rng = random.new(seed)
-  puzzle = crosswise.grow(words, limits, edit rng, pins, budget, spares, shape)
-  check_rules(puzzle, words, limits, pins, spares)
-  puzzle
-}
-
-fn size_of(puzzle: Crossword<u8>) -> (Int, Int) { (puzzle.rows, puzzle.columns) }
-
-fn listed(puzzle: Crossword<u8>, texts: [Str]) -> List<Text> {
-  puzzle.entries.map(entry => {
-    "{entry.number} {entry.direction.name} {texts[entry.word]} at {entry.row},{entry.column}"
-  })
-}
+import crosswise { Direction, LeftOut, Limits, Pin, PinError, Score, Shape }
+import random
+import ./helpers { Budget, any_words, down, grown, listed, size_of }
+import ./model { Outcome, check_rules, check_shaped, outcome_for }
 
 test "CAT and TIGER come out wide or tall" (seed: Int, budget: Budget) {
   texts: List<Str> = ["CAT", "TIGER"]
-  (wide, tall) = (grown(texts, :wide, seed, budget), grown(texts, :tall, seed, budget))
+  wide = grown(texts, seed, budget: budget, shape: :wide)
+  tall = grown(texts, seed, budget: budget, shape: :tall)
   expect size_of(wide) == (3, 5) and size_of(tall) == (5, 3)
   expect listed(wide, texts) == ["1 down CAT at 0,0", "2 across TIGER at 2,0"]
   expect listed(tall, texts) == ["1 across CAT at 0,0", "2 down TIGER at 0,2"]
@@ -43,7 +19,8 @@ test "CAT and TIGER come out wide or tall" (seed: Int, budget: Budget) {
 
 test "a turned crossword is numbered afresh" (seed: Int, budget: Budget) {
   texts: List<Str> = ["HORSE", "CAR"]
-  (wide, tall) = (grown(texts, :wide, seed, budget), grown(texts, :tall, seed, budget))
+  wide = grown(texts, seed, budget: budget, shape: :wide)
+  tall = grown(texts, seed, budget: budget, shape: :tall)
   expect listed(wide, texts) == ["1 down CAR at 0,2", "2 across HORSE at 2,0"]
   expect listed(tall, texts) == ["1 down HORSE at 0,2", "2 across CAR at 2,0"]
   for puzzle in [wide, tall] {
@@ -53,31 +30,34 @@ test "a turned crossword is numbered afresh" (seed: Int, budget: Budget) {
 
 test "across is still listed before down" (seed: Int, budget: Budget) {
   texts: List<Str> = ["CAT", "CROW"]
-  (wide, tall) = (grown(texts, :wide, seed, budget), grown(texts, :tall, seed, budget))
+  wide = grown(texts, seed, budget: budget, shape: :wide)
+  tall = grown(texts, seed, budget: budget, shape: :tall)
   expect size_of(wide) == (3, 4) and size_of(tall) == (4, 3)
   expect listed(wide, texts) == ["1 across CROW at 0,0", "1 down CAT at 0,0"]
   expect listed(tall, texts) == ["1 across CAT at 0,0", "1 down CROW at 0,0"]
 }
 
 test "one word lies flat or stands up, and no words make no grid" (seed: Int, budget: Budget) {
-  expect size_of(grown(["HORSE"], :wide, seed, budget)) == (1, 5)
-  expect size_of(grown(["HORSE"], :tall, seed, budget)) == (5, 1)
-  for shape in Shape.all { expect size_of(grown([], shape, seed, budget)) == (0, 0) }
+  expect size_of(grown(["HORSE"], seed, budget: budget, shape: :wide)) == (1, 5)
+  expect size_of(grown(["HORSE"], seed, budget: budget, shape: :tall)) == (5, 1)
+  for shape in Shape.all {
+    expect size_of(grown([], seed, budget: budget, shape: shape)) == (0, 0)
+  }
 }
 
 test "a square crossword stays as it is" (seed: Int, budget: Budget) {
-  plain = grown(["CAT", "TAP"], none, seed, budget)
+  plain = grown(["CAT", "TAP"], seed, budget: budget)
   expect size_of(plain) == (3, 3)
   for shape in Shape.all {
-    shaped = grown(["CAT", "TAP"], shape, seed, budget)
+    shaped = grown(["CAT", "TAP"], seed, budget: budget, shape: shape)
     expect shaped.entries == plain.entries and shaped.grid() == plain.grid()
   }
 }
 
 test "words that are left out stay out, for the same reasons" {
   (seed, shape) = (each(1..=20), each(Shape.all))
-  puzzle = grown(["CAT", "TIGER", "BUS", "A"], shape, seed)
-  expect puzzle.grid() == grown(["CAT", "TIGER"], shape, seed).grid()
+  puzzle = grown(["CAT", "TIGER", "BUS", "A"], seed, shape: shape)
+  expect puzzle.grid() == grown(["CAT", "TIGER"], seed, shape: shape).grid()
   expect puzzle.left_out
     == [LeftOut { word: 2, reason: :no_crossing }, LeftOut { word: 3, reason: :too_short }]
 }
@@ -86,11 +66,11 @@ test "a family turns with its spares" {
   seed = each(1..=20)
   names: List<Str> = ["MUM", "DAD", "EMMA", "JACK", "LILY"]
   spares: List<Str> = ["LOVE", "FAMILY", "HOME", "TOGETHER"]
-  wide = grown(names, :wide, seed, spare_texts: spares)
-  tall = grown(names, :tall, seed, spare_texts: spares)
+  wide = grown(names, seed, spares: spares, shape: :wide)
+  tall = grown(names, seed, spares: spares, shape: :tall)
   expect size_of(wide) == (4, 10) and size_of(tall) == (10, 4)
   expect tall.grid() == List.filled_by(10, column => wide.grid().map(row => row[column]))
-  expect [wide.grid(), tall.grid()].has(grown(names, none, seed, spare_texts: spares).grid())
+  expect [wide.grid(), tall.grid()].has(grown(names, seed, spares: spares).grid())
   for puzzle in [wide, tall] {
     placed = puzzle.entries.filter(entry => entry.is_spare).map(entry => entry.word)
     expect placed.sorted() == [0, 1] and puzzle.unused_spares == [2, 3]
@@ -100,16 +80,16 @@ test "a family turns with its spares" {
 test "a crossword is turned right up to the limits, but not past them" {
   seed = each(1..=20)
   texts: List<Str> = ["CAT", "TIGER"]
-  expect size_of(grown(texts, :wide, seed, limits: Limits { columns: 5 })) == (3, 5)
-  expect size_of(grown(texts, :wide, seed, limits: Limits { columns: 4 })) == (5, 3)
-  expect size_of(grown(texts, :tall, seed, limits: Limits { rows: 5 })) == (5, 3)
-  expect size_of(grown(texts, :tall, seed, limits: Limits { rows: 4 })) == (3, 5)
+  expect size_of(grown(texts, seed, Limits { columns: 5 }, shape: :wide)) == (3, 5)
+  expect size_of(grown(texts, seed, Limits { columns: 4 }, shape: :wide)) == (5, 3)
+  expect size_of(grown(texts, seed, Limits { rows: 5 }, shape: :tall)) == (5, 3)
+  expect size_of(grown(texts, seed, Limits { rows: 4 }, shape: :tall)) == (3, 5)
 }
 
 test "a pin keeps a crossword from turning, and a bad one is still refused" (seed: Int) {
-  pin = Pin { word: 0, row: 0, column: 0, direction: :down }
-  expect size_of(grown(["HORSE"], :wide, seed, pins: [pin])) == (5, 1)
-  expect grown(["HORSE"], :wide, seed, pins: [Pin { ..pin, word: 1 }]) fails PinError {
+  pin = down(0, 0, 0)
+  expect size_of(grown(["HORSE"], seed, pins: [pin], shape: :wide)) == (5, 1)
+  expect grown(["HORSE"], seed, pins: [Pin { ..pin, word: 1 }], shape: :wide) fails PinError {
     word: 1,
     problem: :no_such_word,
   }
@@ -120,23 +100,19 @@ test "a crossword isn't turned if that would make a place for a word" {
   (texts, spares) = each((["CAT", "TIGER"], ["GUM"]), (["CAT", "RED"], ["TOAD"]))
   limits = Limits { rows: 3, columns: 5 }
   seeds = List.filled_by(20, seed => seed).filter(seed => {
-    listed(grown(texts, none, seed, 0, limits, spare_texts: spares), texts)
-      == ["1 across CAT at 0,0"]
+    listed(grown(texts, seed, limits, budget: 0, spares: spares), texts) == ["1 across CAT at 0,0"]
   })
 
   expect not seeds.is_empty()
   for seed in seeds {
-    expect size_of(grown(texts, :tall, seed, 0, limits, spare_texts: spares)) == (1, 3)
+    expect size_of(grown(texts, seed, limits, budget: 0, spares: spares, shape: :tall)) == (1, 3)
   }
 }
 
 test "a word with no place either way doesn't keep a crossword from turning" (seed: Int) {
   limits = Limits { rows: 3, columns: 5 }
-  expect size_of(grown(["CAT", "DOG"], :tall, seed, 0, limits, spare_texts: ["TREES"])) == (3, 1)
-}
-
-fn any_words(count: Size, letters: Int, edit rng: Rng) -> List<List<u8>> {
-  List.filled_by(count, _ => List.filled_by(rng.between(1, 5), _ => u8(rng.below(letters))))
+  expect size_of(grown(["CAT", "DOG"], seed, limits, budget: 0, spares: ["TREES"], shape: :tall))
+    == (3, 1)
 }
 
 // Turning mostly makes a place when words are left out, so these have many spares and little

@@ -3,34 +3,14 @@
 import crosswise { Crossword, Direction, Entry, LeftOut, Limits, Pin, PinError }
 import random { Rng }
 import /test/made_up
+import ./helpers { Budget, across, any_words, down, grown, score_of, unchecked }
 import ./model { check_rules, is_usable, spelled }
 
-type Budget = Int where 0 <= it <= 20
-
-const cat = Pin { word: 0, row: 0, column: 0, direction: :across }
+const cat = across(0, 0, 0)
 const four_spares: [Str] = ["LOVE", "FAMILY", "HOME", "TOGETHER"]
 
-fn grown(
-  texts: [Str],
-  spare_texts: [Str],
-  seed: Int,
-  budget: Size = crosswise.default_budget,
-  pins: [Pin] = [],
-  limits: Limits = Limits {},
-) -> Crossword<u8> {
-  (words, spares) = (spelled(texts), spelled(spare_texts))
-  var rng = random.new(seed)
-  puzzle = crosswise.grow(words, limits, edit rng, pins, budget, spares)
-  check_rules(puzzle, words, limits, pins, spares)
-  puzzle
-}
-
-fn score_of(puzzle: Crossword<u8>) -> (Int, Int, Int) {
-  (puzzle.score.words, puzzle.score.spares(), puzzle.score.points)
-}
-
 test "TOAD links DOG to CAT" (seed: Int, budget: Budget) {
-  puzzle = grown(["CAT", "DOG"], ["TOAD"], seed, budget, [cat])
+  puzzle = grown(["CAT", "DOG"], seed, pins: [cat], budget: budget, spares: ["TOAD"])
   expect puzzle.rows == 4
     and puzzle.columns == 5
     and puzzle.entries == [
@@ -41,76 +21,82 @@ test "TOAD links DOG to CAT" (seed: Int, budget: Budget) {
   expect puzzle.left_out.is_empty() and puzzle.unused_spares.is_empty()
   expect puzzle.crossings == 2 and score_of(puzzle) == (2, 1, -5)
 
-  among_others = grown(["CAT", "DOG"], ["X", "TOAD", "TOAD"], seed, budget, [cat])
+  among_others =
+    grown(["CAT", "DOG"], seed, pins: [cat], budget: budget, spares: ["X", "TOAD", "TOAD"])
   expect among_others.grid() == puzzle.grid() and among_others.unused_spares == [0, 2]
   expect among_others.entries[1] == Entry { ..puzzle.entries[1], word: 1 }
 }
 
 test "a spare that has a place is unused if it lets no word in" (seed: Int, budget: Budget) {
-  puzzle = grown(["CAT", "DOG"], ["TOAD"], seed, budget, [cat], Limits { rows: 4, columns: 4 })
+  puzzle = grown(
+    ["CAT", "DOG"],
+    seed,
+    Limits { rows: 4, columns: 4 },
+    pins: [cat],
+    budget: budget,
+    spares: ["TOAD"],
+  )
   expect puzzle.rows == 1 and puzzle.columns == 3 and puzzle.unused_spares == [0]
   expect puzzle.left_out == [LeftOut { word: 1, reason: :no_crossing }]
 }
 
 test "a spare doesn't join two pins, and can't be pinned" (seed: Int, budget: Budget) {
-  dog = Pin { word: 1, row: 3, column: 2, direction: :across }
-  puzzle = grown(["CAT", "DOG"], ["TOAD"], seed, budget, [cat, dog])
+  dog = across(1, 3, 2)
+  puzzle = grown(["CAT", "DOG"], seed, pins: [cat, dog], budget: budget, spares: ["TOAD"])
   expect puzzle.unused_spares == [0] and score_of(puzzle) == (2, 0, -9)
-  expect grown(["CAT", "DOG"], ["TOAD"], seed, budget, [Pin { ..cat, word: 2 }]) fails PinError {
-    word: 2,
-    problem: :no_such_word,
-  }
+  expect grown(["CAT", "DOG"], seed, pins: [Pin { ..cat, word: 2 }], budget: budget, spares: [
+    "TOAD",
+  ]) fails PinError { word: 2, problem: :no_such_word }
 }
 
 test "words that cross each other need no spares" (seed: Int, budget: Budget) {
-  puzzle = grown(["CAT", "TAP"], ["ACT", "PACT"], seed, budget)
+  puzzle = grown(["CAT", "TAP"], seed, budget: budget, spares: ["ACT", "PACT"])
   expect puzzle.rows == 3 and puzzle.columns == 3 and puzzle.crossings == 1
   expect puzzle.unused_spares == [0, 1]
 }
 
 test "spares make no crossword by themselves" (seed: Int, budget: Budget) {
-  puzzle = grown(["A"], ["CAT", "TAP"], seed, budget)
+  puzzle = grown(["A"], seed, budget: budget, spares: ["CAT", "TAP"])
   expect puzzle.left_out == [LeftOut { word: 0, reason: :too_short }]
   expect puzzle.rows == 0 and puzzle.columns == 0 and puzzle.unused_spares == [0, 1]
 }
 
 test "a spare that repeats a word is never used" {
   seed = each(1..=20)
-  repeated = grown(["CAT", "HAT", "BAT"], ["CAT"], seed)
+  repeated = grown(["CAT", "HAT", "BAT"], seed, spares: ["CAT"])
   expect repeated.score.words == 2 and repeated.unused_spares == [0]
   expect repeated.left_out.map(left => left.reason) == [:no_crossing]
 
-  linked = grown(["CAT", "HAT", "BAT"], ["COT"], seed)
+  linked = grown(["CAT", "HAT", "BAT"], seed, spares: ["COT"])
   expect linked.score.words == 3 and linked.unused_spares.is_empty()
 }
 
 test "one spare that links every word beats two" {
-  puzzle = grown(["SUN", "CAT", "DOG"], ["SAD", "STAND"], each(1..=20))
+  puzzle = grown(["SUN", "CAT", "DOG"], each(1..=20), spares: ["SAD", "STAND"])
   expect puzzle.score.words == 3 and puzzle.unused_spares == [0]
 }
 
 test "two spares get a whole family in" {
   names = ["MUM", "DAD", "EMMA", "JACK", "LILY"]
-  puzzle = grown(names, four_spares, each(1..=20))
+  puzzle = grown(names, each(1..=20), spares: four_spares)
   expect puzzle.score.words == 5 and puzzle.score.spares() == 2
 }
 
 const eight_names: [Str] = ["ZOE", "KATE", "MOLLY", "BEN", "JAMES", "CHLOE", "JOHN", "LILY"]
 
 test "a family gets no spare if the same call places it all without any" {
-  seeds = List
-    .filled_by(100, at => at + 1)
-    .filter(seed => grown(eight_names, [], seed).left_out.is_empty())
+  seeds =
+    List.filled_by(100, at => at + 1).filter(seed => grown(eight_names, seed).left_out.is_empty())
   expect seeds.size == 77
   for seed in seeds {
-    puzzle = grown(eight_names, four_spares, seed)
+    puzzle = grown(eight_names, seed, spares: four_spares)
     expect puzzle.left_out.is_empty() and puzzle.unused_spares == [0, 1, 2, 3]
   }
 }
 
 test "another seed or a larger budget may do with fewer spares" {
   puzzles = [(1, 500), (2, 500), (1, 2000)].map(
-    ((seed, budget)) => grown(eight_names, four_spares, seed, Size(budget))
+    ((seed, budget)) => grown(eight_names, seed, budget: Size(budget), spares: four_spares)
   )
   expect puzzles.map(puzzle => (puzzle.score.words, puzzle.score.spares()))
     == [(8, 1), (8, 0), (8, 0)]
@@ -118,26 +104,26 @@ test "another seed or a larger budget may do with fewer spares" {
 
 test "a year that no name can cross is only linked in by a spare that has one of its digits" {
   (texts, seed) = (["CAT", "TIGER", "1066"], each(1..=5))
-  unhelped = grown(texts, four_spares, seed)
+  unhelped = grown(texts, seed, spares: four_spares)
   expect unhelped.left_out == [LeftOut { word: 2, reason: :no_crossing }]
   expect score_of(unhelped) == (2, 0, -6)
-  expect score_of(grown(texts, ["ROUTE66"], seed)) == (3, 1, -6)
+  expect score_of(grown(texts, seed, spares: ["ROUTE66"])) == (3, 1, -6)
 }
 
 test "a spare lets in a word that could only cross the others by touching one" (seed: Int) {
   // OWL can end on the L of LOG, but then its O lies under the T of CAT.
-  (pins, limits) =
-    ([cat, Pin { word: 1, row: 1, column: 4, direction: :down }], Limits { columns: 5 })
-  expect grown(["CAT", "LOG", "OWL"], [], seed, 0, pins, limits).score.words == 2
-  expect grown(["CAT", "LOG", "OWL"], ["TO"], seed, 0, pins, limits).score.words == 3
+  (pins, limits) = ([cat, down(1, 1, 4)], Limits { columns: 5 })
+  expect grown(["CAT", "LOG", "OWL"], seed, limits, pins, budget: 0).score.words == 2
+  expect grown(["CAT", "LOG", "OWL"], seed, limits, pins, budget: 0, spares: ["TO"]).score.words
+    == 3
 }
 
 test "spares form a chain where no one of them is enough" {
   (seed, pins) = (each(1..=5), [cat].first_items(each(0, 1)))
-  two = grown(["CAT", "FUN"], ["BIRD", "TOE", "ELF"], seed, pins: pins)
+  two = grown(["CAT", "FUN"], seed, pins: pins, spares: ["BIRD", "TOE", "ELF"])
   expect two.score.words == 2 and two.unused_spares == [0]
 
-  three = grown(["CAT", "FUN"], ["MILD", "DOWN", "THEM"], seed, pins: pins)
+  three = grown(["CAT", "FUN"], seed, pins: pins, spares: ["MILD", "DOWN", "THEM"])
   expect three.score.words == 2 and three.unused_spares.is_empty()
 }
 
@@ -171,7 +157,7 @@ fn any_call(edit rng: Rng) -> Call {
   })
 
   var call = Call { words, spares, limits, pins }
-  _ = call.grown(0, 0) catch _ {
+  _ = call.run(0, 0) catch _ {
     call.pins = []
     return call
   }
@@ -179,20 +165,15 @@ fn any_call(edit rng: Rng) -> Call {
   call
 }
 
-fn any_words(count: Size, letters: Int, edit rng: Rng) -> List<List<u8>> {
-  List.filled_by(count, _ => List.filled_by(rng.between(1, 5), _ => u8(rng.below(letters))))
-}
-
-fn Call.grown(self, seed: Int, budget: Size) -> Crossword<u8> {
-  var rng = random.new(seed)
-  crosswise.grow(@words, @limits, edit rng, @pins, budget, @spares)
+fn Call.run(self, seed: Int, budget: Size) -> Crossword<u8> {
+  unchecked(@words, seed, @limits, @pins, budget, @spares)
 }
 
 test "any words, spares and pins keep the rules" {
   var rng = random.new(each(0..8)), with_spares = 0
   for seed in 0..250 {
     call = any_call(edit rng)
-    puzzle = call.grown(seed, budget: 5 * rng.below(3))
+    puzzle = call.run(seed, budget: 5 * rng.below(3))
     check_rules(puzzle, call.words, call.limits, call.pins, call.spares)
     if puzzle.score.spares() > 0 { with_spares += 1 }
   }
@@ -204,10 +185,10 @@ test "neither spares nor a larger budget ever give a lower score" {
   var rng = random.new(each(0..4))
   for seed in 0..50 {
     call = any_call(edit rng)
-    scores = List.filled_by(12, budget => call.grown(seed, budget).score)
+    scores = List.filled_by(12, budget => call.run(seed, budget).score)
     expect scores.is_sorted()
     for budget, score in scores {
-      expect score >= Call { ..call, spares: [] }.grown(seed, budget).score
+      expect score >= Call { ..call, spares: [] }.run(seed, budget).score
     }
   }
 }
@@ -222,6 +203,6 @@ test "spares that can't be used change nothing for the others" {
     }
 
     padded = Call { ..call, spares: call.words + call.spares + call.spares }
-    expect padded.grown(seed, 5).grid() == Call { ..call, spares: usable }.grown(seed, 5).grid()
+    expect padded.run(seed, 5).grid() == Call { ..call, spares: usable }.run(seed, 5).grid()
   }
 }
