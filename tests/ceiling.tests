@@ -2,7 +2,7 @@
 
 import crosswise { Direction, Entry, LeftOut, Limits, Pin, PinError }
 import random { Rng }
-import ../lettering { letters }
+import crosswise/lettering { letters }
 import ./helpers { across, down, unchecked }
 import ./model { check_rules, counted, is_to_blame }
 

@@ -2,6 +2,7 @@
 
 import crosswise { Crossword, Limits, Pin, Shape }
 import random { Rng }
+import unicode
 import ./model { check_rules, spelled }
 
 // A small budget, for a test to generate.
@@ -60,4 +61,10 @@ pub fn listed(puzzle: Crossword<u8>, texts: [Str]) -> List<Text> {
   puzzle.entries.map(entry => {
     "{entry.number} {entry.direction.name} {texts[entry.word]} at {entry.row},{entry.column}"
   })
+}
+
+// Returns both ends of each range of characters that have a Unicode property.
+pub fn samples_of(property: Str) -> List<Char> {
+  ends = unicode.property_ranges(property) else panic("Unicode has no such property")
+  ends.filter_map(code => Char.of(u32(code)))
 }
