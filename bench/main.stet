@@ -1,10 +1,8 @@
 // Measures the time and the quality of layouts, on made-up words with English letter frequencies.
 
-import crosswise { Limits }
-import random { Rng }
+import crosswise
 import unicode
-
-const letter_bag = "EEEEEEEEEEEEAAAAAAAAAIIIIIIIIIOOOOOOOONNNNNNRRRRRRTTTTTTLLLLSSSSUUUUDDDDGGGBBCCMMPPFFHHVVWWYYKJXQZ"
+import /test/support/timing { Call, square }
 
 data Trial { words: Size, side: Size, runs: Size, spares: Size = 0 }
 
@@ -24,26 +22,18 @@ const trials = [
   Trial { words: 10_000, side: 1000, runs: 1 },
 ]
 
-fn made_up_word(edit rng: Rng) -> List<u8> {
-  List.filled_by(rng.between(3, 10), _ => letter_bag[rng.below(letter_bag.size)])
-}
-
 // Returns a row of the report, with the means of the trial's runs.
 fn measure(trial: Trial, budget: Size) -> List<Text> {
-  var placed = 0, crossings = 0, span = 0
-  start = Clock.monotonic()
+  call = Call { words: trial.words, spares: trial.spares, limits: square(trial.side), budget }
+  var placed = 0, crossings = 0, span = 0, milliseconds = 0.0
   for seed in 0..trial.runs {
-    var rng = random.new(seed)
-    words = List.filled_by(trial.words, _ => made_up_word(edit rng))
-    spares = List.filled_by(trial.spares, _ => made_up_word(edit rng))
-    limits = Limits { rows: trial.side, columns: trial.side }
-    puzzle = crosswise.grow(words, limits, edit rng, budget: budget, spares: spares)
+    (puzzle, taken) = Call { ..call, seed }.timed()
+    milliseconds += taken.float_seconds() * 1000.0
     placed += puzzle.score.words
     crossings += puzzle.crossings
     span += puzzle.rows + puzzle.columns
   }
 
-  milliseconds = (Clock.monotonic() - start).float_seconds() * 1000.0
   totals = [F64(placed), F64(crossings), F64(span), milliseconds]
   [trial.words, trial.spares, trial.side, budget].map(number => "{number}")
     + totals.map(total => (total / F64(trial.runs)).to_fixed(1))

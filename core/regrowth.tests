@@ -1,5 +1,5 @@
 import random
-import /test/made_up
+import /test/support/made_up
 import ./encoding
 import ./geometry { Direction, Place }
 import ./helpers { across, down, layout_of }

@@ -1,19 +1,18 @@
 // A poster of a school's names is quick, though its limits leave about half of them out.
 
-import ./crowding { Trial, square }
+import ./support/against_no_limits { Trial, judge }
+import ./support/timing { Call, square }
 
-// These allow a quarter of the time that it takes to try each word at every anchor, and ask for 99%
-// of the words that that places.
+const school = Call { words: 1000, limits: square(70) }
+const large_school = Call { words: 2000, limits: square(100) }
+
+// These take about 5, 13 and 5 times as long as with no limits, and are allowed at least twice that
+// for a busy machine. They place 594, 583 and 1,204 words, and a new search has to place 99% of
+// those, so that it can't gain speed by giving up.
 fn main() -> u8 {
-  crowding.judge([
-    Trial { words: 1000, limits: square(70), most_times_slower: 11, least_placed: 589 },
-    Trial {
-      words: 1000,
-      limits: square(70),
-      spares: 300,
-      most_times_slower: 28,
-      least_placed: 578,
-    },
-    Trial { words: 2000, limits: square(100), most_times_slower: 20, least_placed: 1192 },
+  judge([
+    Trial { call: school, most_times_slower: 11, least_placed: 589 },
+    Trial { call: Call { ..school, spares: 300 }, most_times_slower: 28, least_placed: 578 },
+    Trial { call: large_school, most_times_slower: 20, least_placed: 1192 },
   ])
 }

@@ -3,7 +3,7 @@
 
 import crosswise { Limits, Pin }
 import random
-import /test/made_up
+import /test/support/made_up
 import ./helpers { across }
 import ./model { spelled }
 

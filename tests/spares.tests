@@ -2,7 +2,7 @@
 
 import crosswise { Crossword, Direction, Entry, LeftOut, Limits, Pin, PinError }
 import random { Rng }
-import /test/made_up
+import /test/support/made_up
 import ./helpers { Budget, across, any_words, down, grown, score_of, unchecked }
 import ./model { check_rules, is_usable, spelled }
 
