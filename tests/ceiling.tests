@@ -3,7 +3,7 @@
 import crosswise { Direction, Entry, LeftOut, Limits, Pin, PinError }
 import random { Rng }
 import crosswise/lettering { letters }
-import ./helpers { across, down, unchecked }
+import ./helpers { across, down, score_of, size_of, unchecked }
 import ./model { check_rules, counted, is_to_blame }
 
 const cat = [letters("cat")]
@@ -48,6 +48,17 @@ test "a word may have 1,000 symbols, but no more" {
   expect puzzle.rows == 1000 and puzzle.columns == 1
   expect unchecked(["Z".repeat(1001)].map(letters), seed, limits).left_out
     == [LeftOut { word: 0, reason: :too_long }]
+}
+
+test "a spare may have 1,000 symbols, but no more" {
+  (words, pins, seed) = (["CAT", "DOG"].map(letters), [across(0, 0, 0)], each(1..=3))
+  (longest, too_long) = (letters("T{"Z".repeat(998)}D"), letters("T{"Z".repeat(999)}D"))
+  linked = unchecked(words, seed, pins: pins, budget: 0, spares: [longest])
+  expect size_of(linked) == (1000, 5) and score_of(linked) == (2, 1, -1001)
+
+  alone = unchecked(words, seed, pins: pins, budget: 0, spares: [too_long])
+  expect size_of(alone) == (1, 3) and alone.unused_spares == [0]
+  expect alone.left_out == [LeftOut { word: 1, reason: :no_crossing }]
 }
 
 test "a word of 1,000 symbols can be turned" {

@@ -5,7 +5,7 @@ import random
 import unicode
 import crosswise/lettering { draw, letters }
 import ./display { Document, shown, visible }
-import ./helpers { across, samples_of }
+import ./helpers { across, samples_of, size_of, unchecked }
 
 test "symbols of different widths line up" {
   var rng = random.new(1)
@@ -34,6 +34,14 @@ test "Hebrew words that cross are shown from the right, in a document of either 
   expect visible(drawing) == "מ . . .\nש ל ו ם\nה . . ."
   expect squares_from_right(drawing, each(Document.all))
     == [["מ", ".", ".", "."], ["ש", "ל", "ו", "ם"], ["ה", ".", ".", "."]]
+}
+
+test "a tall crossword of Hebrew words reads from the right and from the top" {
+  puzzle = unchecked(["שלום", "משה"].map(letters), each(1..=20), shape: :tall)
+  expect size_of(puzzle) == (4, 3)
+  rows = squares_from_right(draw(puzzle), each(Document.all))
+  expect rows[0] == ["מ", "ש", "ה"]
+  expect rows.map(row => row[1]) == ["ש", "ל", "ו", "ם"]
 }
 
 test "Latin letters and digits keep their columns beside a Hebrew letter" {

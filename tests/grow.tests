@@ -1,6 +1,7 @@
 import crosswise { LeftOut, Limits }
 import random
-import ./helpers { Budget, across, grown, unchecked }
+import crosswise/lettering
+import ./helpers { Budget, across, grown, score_of, unchecked }
 import ./model { check_rules }
 
 // A few symbols and a small grid make for many crossings and near misses.
@@ -93,6 +94,12 @@ test "no words make an empty grid" {
 
 test "two Annas are both placed" {
   expect grown(["ANNA", "ANNA"], 1, budget: 0).entries.size == 2
+}
+
+test "CAT isn't hidden inside CATS" {
+  puzzle = unchecked(["CAT", "CATS"].map(lettering.letters), each(1..=20), Limits { rows: 1 })
+  expect lettering.draw(puzzle) == "C A T" and score_of(puzzle) == (1, 0, -4)
+  expect puzzle.left_out == [LeftOut { word: 1, reason: :no_crossing }]
 }
 
 test "a seed repeats its crossword, and other seeds give others" {

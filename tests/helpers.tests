@@ -50,10 +50,12 @@ pub fn any_words(count: Size, letters: Int, edit rng: Rng) -> List<List<u8>> {
   List.filled_by(count, _ => List.filled_by(rng.between(1, 5), _ => u8(rng.below(letters))))
 }
 
-pub fn size_of(puzzle: Crossword<u8>) -> (Int, Int) { (puzzle.rows, puzzle.columns) }
+pub fn size_of<S: Owned + Copy>(puzzle: Crossword<S>) -> (Int, Int) {
+  (puzzle.rows, puzzle.columns)
+}
 
 // Returns the words, the spares and the points.
-pub fn score_of(puzzle: Crossword<u8>) -> (Int, Int, Int) {
+pub fn score_of<S: Owned + Copy>(puzzle: Crossword<S>) -> (Int, Int, Int) {
   (puzzle.score.words, puzzle.score.spares(), puzzle.score.points)
 }
 

@@ -4,7 +4,7 @@ import crosswise { Limits }
 import random
 import unicode
 import crosswise/lettering { letters }
-import ./helpers { samples_of }
+import ./helpers { samples_of, unchecked }
 
 expect letters("Mary-Jo O’Neil\r\n").join("") == "MARYJOONEIL"
 expect letters("Zoë") == ["Z", "O", "Ë"]
@@ -12,7 +12,16 @@ expect letters("Zoe\u{308}") == letters("ZOË")
 expect letters("\u{feff}r2 d2") == ["R", "2", "D", "2"]
 expect letters("Fuß") == ["F", "U", "S", "S"]
 expect letters("花👍🏽") == ["花", "👍🏽"]
+expect letters("ılık") == ["I", "L", "I", "K"]
+expect letters("#1") == ["1"]
 expect letters(" - ").is_empty()
+
+test "a Greek stress mark or a Hebrew final form keeps a letter from crossing its plain form" {
+  expect letters("Άρης") == ["Ά", "Ρ", "Η", "Σ"] and letters("Λία") == ["Λ", "Ί", "Α"]
+  names = each(["Άρης", "Λία"], ["אדם", "משה"])
+  puzzle = unchecked(names.map(letters), each(1..=20))
+  expect puzzle.left_out.map(left => left.reason) == [:no_crossing]
+}
 
 test "an invisible character neither takes a square nor keeps two words from crossing" {
   expect letters("\u{fe0f}Al \u{fe0f}Jo\u{3164}") == ["A", "L", "J", "O"]

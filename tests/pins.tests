@@ -1,7 +1,7 @@
-import crosswise { Direction, Limits, Pin, PinError, PinProblem }
+import crosswise { Direction, LeftOut, Limits, Pin, PinError, PinProblem }
 import random
 import tasks
-import ./helpers { across, down, grown }
+import ./helpers { across, down, grown, listed, score_of, size_of }
 import ./model { check_rules, is_exact, is_to_blame, is_within, pinned_runs, spelled, written }
 
 const small = Limits { rows: 5, columns: 6 }
@@ -28,6 +28,29 @@ test "a word square can be pinned" {
     word: 0,
     problem: :stray_run,
   }
+}
+
+test "a pin with nothing to cross leaves every other word out" {
+  (texts, seed) = (["2027", "CAT", "TIGER"], each(1..=20))
+  pinned = grown(texts, seed, pins: [across(0, 5, 5)])
+  expect size_of(pinned) == (6, 9) and score_of(pinned) == (1, 0, -5)
+  expect pinned.left_out
+    == [LeftOut { word: 1, reason: :no_crossing }, LeftOut { word: 2, reason: :no_crossing }]
+
+  free = grown(texts, seed)
+  expect free.left_out == [LeftOut { word: 0, reason: :no_crossing }]
+  expect score_of(free) == (2, 0, -6)
+}
+
+test "pins that touch are refused, unless the word that covers their run is pinned too" {
+  (texts, seed) = (["TOM", "ANN", "EMMA"], each(1..=20))
+  touching = [down(0, 0, 2), down(1, 2, 3)]
+  expect grown(texts, seed, pins: touching) fails PinError { problem: :stray_run, .. }
+
+  covered = grown(texts, seed, pins: touching + [across(2, 2, 0)])
+  expect size_of(covered) == (5, 4) and covered.crossings == 2
+  expect listed(covered, texts)
+    == ["1 down TOM at 0,2", "2 across EMMA at 2,0", "3 down ANN at 2,3"]
 }
 
 test "a pin outside the limits is refused" {

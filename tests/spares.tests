@@ -44,9 +44,12 @@ test "a spare doesn't join two pins, and can't be pinned" (seed: Int, budget: Bu
   dog = across(1, 3, 2)
   puzzle = grown(["CAT", "DOG"], seed, pins: [cat, dog], budget: budget, spares: ["TOAD"])
   expect puzzle.unused_spares == [0] and score_of(puzzle) == (2, 0, -9)
-  expect grown(["CAT", "DOG"], seed, pins: [Pin { ..cat, word: 2 }], budget: budget, spares: [
-    "TOAD",
-  ]) fails PinError { word: 2, problem: :no_such_word }
+
+  pins = [across(2, 0, 0)]
+  expect grown(["CAT", "DOG"], seed, pins: pins, budget: budget, spares: ["TOAD"]) fails PinError {
+    word: 2,
+    problem: :no_such_word,
+  }
 }
 
 test "words that cross each other need no spares" (seed: Int, budget: Budget) {
@@ -134,6 +137,15 @@ test "a long list still gets a stray in, by one spare or by a chain of them" {
   words = made_up.words(110, edit rng) + spelled(["1066"])
   puzzle = crosswise.grow(words, Limits {}, edit rng, pins, spares: links + spelled(["LOVE"]))
   expect puzzle.left_out.is_empty() and puzzle.unused_spares == [links.size]
+}
+
+test "a spare that isn't placed can still change the crossword, of a short list or a long one" {
+  var rng = random.new(1)
+  words = made_up.words(each(50, 150), edit rng)
+  plain = unchecked(words, 1, budget: 100)
+  offered = unchecked(words, 1, budget: 100, spares: spelled(["1066"]))
+  expect offered.unused_spares == [0] and offered.score >= plain.score
+  expect offered.entries != plain.entries
 }
 
 test "a long list still gives up its first group of words for a larger one that a spare joins" {
