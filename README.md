@@ -198,7 +198,7 @@ On every call:
 - `grow` fails just if the pins aren't valid by themselves, so never if there are none. Each has to name a different word of yours, of two or more symbols, and lie inside the limits. Pins may only overlap by crossing at the same symbol, and every run that they make has to be a pinned word.
 - `grow` always ends. It never panics, and nor do `grid`, `square`, `lettering.letters` and `lettering.draw`.
 
-The claims are on `grow` and in core/laws.stet, and core/rules.stet and core/pin_rules.stet define their terms.
+The claims are on `grow` and in core/rules/laws.stet, and the other files in core/rules define their terms.
 
 Where the proofs stop:
 - They're checked with Text and Int as the symbol type, and the four rules about changing one argument just with Text. The search is the same code for every type, and only sees numbers.

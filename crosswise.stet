@@ -3,7 +3,7 @@
 
 pub module
 
-part core/replaying
+part core/proofs/replaying
 
 import random { Rng }
 import ./core/board { Placed, Word }
@@ -13,8 +13,9 @@ import ./core/geometry { Place }
 import ./core/growth
 import ./core/layout { Layout, fits_alone }
 import ./core/pin
-import ./core/pin_rules
+import ./core/proofs/pin_resolution
 import ./core/regrowth
+import ./core/rules/valid_pins
 import ./core/shaping
 
 pub type MinusSize = layout.MinusSize
@@ -69,7 +70,7 @@ pub fn grow<S: Key + Owned + Copy>(
   spec lists = crossword.Lists { words, spares }
 
   // Pins are refused just when they break the rules by themselves.
-  claim succeeds == pin_rules.are_sound(pins, words, counted)
+  claim succeeds == valid_pins.are_sound(pins, words, counted)
   claim if pins.is_empty() { succeeds }
 
   // Every run of two or more adjacent symbols is exactly one entry, and every entry is such a run.
@@ -125,7 +126,7 @@ pub fn grow<S: Key + Owned + Copy>(
     }
   }
 
-  // core/laws.stet compares two calls by way of this.
+  // core/rules/laws.stet compares two calls by way of this.
   claim if succeeds {
     replayed(words, limits, old rng, pins, budget, spares) is some(plain)
       and result.score == plain.score()
@@ -149,7 +150,7 @@ pub fn grow<S: Key + Owned + Copy>(
   var queue = own
   spec coded = queue
   resolved = resolve_all(pins, queue)
-  proof pin_rules.sound_pins_start_a_layout(pins, resolved, words, coded, capped)
+  proof pin_resolution.sound_pins_start_a_layout(pins, resolved, words, coded, capped)
   var grown = Layout.new(capped, resolved)
   prove every entry in grown.board.entries { not entry.word.is_spare }
   prove grown.spare_count == 0

@@ -1,6 +1,6 @@
 // Words on a sheet of squares, laid so that nothing else can be read there.
 
-part counting, pinning, turning_board
+part starting_board, proofs/crossing_count, proofs/transposed_board
 
 import ./geometry { Cell, Direction, Place }
 import ./pin { PinError }

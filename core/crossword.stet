@@ -1,13 +1,13 @@
 // The finished crossword, as the caller sees it.
 
-part rules, showing, showing_spares
+part proofs/crossword_matches_layout, proofs/crossword_needs_spares, rules/valid_crossword
 
 import ./board { Placed, Word, fits, symbol_fits, run_starts_an_entry, is_run }
 import ./encoding { encodes }
 import ./geometry { Bounds, Cell, Direction, Place }
 import ./layout { Layout, Limits, Score, fits_alone }
 import ./pin { Pin }
-import ./pin_rules { are_resolved }
+import ./proofs/pin_resolution { are_resolved }
 
 // A placed word. `word` is its position among the spares if `is_spare`, and otherwise among the
 // caller's own words. `row` and `column` are where it starts, counted from 0. An across and a down

@@ -1,6 +1,6 @@
 // Chooses where each word goes. This only proposes places, and the Layout enforces the rules.
 
-part admitting, anchoring, linking, openings
+part linking, openings, proofs/anchors_miss_nothing, proofs/openings_miss_nothing
 
 import random { Rng }
 import ./board {

@@ -1,6 +1,6 @@
 // A board that only grows by crossing itself, stays inside its limits and keeps its score.
 
-part needing, sparing, turning_layout
+part needless_spares, proofs/spare_removal, proofs/transposed_layout
 
 import ./board {
   Board, Placed, Word, each_crossing_saves_a_cell, agree, fits, is_covered, is_run, leaves_gaps,

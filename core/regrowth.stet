@@ -1,6 +1,6 @@
 // Improves a layout by cutting off weak branches and growing them again.
 
-part stepping
+part proofs/regrowth_scores
 
 import random { Rng }
 import ./board { Placed, Word }

@@ -1,7 +1,7 @@
 // Claims that take two calls of `grow`. Nothing imports this.
 
 import random { Rng }
-import ../crosswise { Crossword, Entry, LeftOut, Limits, Pin, PinError, Shape }
+import ../../crosswise { Crossword, Entry, LeftOut, Limits, Pin, PinError, Shape }
 
 // From the same random numbers, no budget gives a lower score than a budget of 0.
 pub fn regrowth_never_hurts(

@@ -1,4 +1,4 @@
-// Names the scores that regrowth passes through, so that core/laws.stet can compare two calls.
+// Names the scores that regrowth passes through, so that the laws can compare two calls.
 
 part of regrowth
 
