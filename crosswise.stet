@@ -161,8 +161,9 @@ pub fn grow<S: Key + Owned + Copy>(
   // Regrowth uses the queue up, and only a call with a shape should pay for a copy.
   waiting: List<Word> = if shape is none { [] } else { queue }
   var best = regrowth.improved(grown, queue, usable, budget, edit rng)
-  if shape is some(wanted) and shaping.turned_to(wanted, best, waiting, usable) is some(turned) {
-    best = turned
+  if shape is some(wanted)
+      and shaping.transposed_to(wanted, best, waiting, usable) is some(transposed) {
+    best = transposed
   }
 
   proof layout.misfits_change_nothing(best, tried, usable, coded, offered)

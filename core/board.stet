@@ -89,9 +89,9 @@ pub fn Board.transposed(self) -> Board {
   }
 
   proof transposed_is_sound(self, entries, cells)
-  turned = Board { entries, cells }
-  proof transposed_has_same_crossings(self, turned)
-  turned
+  transposed = Board { entries, cells }
+  proof transposed_has_same_crossings(self, transposed)
+  transposed
 }
 
 pub fn Placed.transposed(self) -> Placed { Placed { ..self, place: @place.transposed() } }

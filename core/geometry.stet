@@ -14,6 +14,7 @@ pub data Place { row: Coordinate, column: Coordinate, direction: Direction }
 pub data Bounds { top: Edge, left: Edge, bottom: Edge, right: Edge }
 pub type Edge = Int where -(1 << 61) <= it <= 1 << 61
 
+// Returns the other direction. Callers can use this too, so it has to keep its name.
 pub fn Direction.turned(self) -> Direction {
   claim result != self
 
@@ -51,9 +52,9 @@ pub fn Place.moved(self, offset: Coordinate) -> Place {
 }
 
 // Returns the place that starts at the same cell, and reads the other way.
-pub fn Place.turned(self) -> Place { Place { ..self, direction: @direction.turned() } }
+pub fn Place.perpendicular(self) -> Place { Place { ..self, direction: @direction.turned() } }
 
-// Each `transposed` swaps rows with columns, which is how a whole crossword is turned.
+// Each `transposed` swaps rows with columns, which is what README.md calls turning a crossword.
 pub fn Cell.transposed(self) -> Cell { Cell { row: @column, column: @row } }
 
 pub fn Place.transposed(self) -> Place {

@@ -145,7 +145,7 @@ fn add_anchors(edit anchors: Anchors, entry: Placed) {
       )
     }
 
-    anchors.get_or_insert(symbol, []).push(entry.place.moved(offset).turned())
+    anchors.get_or_insert(symbol, []).push(entry.place.moved(offset).perpendicular())
   }
 }
 

@@ -196,14 +196,17 @@ pub fn Layout.try_add(edit self, entry: Placed) -> Bool {
 // the limits, which stay as they are.
 pub fn Layout.transposed(self) -> Layout? {
   claim (result is not none) == @can_be_transposed()
-  claim if result is some(turned) { turned.is_turned_from(self) }
+  claim if result is some(transposed) { transposed.is_transpose_of(self) }
 
   bounds = @bounds.map(bounds => bounds.transposed())
   if not @pins.is_empty() or not @has_room_for(bounds else no_bounds) { return none }
-  turned = @board.transposed()
-  proof if @bounds is some(before) { sides_stay_reached(@board.entries, turned.entries, before) }
-  proof words_stay_counted(@board.entries, turned.entries)
-  Layout { ..self, board: turned, bounds }
+  transposed = @board.transposed()
+  proof if @bounds is some(before) {
+    sides_stay_reached(@board.entries, transposed.entries, before)
+  }
+
+  proof words_stay_counted(@board.entries, transposed.entries)
+  Layout { ..self, board: transposed, bounds }
 }
 
 // Returns the limits that a layout keeps to.
@@ -258,7 +261,7 @@ pub spec fn Layout.can_be_transposed(self) -> Bool {
 }
 
 // Whether this is the other layout, which has no pins, with its rows and columns swapped.
-pub spec fn Layout.is_turned_from(self, other: Layout) -> Bool {
+pub spec fn Layout.is_transpose_of(self, other: Layout) -> Bool {
   @board.entries == other.board.entries.map(entry => entry.transposed())
     and @bounds == (if other.bounds is some(bounds) { some(bounds.transposed()) } else { none })
     and @crossings == other.crossings

@@ -48,11 +48,11 @@ expect Score { words: 3, minus_spares: -1, points: -99 }
 
 test "a transposed layout has its rows and columns swapped, and the same score" {
   layout = layout_of([across("CAT", 0, 0), spare(down("ATOM", -1, 2))])
-  turned = layout.transposed() else panic("it has room")
-  expect turned.board.entries == [down("CAT", 0, 0), spare(across("ATOM", 2, -1, index: 1))]
-  expect turned.board.cells == layout_of([down("CAT", 0, 0), across("ATOM", 2, -1)]).board.cells
-  expect turned.frame() == Bounds { top: 0, left: -1, bottom: 3, right: 3 }
-  expect turned.score() == layout.score()
+  transposed = layout.transposed() else panic("it has room")
+  expect transposed.board.entries == [down("CAT", 0, 0), spare(across("ATOM", 2, -1, index: 1))]
+  expect transposed.board.cells == layout_of([down("CAT", 0, 0), across("ATOM", 2, -1)]).board.cells
+  expect transposed.frame() == Bounds { top: 0, left: -1, bottom: 3, right: 3 }
+  expect transposed.score() == layout.score()
 }
 
 test "a layout isn't transposed past its limits" {

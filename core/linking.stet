@@ -191,7 +191,7 @@ fn linked_by(spare: Placed, layout: Layout, hooks: Hooks) -> Layout? {
     matching = hooks.get(symbol) else continue
     if layout.board.cells.has(spare.place.cell(along)) { continue }
     for hook in matching {
-      place = spare.place.moved(along).turned().moved(-hook.offset)
+      place = spare.place.moved(along).perpendicular().moved(-hook.offset)
       if not might_hang(hook, place, layout) { continue }
 
       var linked = layout

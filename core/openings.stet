@@ -51,7 +51,7 @@ fn add_openings(edit openings: Openings, entry: Placed, layout: Layout, sight: S
     invariant if lie_on(old openings, layout) { lie_on(openings, layout) }
     invariant every done in 0..offset { is_measured(openings, entry, done, cells) }
 
-    anchor = entry.place.moved(offset).turned()
+    anchor = entry.place.moved(offset).perpendicular()
     if cells.has(anchor.cell(-1)) or cells.has(anchor.cell(1)) { continue }
     opening = Opening {
       anchor,

@@ -219,11 +219,11 @@ fn pruned(layout: Layout, cut: Set<Size>) -> Layout {
     panic("these pins were accepted before")
   }
 
-  spared = spared_by(cut, layout)
-  for _round in spared {
+  uncut = uncut_entries(cut, layout)
+  for _round in uncut {
     placed_before = kept.board.entries.size
-    for entry in spared { _ = kept.try_add(entry) }
-    if kept.board.entries.size == placed_before or kept.added().size == spared.size { break }
+    for entry in uncut { _ = kept.try_add(entry) }
+    if kept.board.entries.size == placed_before or kept.added().size == uncut.size { break }
   }
 
   kept
@@ -231,20 +231,20 @@ fn pruned(layout: Layout, cut: Set<Size>) -> Layout {
 
 // Returns the added entries that aren't cut. They're moved back to row 0 and column 0, or cut after
 // cut could walk the layout off the sheet.
-fn spared_by(cut: Set<Size>, layout: Layout) -> List<Placed> {
+fn uncut_entries(cut: Set<Size>, layout: Layout) -> List<Placed> {
   claim every entry in result { entry.place.is_near_origin() }
   claim every entry in result {
     any original in layout.board.entries { original.word == entry.word }
   }
 
   frame = layout.frame()
-  var spared = List<Placed>()
-  spared.reserve(layout.added().size)
+  var uncut = List<Placed>()
+  uncut.reserve(layout.added().size)
   for entry in layout.added() {
     if not cut.has(entry.word.index) {
-      spared.push(Placed { ..entry, place: entry.place.within(frame) })
+      uncut.push(Placed { ..entry, place: entry.place.within(frame) })
     }
   }
 
-  spared
+  uncut
 }

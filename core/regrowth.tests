@@ -21,7 +21,7 @@ test "a word stays if a later one still holds it" {
 
 test "the first word can be cut" { expect left_after(layout_of(hook()), [0]) == [1, 2] }
 
-test "what's spared goes back to the origin, unless there's a pin" {
+test "what isn't cut goes back to the origin, unless there's a pin" {
   raised = layout_of([across("CAT", 0, 0), down("ARC", -2, 0), across("SEA", -2, -2)])
   expect pruned(raised, Set.of([0])).board.entries
     == [down("ARC", 0, 2, index: 1), across("SEA", 0, 0, index: 2)]

@@ -1,4 +1,4 @@
-// Turns a finished layout, for a caller who'd like it wide or tall.
+// Transposes a finished layout, for a caller who'd like it wide or tall.
 
 import ./board { Word }
 import ./growth { are_own }
@@ -7,24 +7,24 @@ import ./layout { Layout, spares_stay_needed }
 // A wide grid has more columns than rows, and a tall one has more rows than columns.
 pub type Shape = wide | tall
 
-// Returns the layout turned to the shape, or none if it's to stay as it is.
-pub fn turned_to(shape: Shape, layout: Layout, words: [Word], spares: [Word]) -> Layout? {
+// Returns the layout transposed to the shape, or none if it's to stay as it is.
+pub fn transposed_to(shape: Shape, layout: Layout, words: [Word], spares: [Word]) -> Layout? {
   proved require are_own(words)
   claim never panics
-  claim if result is some(turned) {
-    turned.is_turned_from(layout)
-      and turned.score() == layout.score()
-      and shape.fits(turned.frame().rows(), turned.frame().columns())
+  claim if result is some(transposed) {
+    transposed.is_transpose_of(layout)
+      and transposed.score() == layout.score()
+      and shape.fits(transposed.frame().rows(), transposed.frame().columns())
   }
 
-  claim if result is some(turned) {
-    every index: Int { turned.times_placed(index) == layout.times_placed(index) }
+  claim if result is some(transposed) {
+    every index: Int { transposed.times_placed(index) == layout.times_placed(index) }
   }
 
-  claim if result is some(turned) {
-    turned.is_full(words)
-      and (not layout.is_made_of(words, spares) or turned.is_made_of(words, spares))
-      and (not layout.needs_its_spares() or turned.needs_its_spares())
+  claim if result is some(transposed) {
+    transposed.is_full(words)
+      and (not layout.is_made_of(words, spares) or transposed.is_made_of(words, spares))
+      and (not layout.needs_its_spares() or transposed.needs_its_spares())
   }
 
   claim if result is none and layout.has_all(words) and layout.can_be_transposed() {
@@ -38,13 +38,13 @@ pub fn turned_to(shape: Shape, layout: Layout, words: [Word], spares: [Word]) ->
   }
 
   if not is_opposite { return none }
-  turned = try layout.transposed()
+  transposed = try layout.transposed()
 
-  // The limits don't turn with the layout, so they may now have room for a word that was left out.
+  // The limits stay as they are, so they may now have room for a word that was left out.
   // It can't stay out if it has a place, and placing it would change the score.
-  if growth.could_gain_a_word(turned, words, spares) { return none }
-  proof if layout.needs_its_spares() { spares_stay_needed(layout, turned) }
-  turned
+  if growth.could_gain_a_word(transposed, words, spares) { return none }
+  proof if layout.needs_its_spares() { spares_stay_needed(layout, transposed) }
+  transposed
 }
 
 // Whether a grid of this size has the shape.

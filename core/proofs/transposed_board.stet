@@ -21,13 +21,16 @@ proof fn transposed_is_sound(board: Board, entries: [Placed], cells: Cells) {
   }
 }
 
-proof fn transposed_has_same_crossings(board: Board, turned: Board) {
-  require turned.entries == board.entries.map(entry => entry.transposed())
-  require every cell: Cell { turned.cells.get(cell) == board.cells.get(cell.transposed()) }
-  claim turned.crossings() == board.crossings()
+proof fn transposed_has_same_crossings(board: Board, transposed: Board) {
+  require transposed.entries == board.entries.map(entry => entry.transposed())
+  require every cell: Cell {
+    transposed.cells.get(cell) == board.cells.get(cell.transposed())
+  }
+
+  claim transposed.crossings() == board.crossings()
 
   each_crossing_saves_a_cell(board)
-  each_crossing_saves_a_cell(turned)
-  pigeonhole(board.cells.keys(), cell => cell.transposed(), turned.cells.keys())
-  pigeonhole(turned.cells.keys(), cell => cell.transposed(), board.cells.keys())
+  each_crossing_saves_a_cell(transposed)
+  pigeonhole(board.cells.keys(), cell => cell.transposed(), transposed.cells.keys())
+  pigeonhole(transposed.cells.keys(), cell => cell.transposed(), board.cells.keys())
 }
