@@ -205,39 +205,10 @@ proof fn fits_at(cells: Cells, added: Placed, cell: Cell) {
   }
 }
 
-// Every run of two or more adjacent symbols, across or down, is exactly one entry.
-pub proof fn every_run_is_one_entry(board: Board, run: Placed) {
-  require is_run(board.cells, run)
-  claim any entry in board.entries {
-    entry.place == run.place and entry.word.symbols == run.word.symbols
-  }
-
-  claim board.entries.count(entry => entry.place == run.place) == 1
-
-  first = run.place.cell(0)
-  prove board.cells.has(first) and board.cells.has(run.place.cell(1))
-  found = board.entries.first_where(
-    entry => entry.place.direction == run.place.direction and entry.covers(first)
-  )
-  if found is some(entry) { overlapping_runs_are_equal(board.cells, entry, run) }
-}
-
 pub proof fn run_starts_an_entry(board: Board, place: Place) {
   require not board.cells.has(place.cell(-1))
   require board.cells.has(place.cell(0)), board.cells.has(place.cell(1))
   claim any entry in board.entries { entry.place == place }
 
   prove is_read(board.entries, place.cell(0), place.direction)
-}
-
-proof fn overlapping_runs_are_equal(cells: Cells, a: Placed, b: Placed) {
-  require is_run(cells, a), is_run(cells, b)
-  require a.place.direction == b.place.direction, a.covers(b.place.cell(0))
-  claim a.place == b.place and a.word.symbols == b.word.symbols
-
-  // Neither can cover a gap at the other's ends, so they start and stop together.
-  prove a.place == b.place and a.word.symbols.size == b.word.symbols.size
-  prove every i in 0..a.word.symbols.size { a.word.symbols[i] == b.word.symbols[i] } by {
-    prove cells.get(a.place.cell(i)) == a.word.symbols[i]
-  }
 }

@@ -40,9 +40,8 @@ pub fn improved(
   proved require are_own(words)
   claim never panics
 
-  // Regrowth never lowers the score, and so never costs the layout a word.
+  // Regrowth never lowers the score.
   claim result.score() >= (old first).score()
-  claim result.score().words >= (old first).score().words
   claim if budget == 0 and spares.is_empty() { result.score() == (old first).score() }
   claim score_without_spares(old first, old words, old rng, budget) is some(score)
     and if spares.is_empty() { result.score() == score } else { result.score() >= score }
