@@ -225,7 +225,7 @@ pub fn finish<S: Key + Owned + Copy>(
 }
 
 fn numbered_entries(placed: [Placed], word_count: Size, frame: Bounds) -> List<Entry> {
-  proved require frame.rows() <= 1 << 56 and frame.columns() <= 1 << 56
+  proved require frame.is_measurable()
   proved require every entry in placed { frame.contains(entry.place.cell(0)) }
   claim result.size == placed.size
   claim if placed.all_distinct(entry => entry.place) { result.all_distinct(entry => entry.place()) }
@@ -303,7 +303,7 @@ fn left_out_words<S: Owned>(layout: Layout, words: [List<S>]) -> List<LeftOut> {
 }
 
 fn unused_spares(layout: Layout, word_count: Size, spare_count: Size) -> List<Size> {
-  proved require word_count + spare_count <= 1 << 56
+  proved require word_count + spare_count <= Size.largest()
   claim every spare in 0..spare_count {
     result.count(unused => unused == spare) == if layout.has(word_count + spare) { 0 } else { 1 }
   }

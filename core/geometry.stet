@@ -4,7 +4,14 @@ pub type Direction = across | down
 
 pub data Cell { row: Int, column: Int }
 
-// This has room for any grid's size, and leaves room in an Int to add any word's length.
+// No sum of positions can overflow, since each of these bounds leaves room to add a few words of
+// any Size before the next. A layout starts within `farthest_start` of the origin, a place that
+// crosses it is within `farthest_crosser`, and any entry is within `farthest_entry`. Then come a
+// Coordinate, an Edge and an Int. Real layouts stay far inside them all.
+pub const farthest_start = Size.largest()
+pub const farthest_crosser = 4 * farthest_start
+const farthest_entry = 2 * farthest_crosser
+
 pub type Coordinate = Int where -(1 << 60) <= it <= 1 << 60
 
 // Where a word starts, and which way it reads.
@@ -45,7 +52,7 @@ pub fn Place.flanks(self, offset: Coordinate) -> (Cell, Cell) {
 
 // Returns the place that starts `offset` steps further on.
 pub fn Place.moved(self, offset: Coordinate) -> Place {
-  proved require @is_far_from_edge() and offset.abs() <= 1 << 56
+  proved require @is_far_from_edge() and offset.abs() <= Size.largest()
 
   start = @cell(offset)
   Place { row: start.row, column: start.column, direction: @direction }
@@ -67,7 +74,7 @@ pub fn Bounds.transposed(self) -> Bounds {
 
 // Returns the same place, counted from the frame's top left corner.
 pub fn Place.within(self, frame: Bounds) -> Place {
-  proved require frame.contains(@cell(0)) and frame.rows() <= 1 << 56 and frame.columns() <= 1 << 56
+  proved require frame.contains(@cell(0)) and frame.is_measurable()
 
   Place { ..self, row: @row - frame.top, column: @column - frame.left }
 }
@@ -96,10 +103,17 @@ pub spec fn Bounds.contains(self, cell: Cell) -> Bool {
   @top <= cell.row < @bottom and @left <= cell.column < @right
 }
 
-pub spec fn Place.is_near_origin(self) -> Bool { 0 <= @row <= 1 << 56 and 0 <= @column <= 1 << 56 }
+// Whether a position inside it can be given as a Size.
+pub spec fn Bounds.is_measurable(self) -> Bool {
+  @rows() <= Size.largest() and @columns() <= Size.largest()
+}
+
+pub spec fn Place.is_near_origin(self) -> Bool {
+  0 <= @row <= farthest_start and 0 <= @column <= farthest_start
+}
 
 pub spec fn Place.is_far_from_edge(self) -> Bool {
-  @row.abs() <= 1 << 59 and @column.abs() <= 1 << 59
+  @row.abs() <= farthest_entry and @column.abs() <= farthest_entry
 }
 
 // How far along the word's direction a cell is from the start.

@@ -6,13 +6,13 @@ import random { Rng }
 import ./board {
   Cells, Placed, Symbol, Word, fits, is_run, meeting_is_crossing, meets, symbol_fits,
 }
-import ./geometry { Cell, Coordinate, Direction, Place }
+import ./geometry { Cell, Coordinate, Direction, Place, farthest_crosser }
 import ./layout { Layout, Limits, Score, fits_alone }
 
 // Most alphabets fit in a table of this size, which then needn't grow.
 const usual_symbol_count = 26
 
-const lowest_score = Score { words: 0, minus_spares: -(1 << 56), points: Int.min_value() }
+const lowest_score = Score { words: 0, minus_spares: -Size.largest(), points: Int.min_value() }
 
 // For each symbol, the places from which a new word could cross the layout at that symbol.
 type Anchors = Map<Symbol, List<Place>>

@@ -6,7 +6,7 @@ import ./board {
   Board, Placed, Word, each_crossing_saves_a_cell, agree, fits, is_covered, is_run, leaves_gaps,
   lie_apart, make_a_board, meeting_is_crossing, meets,
 }
-import ./geometry { Bounds, Cell, Direction, Place }
+import ./geometry { Bounds, Cell, Direction, Place, farthest_start }
 import ./pin { PinError }
 
 // The most rows or columns of any grid, so that it can always be drawn.
@@ -15,6 +15,9 @@ const no_bounds = Bounds { top: 0, left: 0, bottom: 0, right: 0 }
 
 // A crossing is worth as much as making the grid this many rows or columns smaller.
 const points_per_crossing = 2
+
+// No layout earns this many, and it leaves the search room in an Int to add any Size.
+const most_points = 1 << 60
 
 // The most rows and columns that a grid may have. One that's left out, or that's above 1,000,
 // counts as 1,000.
@@ -28,7 +31,7 @@ pub type Limit = Int where it >= 0
 // `<` compares the fields in order, so the number of spares is kept with a minus sign.
 pub data Score { words: Size, minus_spares: MinusSize = 0, points: Int }
 pub Score is Ordered
-pub type MinusSize = Int where -(1 << 56) <= it <= 0
+pub type MinusSize = Int where -Size.largest() <= it <= 0
 
 // Returns how many spares are placed.
 pub fn Score.spares(self) -> Size { -@minus_spares }
@@ -55,7 +58,10 @@ pub type Layout {
   claim if not @pins.is_empty() and @bounds is some(bounds) { @limits.enclose(bounds) }
   // It starts near the origin, so no word can grow past the edge of the sheet.
   claim if @bounds is some(bounds) {
-    bounds.top <= 1 << 56 and bounds.left <= 1 << 56 and bounds.bottom > 0 and bounds.right > 0
+    bounds.top <= farthest_start
+      and bounds.left <= farthest_start
+      and bounds.bottom > 0
+      and bounds.right > 0
   }
   claim every entry in @board.entries { entry.place.is_far_from_edge() }
   // The bounds are tight, and the crossings and the spares are those on the board.
@@ -143,7 +149,7 @@ pub fn Layout.score(self) -> Score {
 pub fn Layout.score_with(self, word: Word, place: Place) -> Score? {
   claim (result is not none) == @accepts(word, place)
   claim if result is some(score) {
-    score.words + score.spares() == @board.entries.size + 1 and score.points <= 1 << 60
+    score.words + score.spares() == @board.entries.size + 1 and score.points <= most_points
   }
 
   bounds = @bounds_with(word, place)

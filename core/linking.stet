@@ -32,7 +32,7 @@ pub fn count_in_reach(layout: Layout, words: [Word], spares: [Word]) -> Size {
 
   var reached = Set.of(layout.board.cells.values())
   loop {
-    decreases (1 << 56) - reached.size
+    decreases Size.largest() - reached.size
 
     reached_before = reached.size
     spread(edit reached, words)
@@ -72,7 +72,7 @@ pub fn link_all(
   // A later word can make a spare needless, and taking that out can make room for another link.
   loop {
     invariant if (old layout).is_made_of(words, spares) { layout.is_made_of(words, spares) }
-    decreases ((1 << 56) - layout.score().words, layout.spare_count)
+    decreases (Size.largest() - layout.score().words, layout.spare_count)
 
     attach_all(edit layout, words, edit rng, jitter)
     layout =
@@ -176,7 +176,8 @@ fn hooks_of(layout: Layout, words: [Word]) -> Hooks {
 // A spare only takes places away from a word that doesn't cross it at a new square.
 fn linked_by(spare: Placed, layout: Layout, hooks: Hooks) -> Layout? {
   proved require not layout.board.entries.is_empty()
-  proved require spare.place.row.abs() <= 1 << 58 and spare.place.column.abs() <= 1 << 58
+  proved require spare.place.row.abs() <= farthest_crosser
+    and spare.place.column.abs() <= farthest_crosser
   claim never panics
   claim every words: List<Word>, spares: List<Word> {
     if are_of(hooks, words)

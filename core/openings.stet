@@ -13,7 +13,9 @@ const words_worth_measuring_for = 30
 
 // How many squares to look along. Few anchors in a crowded layout have more room than this.
 const full_sight = 10
-const endless_room = 1 << 56
+
+// The room of an anchor with nothing in sight, which is enough for any word.
+const endless_room = Size.largest()
 
 type Sight = Int where 0 <= it <= full_sight
 type Step = Int where it == -1 or it == 1
