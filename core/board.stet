@@ -2,7 +2,7 @@
 
 part starting_board, proofs/crossing_count, proofs/transposed_board
 
-import ./geometry { Cell, Direction, Place }
+import ./geometry { Cell, Coordinate, Direction, Place }
 import ./pin { PinError }
 
 // A number that stands for one of the caller's symbols.
@@ -40,24 +40,53 @@ pub fn Board.crossings_at(self, word: Word, place: Place) -> Size? {
   claim if result is some(count) { (count > 0) == meets(@cells, word, place) }
   claim if result is some(count) { count <= word.symbols.size }
 
-  size = word.symbols.size
-  if size < 2 or @cells.has(place.cell(-1)) or @cells.has(place.cell(size)) { return none }
+  if word.symbols.size < 2 or not has_gaps_at_ends(@cells, word, place) { return none }
+  @crossings_between(0, word.symbols.size, word, place)
+}
+
+// Whether nothing is in the word's way, except perhaps at its symbol at `offset`. If something is,
+// laying another word through that symbol won't make it fit.
+pub fn Board.is_clear_apart_from(self, offset: Size, word: Word, place: Place) -> Bool {
+  require offset < word.symbols.size
+
+  has_gaps_at_ends(@cells, word, place)
+    and @crossings_between(0, offset, word, place) is not none
+    and @crossings_between(offset + 1, word.symbols.size, word, place) is not none
+}
+
+// This is `crossings_at`, for just the word's symbols from `start` up to `end`. The search spends
+// most of its time here, and is about 4% slower unless this and the next two are inline.
+inline fn Board.crossings_between(self, start: Size, end: Size, word: Word, place: Place) -> Size? {
+  proved require start <= end <= word.symbols.size
+  claim (result is not none) == every at in start..end { symbol_fits(@cells, word, place, at) }
+  claim if result is some(count) {
+    count <= end - start and (count > 0) == any at in start..end { @cells.has(place.cell(at)) }
+  }
 
   var crossings: Size = 0
-  for offset, symbol in word.symbols {
-    invariant every earlier in 0..offset { symbol_fits(@cells, word, place, earlier) }
+  for offset in start..end {
+    invariant every earlier in start..offset { symbol_fits(@cells, word, place, earlier) }
 
     if @cells.get(place.cell(offset)) is some(found) {
       // Two filled cells in a row belong to an entry that this word would swallow.
-      if found != symbol or @cells.has(place.cell(offset + 1)) { return none }
+      if found != word.symbols[offset] or @cells.has(place.cell(offset + 1)) { return none }
       crossings += 1
-    } else {
-      (one, other) = place.flanks(offset)
-      if @cells.has(one) or @cells.has(other) { return none }
+    } else if is_flanked(@cells, place, offset) {
+      return none
     }
   }
 
   crossings
+}
+
+// Whether there's a symbol on either side of the square that's `offset` steps along the place.
+pub inline fn is_flanked(cells: Cells, place: Place, offset: Coordinate) -> Bool {
+  (one, other) = place.flanks(offset)
+  cells.has(one) or cells.has(other)
+}
+
+inline fn has_gaps_at_ends(cells: Cells, word: Word, place: Place) -> Bool {
+  not cells.has(place.cell(-1)) and not cells.has(place.cell(word.symbols.size))
 }
 
 pub fn Board.add(edit self, take entry: Placed) {

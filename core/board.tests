@@ -42,4 +42,14 @@ test "words may touch at their corners, or where a third runs through both" {
   expect crossings([across("CAT", 0, 0), down("TO", 0, 2)], across("OX", 1, 2)) == 1
 }
 
+test "a word that only touches the board at one symbol is clear apart from that one" {
+  board = Board.new([across("CAT", 0, 0)])
+  owl = across("OWL", 1, 2)
+  expect [0, 1, 2].map(offset => board.is_clear_apart_from(Size(offset), owl.word, owl.place))
+    == [true, false, false]
+
+  blocked = each(across("OWL", 1, 1), across("OWL", 0, 3), across("OCA", 0, -1), down("OWL", -1, 1))
+  expect not board.is_clear_apart_from(0, blocked.word, blocked.place)
+}
+
 test "an entry needs two symbols" { expect crossings([], across(each("", "A"), 0, 0)) is none }

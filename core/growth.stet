@@ -4,7 +4,7 @@ part linking, openings, proofs/anchors_miss_nothing, proofs/openings_miss_nothin
 
 import random { Rng }
 import ./board {
-  Cells, Placed, Symbol, Word, fits, is_run, meeting_is_crossing, meets, symbol_fits,
+  Cells, Placed, Symbol, Word, fits, is_flanked, is_run, meeting_is_crossing, meets, symbol_fits,
 }
 import ./geometry { Cell, Coordinate, Direction, Place, farthest_crosser }
 import ./layout { Layout, Limits, Score, fits_alone }

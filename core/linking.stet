@@ -3,7 +3,7 @@
 part of growth
 
 // One of the symbols of a word that's left out.
-data Hook { word: Word, offset: Size }
+data Hook { word: Word, offset: Size } where offset < word.symbols.size
 
 type Hooks = Map<Symbol, List<Hook>>
 
@@ -205,22 +205,11 @@ fn linked_by(spare: Placed, layout: Layout, hooks: Hooks) -> Layout? {
   none
 }
 
-// Whether the word is clear of the layout there, apart from the square where a spare would cross
-// it. This only saves copying the layout to try a hopeless place.
+// Whether the word could go there once a spare crosses it at the hook. This only saves copying the
+// layout to try a hopeless place.
 fn might_hang(hook: Hook, place: Place, layout: Layout) -> Bool {
-  cells = layout.board.cells
-  if not layout.has_room_for(layout.bounds_with(hook.word, place)) { return false }
-  if cells.has(place.cell(-1)) or cells.has(place.cell(hook.word.symbols.size)) { return false }
-  for offset, symbol in hook.word.symbols {
-    if cells.get(place.cell(offset)) is some(found) {
-      if found != symbol { return false }
-    } else if offset != hook.offset {
-      (one, other) = place.flanks(offset)
-      if cells.has(one) or cells.has(other) { return false }
-    }
-  }
-
-  true
+  layout.has_room_for(layout.bounds_with(hook.word, place))
+    and layout.board.is_clear_apart_from(hook.offset, hook.word, place)
 }
 
 pub spec fn are_own(words: [Word]) -> Bool {

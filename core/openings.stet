@@ -53,8 +53,8 @@ fn add_openings(edit openings: Openings, entry: Placed, layout: Layout, sight: S
     invariant if lie_on(old openings, layout) { lie_on(openings, layout) }
     invariant every done in 0..offset { is_measured(openings, entry, done, cells) }
 
+    if is_flanked(cells, entry.place, offset) { continue }
     anchor = entry.place.moved(offset).perpendicular()
-    if cells.has(anchor.cell(-1)) or cells.has(anchor.cell(1)) { continue }
     opening = Opening {
       anchor,
       before: room(anchor, -1, cells, sight),
@@ -84,8 +84,7 @@ fn room(anchor: Place, step: Step, cells: Cells, sight: Sight) -> Size {
 
   for free in 0..sight {
     offset = step * (free + 1)
-    (one, other) = anchor.flanks(offset)
-    if (cells.has(one) or cells.has(other)) and not cells.has(anchor.cell(offset)) { return free }
+    if is_flanked(cells, anchor, offset) and not cells.has(anchor.cell(offset)) { return free }
   }
 
   endless_room

@@ -3,7 +3,7 @@
 part proofs/regrowth_scores
 
 import random { Rng }
-import ./board { Placed, Word }
+import ./board { Placed, Word, is_flanked }
 import ./geometry { Bounds }
 import ./growth { are_own }
 import ./layout { Layout, Score }
@@ -199,8 +199,7 @@ fn weak_word(layout: Layout, edit rng: Rng) -> Size {
 fn crossings_of(layout: Layout, entry: Placed) -> Int {
   var crossings = 0
   for offset in 0..entry.word.symbols.size {
-    (one, other) = entry.place.flanks(offset)
-    if layout.board.cells.has(one) or layout.board.cells.has(other) { crossings += 1 }
+    if is_flanked(layout.board.cells, entry.place, offset) { crossings += 1 }
   }
 
   crossings

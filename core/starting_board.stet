@@ -112,14 +112,13 @@ fn makes_stray_run(cells: Cells, passes: Passes, entry: Placed) -> Bool {
   claim result == not is_clear(cells, passes, entry)
   claim if not result { flanks_are_read(cells, passes, entry) }
 
-  (place, size) = (entry.place, entry.word.symbols.size)
-  for offset in 0..size {
-    (one, other) = place.flanks(offset)
+  place = entry.place
+  for offset in 0..entry.word.symbols.size {
     is_crossed = passes.has((place.cell(offset), place.direction.turned()))
-    if not is_crossed and (cells.has(one) or cells.has(other)) { return true }
+    if not is_crossed and is_flanked(cells, place, offset) { return true }
   }
 
-  cells.has(place.cell(-1)) or cells.has(place.cell(size))
+  not has_gaps_at_ends(cells, entry.word, place)
 }
 
 // Whether the entry is crossed wherever a symbol lies just below it, or just to its right.
