@@ -24,10 +24,11 @@ const trials = [
 
 // Returns a row of the report, with the means of the trial's runs.
 fn measure(trial: Trial, budget: Size) -> List<Text> {
-  call = Call { words: trial.words, spares: trial.spares, limits: square(trial.side), budget }
+  limits = square(trial.side)
   var placed = 0, crossings = 0, span = 0, milliseconds = 0.0
   for seed in 0..trial.runs {
-    (puzzle, taken) = Call { ..call, seed }.timed()
+    (puzzle, taken) =
+      Call { words: trial.words, spares: trial.spares, limits, budget, seed }.timed()
     milliseconds += taken.float_seconds() * 1000.0
     placed += puzzle.score.words
     crossings += puzzle.crossings
