@@ -1,6 +1,6 @@
 // Chooses where each word goes. This only proposes places, and the Layout enforces the rules.
 
-part linking, openings, proofs/anchors_miss_nothing, proofs/openings_miss_nothing
+part anchors, linking, proofs/anchors_miss_nothing
 
 import random { Rng }
 import ./board {
@@ -9,13 +9,10 @@ import ./board {
 import ./geometry { Cell, Coordinate, Direction, Place, farthest_crosser }
 import ./layout { Layout, Limits, Score, fits_alone }
 
-// Most alphabets fit in a table of this size, which then needn't grow.
-const usual_symbol_count = 26
+// Measuring the anchors costs about as much as trying this many words that have no place.
+const misses_before_measuring = 30
 
 const lowest_score = Score { words: 0, minus_spares: -Size.largest(), points: Int.min_value() }
-
-// For each symbol, the places from which a new word could cross the layout at that symbol.
-type Anchors = Map<Symbol, List<Place>>
 
 // The best place that has been considered so far, out of `ties` that are equally good.
 type Choice { jitter: Size, place: Place? = none, score: Score = lowest_score, ties: Size = 0 }
@@ -55,103 +52,73 @@ pub fn attach_all(edit layout: Layout, words: [Word], edit rng: Rng, jitter: Siz
   claim never panics
   claim layout.limits == old layout.limits and layout.pins == old layout.pins
 
-  var anchors = anchors_of(layout)
-
-  // Once many words have found no place, these pass over the others that have none. A word that has
-  // one is still tried at every anchor, so they never change the layout or the random numbers.
-  var openings: Openings? = none
+  var anchors = anchors_of(layout, is_measured: false)
 
   // Each round but the last places a word, so there are enough of them.
   for round in 0..words.size {
-    // The anchors and the openings carry over from one round to the next.
-    invariant every entry in layout.board.entries { is_anchored(anchors, entry) }
-    invariant if openings is some(measured) { are_up_to_date(measured, layout) }
+    invariant anchors.are_up_to_date(layout)
     invariant words.count(word => layout.has(word.index)) >= round
 
     placed_before = layout.board.entries.size
-    spec before = layout
-    var misses: Size = 0
-    for at, word in words {
-      invariant every entry in layout.board.entries { is_anchored(anchors, entry) }
-      invariant are_on(anchors, layout)
-      invariant if openings is some(measured) { are_up_to_date(measured, layout) }
-      invariant every index: Size {
-        if before.has(index) { layout.has(index) }
-      }
-
-      invariant if layout.board.entries.size == placed_before {
-        identical(layout, before) and layout.is_full(words[..at])
-      } else {
-        any other in words { layout.has(other.index) and not before.has(other.index) }
-      }
-
-      if layout.has(word.index) { continue }
-      if openings is some(measured) and not fits_an_opening(layout, measured, word) { continue }
-      place = best_place(layout, anchors, word, jitter, edit rng) else {
-        misses.increment_capped()
-        if misses == words_worth_measuring_for and not layout.board.entries.is_empty() {
-          openings = openings_of(layout, full_sight)
-        }
-
-        continue
-      }
-
-      entry = Placed { word, place }
-      spec earlier = layout
-      if not layout.try_add(entry) { panic("the layout refused a place that it had scored") }
-      add_anchors(edit anchors, entry)
-      if edit openings is some(measured) {
-        spec stale = measured
-        add_openings(edit measured, entry, layout, full_sight)
-        proof openings_keep_up(stale, measured, earlier, entry, layout)
-      }
-    }
-
+    attach_each(edit layout, edit anchors, words, jitter, edit rng)
     if layout.board.entries.size == placed_before { break }
   }
 }
 
-fn anchors_of(layout: Layout) -> Anchors {
-  claim every entry in layout.board.entries { is_anchored(result, entry) }
-  claim are_on(result, layout)
-
-  var anchors = Anchors()
-  anchors.reserve(usual_symbol_count)
-  for at, entry in layout.board.entries {
-    invariant every done in layout.board.entries[..at] { is_anchored(anchors, done) }
-    invariant are_on(anchors, layout)
-
-    add_anchors(edit anchors, entry)
+// Gives each word that isn't placed one try, and measures the anchors if many have no place.
+fn attach_each(
+  edit layout: Layout,
+  edit anchors: Anchors,
+  words: [Word],
+  jitter: Size,
+  edit rng: Rng,
+) {
+  proved require anchors.are_up_to_date(layout)
+  claim anchors.are_up_to_date(layout)
+  claim extends(layout, old layout, words)
+  claim if layout.board.entries.size == old layout.board.entries.size {
+    identical(layout, old layout) and layout.is_full(words)
+  } else {
+    any word in words { layout.has(word.index) and not (old layout).has(word.index) }
   }
 
-  anchors
-}
-
-fn add_anchors(edit anchors: Anchors, entry: Placed) {
-  proved require entry.place.is_far_from_edge()
-  claim is_anchored(anchors, entry)
-  claim adds_only(old anchors, anchors, entry)
-  claim keeps_anchors(old anchors, anchors)
-
-  for offset, symbol in entry.word.symbols {
-    invariant keeps_anchors(old anchors, anchors)
-    invariant adds_only(old anchors, anchors, entry)
-    invariant every done in 0..offset {
-      has_anchor(
-        anchors,
-        entry.word.symbols[done],
-        entry.place.cell(done),
-        entry.place.direction.turned(),
-      )
+  var misses: Size = 0
+  for at, word in words {
+    invariant anchors.are_up_to_date(layout)
+    invariant extends(layout, old layout, words)
+    invariant if layout.board.entries.size == old layout.board.entries.size {
+      identical(layout, old layout) and layout.is_full(words[..at])
+    } else {
+      any other in words {
+        layout.has(other.index) and not (old layout).has(other.index)
+      }
     }
 
-    anchors.get_or_insert(symbol, []).push(entry.place.moved(offset).perpendicular())
+    if layout.has(word.index) or anchors.rule_out(word, layout) { continue }
+    if best_place(layout, anchors, word, jitter, edit rng) is some(place) {
+      attach(edit layout, edit anchors, Placed { word, place })
+    } else {
+      misses.increment_capped()
+      if misses == misses_before_measuring { anchors = anchors_of(layout, is_measured: true) }
+    }
   }
 }
 
+fn attach(edit layout: Layout, edit anchors: Anchors, entry: Placed) {
+  proved require anchors.are_up_to_date(layout)
+  proved require not layout.has(entry.word.index) and layout.accepts(entry.word, entry.place)
+  proved require if layout.board.entries.is_empty() { entry.place.is_near_origin() }
+  claim anchors.are_up_to_date(layout)
+
+  if not layout.try_add(entry) { panic("the layout refused a place that it had scored") }
+  anchors.add(entry, layout)
+  proof anchors_keep_up(old anchors, anchors, old layout, entry, layout)
+}
+
+// This tries every anchor, whatever its room. An old measurement may rule out a place that a later
+// entry has opened up, and trying that from fewer anchors would draw other random numbers.
 fn best_place(layout: Layout, anchors: Anchors, word: Word, jitter: Size, edit rng: Rng) -> Place? {
-  proved require every entry in layout.board.entries { is_anchored(anchors, entry) }
-  proved require are_on(anchors, layout)
+  proved require anchors.are_up_to_date(layout)
   claim if result is some(place) {
     layout.accepts(word, place)
   } else {
@@ -172,35 +139,21 @@ fn best_place(layout: Layout, anchors: Anchors, word: Word, jitter: Size, edit r
     invariant if choice.place is some(place) {
       layout.accepts(word, place)
     } else {
-      at_origin is none and every done in 0..offset { refuses_anchors(layout, anchors, word, done) }
+      at_origin is none and every done in 0..offset { anchors.all_refuse(word, done, layout) }
     }
 
-    matching = anchors.get(symbol) else continue
+    matching = anchors.by_symbol.get(symbol) else continue
     for at, anchor in matching {
       invariant if choice.place is some(place) {
         layout.accepts(word, place)
       } else {
         at_origin is none
-          and (every done in 0..offset { refuses_anchors(layout, anchors, word, done) })
-          and every tried in matching[..at] {
-            every place: Place {
-              if place.cell(offset) == tried.cell(0) and place.direction == tried.direction {
-                not layout.accepts(word, place)
-              }
-            }
-          }
+          and (every done in 0..offset { anchors.all_refuse(word, done, layout) })
+          and every tried in matching[..at] { tried.refuses(word, offset, layout) }
       }
 
-      prove has_anchor(anchors, symbol, anchor.cell(0), anchor.direction)
-      choice.consider(layout, word, anchor.moved(-offset), edit rng)
-    }
-  }
-
-  prove every place: Place {
-    if choice.place is none { not layout.accepts(word, place) }
-  } by {
-    if not layout.board.entries.is_empty() and layout.accepts(word, place) {
-      places_are_anchored(layout, anchors, word, place)
+      prove anchors.has(symbol, anchor)
+      choice.consider(layout, word, anchor.place.moved(-offset), edit rng)
     }
   }
 
@@ -223,4 +176,19 @@ fn Choice.consider(edit self, layout: Layout, word: Word, place: Place, edit rng
     @ties.increment_capped()
     if rng.below(@ties) == 0 { @place = place }
   }
+}
+
+// Whether the layout is the earlier one, with only some of these words added.
+spec fn extends(layout: Layout, earlier: Layout, words: [Word]) -> Bool {
+  (every entry in layout.board.entries {
+    earlier.board.entries.has(entry) or words.has(entry.word)
+  })
+    and (every index: Size {
+      if earlier.has(index) { layout.has(index) }
+    })
+    and layout.board.entries.size >= earlier.board.entries.size
+    and layout.score().words >= earlier.score().words
+    and (not are_own(words) or layout.spare_count == earlier.spare_count)
+    and layout.limits == earlier.limits
+    and layout.pins == earlier.pins
 }

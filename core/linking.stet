@@ -2,6 +2,9 @@
 
 part of growth
 
+// With fewer spares than this to try, measuring the anchors costs more than it saves.
+const spares_worth_measuring_for = 30
+
 // One of the symbols of a word that's left out.
 data Hook { word: Word, offset: Size } where offset < word.symbols.size
 
@@ -89,7 +92,7 @@ pub fn could_gain_a_word(layout: Layout, words: [Word], spares: [Word]) -> Bool 
 
   // Random numbers only choose among the places, so any will do.
   var rng = random.new(0)
-  anchors = anchors_of(layout)
+  anchors = anchors_of(layout, is_measured: false)
   for word in words {
     if not layout.has(word.index) and best_place(layout, anchors, word, 0, edit rng) is not none {
       return true
@@ -122,8 +125,7 @@ fn with_a_link(
   )
   if hooked.is_empty() { return none }
 
-  sight: Sight = if hooked.size >= words_worth_measuring_for { full_sight } else { 0 }
-  openings = openings_of(layout, sight)
+  anchors = anchors_of(layout, is_measured: hooked.size >= spares_worth_measuring_for)
   var best: Layout? = none, best_points = Int.min_value()
   for spare in hooked {
     invariant if best is some(linked) { is_linked(linked, layout, words, spares) }
@@ -131,13 +133,13 @@ fn with_a_link(
     for offset, symbol in spare.symbols {
       invariant if best is some(linked) { is_linked(linked, layout, words, spares) }
 
-      matching = openings.get(symbol) else continue
-      for opening in matching {
+      matching = anchors.by_symbol.get(symbol) else continue
+      for anchor in matching {
         invariant if best is some(linked) { is_linked(linked, layout, words, spares) }
 
-        prove has_opening(openings, symbol, opening)
-        if not opening.has_room_for(spare.symbols.size, offset) { continue }
-        place = opening.anchor.moved(-offset)
+        prove anchors.has(symbol, anchor)
+        if not anchor.has_room_for(spare.symbols.size, offset) { continue }
+        place = anchor.place.moved(-offset)
         score = layout.score_with(spare, place) else continue
         points = score.points + rng.between(0, jitter)
         if points > best_points
