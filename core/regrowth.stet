@@ -1,6 +1,6 @@
 // Improves a layout by cutting off weak branches and growing them again.
 
-part proofs/regrowth_scores
+part tandem, proofs/regrowth_scores
 
 import random { Rng }
 import ./board { Placed, Word, is_flanked }
@@ -17,19 +17,12 @@ const most_spares_sown = 4
 // Without any jitter, a word that's cut mostly grows straight back to where it was.
 const most_jitter = 8
 
-// A list of up to this many words has to keep its crossword from one version to the next.
-const longest_short_list = 100
-
 type Side = top | left | bottom | right
 
 // The best layout so far, and what the next attempt starts from.
 type Search { layout: Layout, words: List<Word>, rng: Rng }
 
 // Makes `budget` attempts to improve a layout that has no spares yet.
-//
-// One search never sees the spares, and a second one uses them, and restarts from the first
-// whenever it falls behind. They go in step, so neither spares nor a larger budget can lower the
-// score.
 pub fn improved(
   take first: Layout,
   take words: List<Word>,
@@ -55,60 +48,52 @@ pub fn improved(
   claim if (old first).spare_count == 0 { result.needs_its_spares() }
   claim if (old first).is_made_of(old words, []) { result.is_made_of(old words, spares) }
 
-  var plain = Search { layout: first, words, rng }
-  var linked = if spares.is_empty() { none } else { some(plain.linked(spares)) }
-  goal = if spares.is_empty() { 0 } else { plain.goal_with(spares) }
-  spec start = plain
-  spec start_linked = linked
+  start = Search { layout: first, words, rng }
+  (best, last_rng) = if spares.is_empty() {
+    run_alone(start, budget)
+  } else {
+    run_in_tandem(start, spares, budget)
+  }
+
+  rng = last_rng
+  best
+}
+
+// Each of the two ways to run returns the best layout, and the random numbers as the search without
+// spares left them.
+fn run_alone(take start: Search, budget: Size) -> (Layout, Rng) {
+  proved require are_own(start.words)
+  claim never panics
+  claim after(old start, budget) is some(last) and identical(result.0, last.layout)
+  claim is_as_good(result.0, (old start).layout, (old start).words, [])
+
+  var search = start
   for done in 0..budget {
-    invariant identical(after(start, done), some(plain))
-    invariant if linked is some(search) and start_linked is some(at_first) {
-      search.layout.score() >= plain.layout.score()
-        and search.layout.score() >= at_first.layout.score()
-        and (done > 0 or identical(search, at_first))
-    }
+    invariant identical(after(old start, done), some(search))
+    invariant search.follows(old start, [])
 
-    invariant plain.follows(old first, old words, [])
-    invariant (linked is none) == spares.is_empty()
-    invariant if linked is some(search) { search.follows(old first, old words, spares) }
-
-    spares_may_help = plain.layout.score().words < goal
-    if plain.layout.added().is_empty() and not spares_may_help {
-      proof stays_stuck(start, done, budget)
+    if not search.advance() {
+      proof stays_stuck(old start, done, budget)
       break
     }
-
-    if not plain.layout.added().is_empty() { plain.attempt([]) }
-    if edit linked is some(search) {
-      if spares_may_help { search.attempt(spares) }
-      if plain.layout.score() > search.layout.score() { search = plain.linked(spares) }
-    }
   }
 
-  rng = plain.rng
-  if take linked is some(search) { search.layout } else { plain.layout }
+  (search.layout, search.rng)
 }
 
-// Returns a number of placed words that these spares can't improve on.
-fn Search.goal_with(self, spares: [Word]) -> Size {
-  // Even spares that can't help give a second search, which may happen on a tighter layout.
-  if @words.size <= longest_short_list { return @words.size }
-
-  // Without pins, regrowth may start over from the words that are out of this layout's reach.
-  in_reach = growth.count_in_reach(@layout, @words, spares)
-  if @layout.pins.is_empty() { max(in_reach, @words.size - in_reach) } else { in_reach }
-}
-
-fn Search.linked(self, spares: [Word]) -> Search {
+// Makes an attempt without spares, or returns false if there's nothing to cut, now or later.
+fn Search.advance(edit self) -> Bool {
   proved require are_own(@words)
-  claim result.layout.score() >= @layout.score()
-  claim every first: Layout, words: List<Word> {
-    if @follows(first, words, []) { result.follows(first, words, spares) }
+  claim result == not (old @layout).added().is_empty()
+  claim identical(advanced(old self), some(self))
+  claim @layout.score() >= (old @layout).score()
+  claim every start: Search {
+    if (old self).follows(start, []) { @follows(start, []) }
   }
 
-  var search = self
-  growth.link_all(edit search.layout, search.words, spares, edit search.rng)
-  search
+  if @layout.added().is_empty() { return false }
+  @attempt([])
+  true
 }
 
 // Cuts some entries and grows the layout again, and keeps that if it scores no worse. Keeping a tie
@@ -117,8 +102,8 @@ fn Search.attempt(edit self, spares: [Word]) {
   proved require are_own(@words)
   claim never panics
   claim @layout.score() >= (old @layout).score()
-  claim every first: Layout, words: List<Word> {
-    if (old self).follows(first, words, spares) { @follows(first, words, spares) }
+  claim every start: Search {
+    if (old self).follows(start, spares) { @follows(start, spares) }
   }
 
   spec is_made = @layout.is_made_of(@words, spares)
@@ -139,17 +124,6 @@ fn Search.attempt(edit self, spares: [Word]) {
   growth.link_all(edit regrown, @words, spares, edit @rng, jitter)
   prove if is_made { regrown.is_made_of(old @words, spares) }
   if regrown.score() >= @layout.score() { @layout = regrown }
-}
-
-// Whether this has the same words as a search from `first`, and a layout that's as good.
-spec fn Search.follows(self, first: Layout, words: [Word], spares: [Word]) -> Bool {
-  is_permutation(@words, words)
-    and @layout.score() >= first.score()
-    and @layout.limits == first.limits
-    and @layout.pins == first.pins
-    and (first.spare_count > 0 or @layout.needs_its_spares())
-    and (not first.is_full(words) or @layout.is_full(words))
-    and (not first.is_made_of(words, []) or @layout.is_made_of(words, spares))
 }
 
 // Returns the indexes of the words to take out.

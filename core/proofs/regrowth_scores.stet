@@ -24,8 +24,11 @@ pub spec fn score_once_linked(
 
 spec fn after(start: Search, attempts: Int) -> Search? {
   if attempts <= 0 { return start }
-  before = try after(start, attempts - 1)
-  if before.layout.added().is_empty() { before } else { attempted(before) }
+  advanced(try after(start, attempts - 1))
+}
+
+spec fn advanced(search: Search) -> Search? {
+  if search.layout.added().is_empty() { search } else { attempted(search) }
 }
 
 // A search with nothing to cut stays as it is.
@@ -47,4 +50,18 @@ fn attempted(search: Search) -> Search? {
 fn once_linked(search: Search, spares: [Word]) -> Search? {
   if not search.words.all(word => not word.is_spare) { return none }
   search.linked(spares)
+}
+
+// Whether this has the same words as the search that it started from, and a layout that's as good.
+spec fn Search.follows(self, start: Search, spares: [Word]) -> Bool {
+  is_permutation(@words, start.words) and is_as_good(@layout, start.layout, start.words, spares)
+}
+
+spec fn is_as_good(layout: Layout, first: Layout, words: [Word], spares: [Word]) -> Bool {
+  layout.score() >= first.score()
+    and layout.limits == first.limits
+    and layout.pins == first.pins
+    and (first.spare_count > 0 or layout.needs_its_spares())
+    and (not first.is_full(words) or layout.is_full(words))
+    and (not first.is_made_of(words, []) or layout.is_made_of(words, spares))
 }
