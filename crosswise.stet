@@ -130,7 +130,7 @@ pub fn grow<S: Key + Owned + Copy>(
   claim if succeeds {
     replayed(words, limits, old rng, pins, budget, spares) is some(plain)
       and result.score == plain.score()
-      and crossword.has_the_words_of(result, plain, lists)
+      and crossword.has_the_words_of(result, plain)
   }
 
   // A crossword that has the opposite shape has pins, or would pass the limits if it were turned,
@@ -146,38 +146,32 @@ pub fn grow<S: Key + Owned + Copy>(
   claim if succeeds { result.keeps(pins) }
 
   capped = limits.capped()
-  (own, offered) = encoding.encode(words, spares)
-  var queue = own
-  spec coded = queue
-  resolved = resolve_all(pins, queue)
-  proof pin_resolution.sound_pins_start_a_layout(pins, resolved, words, coded, capped)
+  var coded = encoding.encode(words, spares)
+  spec whole = coded
+  resolved = resolve_all(pins, coded.words)
+  proof pin_resolution.sound_pins_start_a_layout(pins, resolved, words, spares, whole, capped)
   var grown = Layout.new(capped, resolved)
-  prove every entry in grown.board.entries { not entry.word.is_spare }
   prove grown.spare_count == 0
-  grow_first(edit grown, edit queue, edit rng)
-  spec tried = queue
-  usable = growth.usable_spares(offered, queue, capped)
-
-  // Regrowth uses the queue up, and only a call with a shape should pay for a copy.
-  waiting: List<Word> = if shape is none { [] } else { queue }
-  var best = regrowth.improved(grown, queue, usable, budget, edit rng)
+  grow_first(edit grown, edit coded.words, edit rng)
+  coded.spares = growth.usable_spares(coded.spares, coded.words, capped)
+  var best = regrowth.improved(grown, coded.words, coded.spares, budget, edit rng)
   if shape is some(wanted)
-      and shaping.transposed_to(wanted, best, waiting, usable) is some(transposed) {
+      and shaping.transposed_to(wanted, best, coded.words, coded.spares) is some(transposed) {
     best = transposed
   }
 
-  proof layout.misfits_change_nothing(best, tried, usable, coded, offered)
-  crossword.finish(best, words, spares, proof_only(coded + offered))
+  proof layout.misfits_change_nothing(best, coded.words, coded.spares, whole.words, whole.spares)
+  crossword.finish(best, words, spares, proof_only(whole))
 }
 
-// Grows the first layout, which has no spares.
-fn grow_first(edit grown: Layout, edit queue: List<Word>, edit rng: Rng) {
-  claim if growth.are_own(old queue) { grown.spare_count == old grown.spare_count }
+// Grows the first layout, which has no spares, and leaves just the words that it tried, in order.
+fn grow_first(edit grown: Layout, edit words: List<Word>, edit rng: Rng) {
+  claim if growth.are_own(old words) { grown.spare_count == old grown.spare_count }
 
   // A word that can never be placed would only mislead the search, and slow every regrowth.
-  queue.retain(word => fits_alone(word.symbols.size, grown.limits))
-  growth.sort_most_crossable_first(edit queue, edit rng)
-  growth.attach_all(edit grown, queue, edit rng)
+  words.retain(word => fits_alone(word.symbols.size, grown.limits))
+  growth.sort_most_crossable_first(edit words, edit rng)
+  growth.attach_all(edit grown, words, edit rng)
 }
 
 fn resolve_all(pins: [Pin], words: [Word]) -> List<Placed> fails PinError {

@@ -3,8 +3,8 @@
 part of growth
 
 // A filled square that isn't crossed yet, with the direction in which a word would cross it.
-// `before` and `after` are the most symbols that the word has room for on each side, if it's known.
-data Anchor { place: Place, before: Room? = none, after: Room? = none }
+// `before` and `after` are the most symbols that the word has room for on each side.
+data Anchor { place: Place, before: Room = sight, after: Room = sight }
 
 // Each symbol's anchors are in the order of their entries. Measured anchors rule out most of a
 // word's places at a glance, but take longer to make.
@@ -16,7 +16,8 @@ const usual_symbol_count = 26
 // How many squares to look along. Few anchors in a crowded layout have more room than this.
 const sight = 10
 
-type Room = u8 where it < sight
+// A room of `sight` stands for that or any more, so it's what an unmeasured anchor has.
+type Room = u8 where it <= sight
 type Step = Int where it == -1 or it == 1
 
 fn anchors_of(layout: Layout, is_measured: Bool) -> Anchors {
@@ -72,25 +73,21 @@ fn Anchors.add(edit self, entry: Placed, layout: Layout) {
 }
 
 // Counts the squares from this one up to a blank that no word can fill without touching another.
-// Returns none if there's no such blank in sight.
-fn room(start: Place, step: Step, cells: Cells) -> Room? {
-  claim if result is some(free) {
-    is_blocked(cells, start, if step == 1 { Int(free) + 1 } else { -Int(free) - 1 })
-  }
+fn room(start: Place, step: Step, cells: Cells) -> Room {
+  claim result == sight
+    or is_blocked(cells, start, if step == 1 { Int(result) + 1 } else { -Int(result) - 1 })
 
   for free in 0..sight {
     offset = step * (free + 1)
     if is_flanked(cells, start, offset) and not cells.has(start.cell(offset)) { return Room(free) }
   }
 
-  none
+  sight
 }
 
 // Whether a word of this size has room, with its symbol at `offset` on the anchor.
 fn Anchor.has_room_for(self, size: Size, offset: Size) -> Bool {
-  if @before is some(free) and offset > free { return false }
-  if @after is some(free) and size - 1 - offset > free { return false }
-  true
+  min(offset, sight) <= @before and min(size - 1 - offset, sight) <= @after
 }
 
 // Whether the measurements show that the word has no place.

@@ -8,9 +8,15 @@ import ./pin { PinError }
 // A number that stands for one of the caller's symbols.
 pub type Symbol = Size
 
-// `index` is the word's position in the caller's list, with the spares counted on from its end.
+// A word's position among the caller's spares if `is_spare`, and otherwise among their own words.
+pub data WordId { position: Size, is_spare: Bool }
+
+pub fn own_id(position: Size) -> WordId { WordId { position, is_spare: false } }
+
+pub fn spare_id(position: Size) -> WordId { WordId { position, is_spare: true } }
+
 // Copies share their symbols, since any number of pins may name one long word.
-pub data Word { index: Size, symbols: Frozen<List<Symbol>>, is_spare: Bool = false }
+pub data Word { id: WordId, symbols: Frozen<List<Symbol>> }
 
 pub data Placed { word: Word, place: Place }
 

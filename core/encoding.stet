@@ -1,31 +1,27 @@
 // Numbers the caller's symbols, so that the search costs the same whatever their type.
 
-import ./board { Symbol, Word }
+import ./board { Symbol, Word, WordId, own_id, spare_id }
 
-// Returns the words, and the spares.
-pub fn encode<S: Key + Owned + Copy>(
-  words: [List<S>],
-  spares: [List<S>],
-) -> (List<Word>, List<Word>) {
-  claim encodes(result.0, words) and encodes(result.0 + result.1, words + spares)
-  claim (every word in result.0 { not word.is_spare })
-    and every spare in result.1 { spare.is_spare }
+// The caller's own words and their spares, as the search knows them.
+pub data WordLists { words: List<Word>, spares: List<Word> }
+
+pub fn encode<S: Key + Owned + Copy>(words: [List<S>], spares: [List<S>]) -> WordLists {
+  claim encodes(result, words, spares)
 
   var codes = Map<S, Symbol>()
-  own = encode_list(edit codes, words, start: 0, is_spare: false)
-  (own, encode_list(edit codes, spares, start: words.size, is_spare: true))
+  WordLists {
+    words: encode_list(edit codes, words, is_spare: false),
+    spares: encode_list(edit codes, spares, is_spare: true),
+  }
 }
 
 fn encode_list<S: Key + Owned + Copy>(
   edit codes: Map<S, Symbol>,
   words: [List<S>],
-  start: Size,
   is_spare: Bool,
 ) -> List<Word> {
   claim result.size == words.size and every i, word in result {
-    word.index == start + i
-      and word.is_spare == is_spare
-      and is_coded(codes, words[i], word.symbols)
+    word.id == WordId { position: i, is_spare } and is_coded(codes, words[i], word.symbols)
   }
 
   claim if are_distinct(old codes) { are_distinct(codes) }
@@ -33,11 +29,10 @@ fn encode_list<S: Key + Owned + Copy>(
 
   var coded = List<Word>()
   coded.reserve(words.size)
-  for at, word in words {
+  for position, word in words {
     coded.push(Word {
-      index: start + at,
+      id: WordId { position, is_spare },
       symbols: Frozen.of(encode_word(edit codes, word)),
-      is_spare,
     })
   }
 
@@ -56,17 +51,44 @@ fn encode_word<S: Key + Owned + Copy>(edit codes: Map<S, Symbol>, word: [S]) -> 
   symbols
 }
 
-// Whether these are the same words in the same order, with equal numbers just for equal symbols.
-pub spec fn encodes<S: Key + Owned>(coded: [Word], words: [List<S>]) -> Bool {
-  coded.size == words.size
-    and (every i in 0..words.size {
-      coded[i].index == i and coded[i].symbols.size == words[i].size
+// Whether these are the same lists, with equal numbers just for equal symbols.
+pub spec fn encodes<S: Key + Owned>(coded: WordLists, words: [List<S>], spares: [List<S>]) -> Bool {
+  coded.words.size == words.size
+    and coded.spares.size == spares.size
+    and (every i, word in coded.words { word.id == own_id(i) })
+    and (every i, spare in coded.spares { spare.id == spare_id(i) })
+    and (every id: WordId {
+      if coded.has(id) {
+        coded.word(id).symbols.size == as_given(id, words, spares).size
+      }
     })
-    and every i in 0..words.size {
-      every j in 0..words.size {
-        match_alike(coded[i].symbols, coded[j].symbols, words[i], words[j])
+    and every a: WordId, b: WordId {
+      if coded.has(a) and coded.has(b) {
+        match_alike(
+          coded.word(a).symbols,
+          coded.word(b).symbols,
+          as_given(a, words, spares),
+          as_given(b, words, spares),
+        )
       }
     }
+}
+
+pub spec fn WordLists.has(self, id: WordId) -> Bool {
+  id.position < if id.is_spare { @spares.size } else { @words.size }
+}
+
+pub spec fn WordLists.word(self, id: WordId) -> Word {
+  require @has(id)
+
+  if id.is_spare { @spares[id.position] } else { @words[id.position] }
+}
+
+// Returns the word in the caller's own symbols.
+pub spec fn as_given<S: Owned>(id: WordId, words: [List<S>], spares: [List<S>]) -> List<S> {
+  require id.position < if id.is_spare { spares.size } else { words.size }
+
+  if id.is_spare { spares[id.position] } else { words[id.position] }
 }
 
 spec fn match_alike<S: Key + Owned>(a: [Symbol], b: [Symbol], one: [S], other: [S]) -> Bool {

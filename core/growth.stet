@@ -4,7 +4,8 @@ part anchors, linking, proofs/anchors_miss_nothing
 
 import random { Rng }
 import ./board {
-  Cells, Placed, Symbol, Word, fits, is_flanked, is_run, meeting_is_crossing, meets, symbol_fits,
+  Cells, Placed, Symbol, Word, WordId, fits, is_flanked, is_run, meeting_is_crossing, meets,
+  symbol_fits,
 }
 import ./geometry { Cell, Coordinate, Direction, Place, farthest_crosser }
 import ./layout { Layout, Limits, Score, fits_alone }
@@ -57,7 +58,7 @@ pub fn attach_all(edit layout: Layout, words: [Word], edit rng: Rng, jitter: Siz
   // Each round but the last places a word, so there are enough of them.
   for round in 0..words.size {
     invariant anchors.are_up_to_date(layout)
-    invariant words.count(word => layout.has(word.index)) >= round
+    invariant words.count(word => layout.has(word.id)) >= round
 
     placed_before = layout.board.entries.size
     attach_each(edit layout, edit anchors, words, jitter, edit rng)
@@ -79,7 +80,7 @@ fn attach_each(
   claim if layout.board.entries.size == old layout.board.entries.size {
     identical(layout, old layout) and layout.is_full(words)
   } else {
-    any word in words { layout.has(word.index) and not (old layout).has(word.index) }
+    any word in words { layout.has(word.id) and not (old layout).has(word.id) }
   }
 
   var misses: Size = 0
@@ -89,12 +90,10 @@ fn attach_each(
     invariant if layout.board.entries.size == old layout.board.entries.size {
       identical(layout, old layout) and layout.is_full(words[..at])
     } else {
-      any other in words {
-        layout.has(other.index) and not (old layout).has(other.index)
-      }
+      any other in words { layout.has(other.id) and not (old layout).has(other.id) }
     }
 
-    if layout.has(word.index) or anchors.rule_out(word, layout) { continue }
+    if layout.has(word.id) or anchors.rule_out(word, layout) { continue }
     if best_place(layout, anchors, word, jitter, edit rng) is some(place) {
       attach(edit layout, edit anchors, Placed { word, place })
     } else {
@@ -106,7 +105,7 @@ fn attach_each(
 
 fn attach(edit layout: Layout, edit anchors: Anchors, entry: Placed) {
   proved require anchors.are_up_to_date(layout)
-  proved require not layout.has(entry.word.index) and layout.accepts(entry.word, entry.place)
+  proved require not layout.has(entry.word.id) and layout.accepts(entry.word, entry.place)
   proved require if layout.board.entries.is_empty() { entry.place.is_near_origin() }
   claim anchors.are_up_to_date(layout)
 
@@ -183,8 +182,8 @@ spec fn extends(layout: Layout, earlier: Layout, words: [Word]) -> Bool {
   (every entry in layout.board.entries {
     earlier.board.entries.has(entry) or words.has(entry.word)
   })
-    and (every index: Size {
-      if earlier.has(index) { layout.has(index) }
+    and (every id: WordId {
+      if earlier.has(id) { layout.has(id) }
     })
     and layout.board.entries.size >= earlier.board.entries.size
     and layout.score().words >= earlier.score().words

@@ -1,5 +1,5 @@
 import random
-import ./helpers { across, down, layout_of, spare, spares, word, words }
+import ./helpers { across, down, layout_of, placed_in, spare, spares, word, words }
 import ./layout { Limits }
 
 fn attached(start: Layout, list: [Word], seed: Int) -> Layout {
@@ -10,17 +10,17 @@ fn attached(start: Layout, list: [Word], seed: Int) -> Layout {
 
 test "a word with nothing to cross is held back until there is something" (seed: Int) {
   layout = attached(layout_of([]), words(["ABC", "GHI", "EFG", "XYZ", "CDE"]), seed)
-  expect layout.board.entries.map(entry => entry.word.index) == [0, 4, 2, 1]
+  expect placed_in(layout) == [0, 4, 2, 1]
 }
 
 test "a word goes where it crosses the most" (seed: Int) {
   start = layout_of([across("CAT", 0, 0), down("COD", 0, 0), across("DOT", 2, 0)])
-  expect attached(start, [word("TIT", 3)], seed).board.entries[3] == down("TIT", 0, 2, index: 3)
+  expect attached(start, [word("TIT", 3)], seed).board.entries[3] == down("TIT", 0, 2, position: 3)
 }
 
 test "with equal crossings, a word goes where the grid stays smallest" (seed: Int) {
   start = layout_of([across("ABC", 0, 0), down("ADE", 0, 0)])
-  expect attached(start, [word("CXC", 2)], seed).board.entries[2] == down("CXC", 0, 2, index: 2)
+  expect attached(start, [word("CXC", 2)], seed).board.entries[2] == down("CXC", 0, 2, position: 2)
 }
 
 test "the first word is turned to fit the limits" (seed: Int) {
@@ -31,13 +31,13 @@ test "the first word is turned to fit the limits" (seed: Int) {
 test "a long word that shares nothing goes last" (seed: Int) {
   var list = words(["ZZZZZZZZ", "AX", "ABC", "BCY"]), rng = random.new(seed)
   sort_most_crossable_first(edit list, edit rng)
-  expect list.map(sorted => sorted.index) == [2, 3, 1, 0]
+  expect list.map(sorted => sorted.id.position) == [2, 3, 1, 0]
 }
 
-fn linked(start: List<Placed>, texts: [Str], spare_texts: [Str], seed: Int) -> List<Size> {
+fn linked(start: List<Placed>, texts: [Str], spare_texts: [Str], seed: Int) -> List<Int> {
   var layout = layout_of(start), rng = random.new(seed)
   link_all(edit layout, words(texts), spares(spare_texts), edit rng)
-  layout.board.entries.map(entry => entry.word.index)
+  placed_in(layout)
 }
 
 test "a spare is only added to let a word in" (seed: Int) {

@@ -1,39 +1,44 @@
-import ./board { Placed, Word }
+import ./board { Placed, Word, WordId, own_id, spare_id }
 import ./geometry { Coordinate, Place }
 import ./layout { Layout, Limits }
 
-pub fn word(text: Str, index: Size = 0) -> Word {
-  Word { index, symbols: Frozen.of(text.bytes.map(byte => Size(byte))) }
+pub fn word(text: Str, position: Size = 0) -> Word {
+  Word { id: own_id(position), symbols: Frozen.of(text.bytes.map(byte => Size(byte))) }
 }
 
 pub fn words(texts: [Str]) -> List<Word> {
-  List.filled_by(texts.size, index => word(texts[index], index))
+  List.filled_by(texts.size, position => word(texts[position], position))
 }
 
-// These are counted from 100, to keep them apart from the words.
 pub fn spares(texts: [Str]) -> List<Word> {
-  words(texts).map(plain => Word { ..plain, index: 100 + plain.index, is_spare: true })
+  words(texts).map(plain => Word { ..plain, id: spare_id(plain.id.position) })
 }
 
-pub fn across(text: Str, row: Coordinate, column: Coordinate, index: Size = 0) -> Placed {
-  Placed { word: word(text, index), place: Place { row, column, direction: :across } }
+pub fn across(text: Str, row: Coordinate, column: Coordinate, position: Size = 0) -> Placed {
+  Placed { word: word(text, position), place: Place { row, column, direction: :across } }
 }
 
-pub fn down(text: Str, row: Coordinate, column: Coordinate, index: Size = 0) -> Placed {
-  Placed { word: word(text, index), place: Place { row, column, direction: :down } }
+pub fn down(text: Str, row: Coordinate, column: Coordinate, position: Size = 0) -> Placed {
+  Placed { word: word(text, position), place: Place { row, column, direction: :down } }
 }
 
 pub fn spare(entry: Placed) -> Placed {
-  Placed { ..entry, word: Word { ..entry.word, is_spare: true } }
+  Placed { ..entry, word: Word { ..entry.word, id: spare_id(entry.word.id.position) } }
 }
 
-// Adds the entries in order, and gives each word its position as its index.
+// Adds the entries in order, and gives each word its position among them.
 pub fn layout_of(entries: [Placed], limits: Limits = Limits {}) -> Layout {
   var built = Layout.new(limits)
-  for index, entry in entries {
-    numbered = Placed { ..entry, word: Word { ..entry.word, index } }
+  for position, entry in entries {
+    id = WordId { ..entry.word.id, position: position }
+    numbered = Placed { ..entry, word: Word { ..entry.word, id } }
     if not built.try_add(numbered) { panic("the test's own words don't fit") }
   }
 
   built
+}
+
+// Returns the position of each entry's word, with 100 added for a spare.
+pub fn placed_in(layout: Layout) -> List<Int> {
+  layout.board.entries.map(entry => entry.word.id.position + 100 * Int(entry.word.id.is_spare))
 }

@@ -3,8 +3,8 @@
 part needless_spares, proofs/spare_removal, proofs/transposed_layout
 
 import ./board {
-  Board, Placed, Word, each_crossing_saves_a_cell, agree, fits, is_covered, is_run, leaves_gaps,
-  lie_apart, make_a_board, meeting_is_crossing, meets,
+  Board, Placed, Word, WordId, each_crossing_saves_a_cell, agree, fits, is_covered, is_run,
+  leaves_gaps, lie_apart, make_a_board, meeting_is_crossing, meets,
 }
 import ./geometry { Bounds, Cell, Direction, Place, farthest_start }
 import ./pin { PinError }
@@ -45,7 +45,7 @@ pub type Layout {
   pub readonly bounds: Bounds?,
   pub readonly crossings: Size,
   pub readonly spare_count: Size,
-  placed_indexes: Set<Size>,
+  placed_ids: Set<WordId>,
 }
   // Every symbol is inside the bounds, which are inside the limits, which are under the ceiling.
   claim @limits.are_capped()
@@ -71,7 +71,7 @@ pub type Layout {
     @board.entries.is_empty()
   }
   claim @crossings == @board.crossings()
-  claim @spare_count == @board.entries.count(entry => entry.word.is_spare)
+  claim @spare_count == @board.entries.count(entry => entry.word.id.is_spare)
   // The pins could start another layout.
   claim can_start(@limits, @pins)
   // The pins come first, and every word after them, or after the first, crosses an earlier one.
@@ -80,8 +80,8 @@ pub type Layout {
     any i in 0..j { @board.entries[j].crosses(@board.entries[i]) }
   }
   // No word is placed twice.
-  claim every index: Size {
-    @times_placed(index) == if @placed_indexes.has(index) { 1 } else { 0 }
+  claim every id: WordId {
+    @times_placed(id) == if @placed_ids.has(id) { 1 } else { 0 }
   }
 
 pub fn Layout.new(limits: Limits, pins: [Placed] = []) -> Layout fails PinError {
@@ -92,7 +92,7 @@ pub fn Layout.new(limits: Limits, pins: [Placed] = []) -> Layout fails PinError 
     result.limits == limits and result.pins == pins and result.board.entries == pins
   }
 
-  var bounds: Bounds? = none, placed_indexes = Set<Size>()
+  var bounds: Bounds? = none, placed_ids = Set<WordId>()
   for at, pin in pins {
     invariant if bounds is some(so_far) { limits.enclose(so_far) }
     invariant if bounds is some(so_far) { reach_each_side(pins[..at], so_far) } else { at == 0 }
@@ -102,30 +102,29 @@ pub fn Layout.new(limits: Limits, pins: [Placed] = []) -> Layout fails PinError 
       }
     }
 
-    invariant every index: Size {
-      pins[..at].count(entry => entry.word.index == index)
-        == if placed_indexes.has(index) { 1 } else { 0 }
+    invariant every id: WordId {
+      pins[..at].count(entry => entry.word.id == id) == if placed_ids.has(id) { 1 } else { 0 }
     }
 
-    invariant pins[..at].all_distinct(done => done.word.index)
+    invariant pins[..at].all_distinct(done => done.word.id)
     invariant every done in pins[..at] { limits.enclose(done.place.bounds(done.word.symbols.size)) }
 
-    word = pin.word.index
+    word = pin.word.id.position
     added = pin.place.bounds(pin.word.symbols.size)
-    if placed_indexes.has(word) { fail PinError { word, problem: :pinned_twice } }
+    if placed_ids.has(pin.word.id) { fail PinError { word, problem: :pinned_twice } }
     if not limits.enclose(added) { fail PinError { word, problem: :outside_limits } }
-    placed_indexes.add(word)
+    placed_ids.add(pin.word.id)
     bounds = added.union(bounds else added)
   }
 
   pinned = Board.new(pins)
   proof each_crossing_saves_a_cell(pinned)
   crossings = pins.sum(pin => pin.word.symbols.size) - pinned.cells.size
-  spare_count = pins.count(pin => pin.word.is_spare)
-  Layout { board: pinned, limits, pins, bounds, crossings, spare_count, placed_indexes }
+  spare_count = pins.count(pin => pin.word.id.is_spare)
+  Layout { board: pinned, limits, pins, bounds, crossings, spare_count, placed_ids }
 }
 
-pub fn Layout.has(self, index: Size) -> Bool { @placed_indexes.has(index) }
+pub fn Layout.has(self, id: WordId) -> Bool { @placed_ids.has(id) }
 
 // Returns the entries that aren't pinned, in the order that they were added.
 pub fn Layout.added(self) -> [Placed] { @board.entries[@pins.size..] }
@@ -158,7 +157,7 @@ pub fn Layout.score_with(self, word: Word, place: Place) -> Score? {
   if crossings == 0 and not @board.entries.is_empty() { return none }
   score_of(
     @board.entries.size + 1,
-    @spare_count + Int(word.is_spare),
+    @spare_count + Int(word.id.is_spare),
     @crossings + crossings,
     bounds,
   )
@@ -168,9 +167,9 @@ pub fn Layout.score_with(self, word: Word, place: Place) -> Score? {
 pub fn Layout.try_add(edit self, entry: Placed) -> Bool {
   proved require if @board.entries.is_empty() { entry.place.is_near_origin() }
   claim result
-    == (not (old self).has(entry.word.index) and (old self).accepts(entry.word, entry.place))
-  claim every index: Size {
-    @has(index) == ((old self).has(index) or (result and index == entry.word.index))
+    == (not (old self).has(entry.word.id) and (old self).accepts(entry.word, entry.place))
+  claim every id: WordId {
+    @has(id) == ((old self).has(id) or (result and id == entry.word.id))
   }
 
   claim every cell: Cell {
@@ -179,12 +178,12 @@ pub fn Layout.try_add(edit self, entry: Placed) -> Bool {
 
   claim if result {
     @board.entries == old @board.entries + [entry]
-      and @spare_count == old @spare_count + Int(entry.word.is_spare)
+      and @spare_count == old @spare_count + Int(entry.word.id.is_spare)
   } else {
     identical(self, old self)
   }
 
-  if @has(entry.word.index) or @score_with(entry.word, entry.place) is none { return false }
+  if @has(entry.word.id) or @score_with(entry.word, entry.place) is none { return false }
   proof if not @board.entries.is_empty() { meeting_is_crossing(@board, entry) }
 
   cells_if_apart = @board.cells.size + entry.word.symbols.size
@@ -192,9 +191,9 @@ pub fn Layout.try_add(edit self, entry: Placed) -> Bool {
   proof each_crossing_saves_a_cell(@board)
   @board.add(entry)
   proof each_crossing_saves_a_cell(@board)
-  @placed_indexes.add(entry.word.index)
+  @placed_ids.add(entry.word.id)
   @crossings += cells_if_apart - @board.cells.size
-  @spare_count += Int(entry.word.is_spare)
+  @spare_count += Int(entry.word.id.is_spare)
   true
 }
 
@@ -226,28 +225,28 @@ pub fn fits_alone(size: Size, limits: Limits) -> Bool {
 }
 
 // A layout that's grown from just the words that fit alone has no place for the others either, and
-// is made of the whole list too.
+// is made of the whole lists too.
 pub proof fn misfits_change_nothing(
   layout: Layout,
-  tried: [Word],
-  usable: [Word],
+  usable_words: [Word],
+  usable_spares: [Word],
   words: [Word],
   spares: [Word],
 ) {
-  require layout.is_made_of(tried, usable), layout.is_full(tried)
-  require every word in tried { words.has(word) }
-  require every spare in usable { spares.has(spare) }
+  require layout.is_made_of(usable_words, usable_spares), layout.is_full(usable_words)
+  require every word in usable_words { words.has(word) }
+  require every spare in usable_spares { spares.has(spare) }
   require every word in words {
-    tried.has(word) == fits_alone(word.symbols.size, layout.limits)
+    usable_words.has(word) == fits_alone(word.symbols.size, layout.limits)
   }
 
-  claim layout.is_made_of(words + spares, []) and layout.is_full(words)
+  claim layout.is_made_of(words, spares) and layout.is_full(words)
 }
 
 // Whether a layout can start from these pins.
 pub spec fn can_start(limits: Limits, pins: [Placed]) -> Bool {
   make_a_board(pins)
-    and pins.all_distinct(pin => pin.word.index)
+    and pins.all_distinct(pin => pin.word.id)
     and every pin in pins { limits.enclose(pin.place.bounds(pin.word.symbols.size)) }
 }
 
@@ -272,7 +271,7 @@ pub spec fn Layout.is_transpose_of(self, other: Layout) -> Bool {
     and @bounds == (if other.bounds is some(bounds) { some(bounds.transposed()) } else { none })
     and @crossings == other.crossings
     and @spare_count == other.spare_count
-    and identical(@placed_indexes, other.placed_indexes)
+    and identical(@placed_ids, other.placed_ids)
     and @limits == other.limits
     and @pins.is_empty()
     and other.pins.is_empty()
@@ -280,19 +279,19 @@ pub spec fn Layout.is_transpose_of(self, other: Layout) -> Bool {
 
 // Whether each of the words is placed, or else has nowhere to go.
 pub spec fn Layout.is_full(self, words: [Word]) -> Bool {
-  every word in words { @has(word.index) or not @has_place_for(word) }
+  every word in words { @has(word.id) or not @has_place_for(word) }
 }
 
 pub spec fn Layout.has_all(self, words: [Word]) -> Bool {
-  every word in words { @has(word.index) }
+  every word in words { @has(word.id) }
 }
 
 pub spec fn Layout.has_place_for(self, word: Word) -> Bool {
   any place: Place { @accepts(word, place) }
 }
 
-pub spec fn Layout.times_placed(self, index: Int) -> Int {
-  @board.entries.count(entry => entry.word.index == index)
+pub spec fn Layout.times_placed(self, id: WordId) -> Int {
+  @board.entries.count(entry => entry.word.id == id)
 }
 
 spec fn Limits.are_capped(self) -> Bool { @rows <= ceiling and @columns <= ceiling }

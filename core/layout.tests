@@ -1,27 +1,27 @@
-import ./helpers { across, down, layout_of, spare }
+import ./helpers { across, down, layout_of, placed_in, spare }
 
 test "only the first word may cross nothing" {
   var layout = Layout.new(Limits {})
-  expect layout.try_add(across("CAT", 0, 0, index: 0))
-  expect not layout.try_add(across("DOG", 2, 0, index: 1))
-  expect layout.try_add(down("COD", 0, 0, index: 2))
-  expect layout.try_add(across("DOG", 2, 0, index: 3))
+  expect layout.try_add(across("CAT", 0, 0, position: 0))
+  expect not layout.try_add(across("DOG", 2, 0, position: 1))
+  expect layout.try_add(down("COD", 0, 0, position: 2))
+  expect layout.try_add(across("DOG", 2, 0, position: 3))
 }
 
 test "a layout may fill its limits, in any direction, but not pass them" {
   var layout = Layout.new(Limits { rows: 3, columns: 4 })
-  expect not layout.try_add(across("HORSE", 0, 0, index: 0))
-  expect layout.try_add(across("CAT", 0, 0, index: 1))
-  expect not layout.try_add(down("GOAT", -3, 2, index: 2))
-  expect layout.try_add(down("BAT", -2, 2, index: 3))
-  expect not layout.try_add(across("BEE", -2, 2, index: 4))
-  expect layout.try_add(across("CRAB", -2, -1, index: 5))
+  expect not layout.try_add(across("HORSE", 0, 0, position: 0))
+  expect layout.try_add(across("CAT", 0, 0, position: 1))
+  expect not layout.try_add(down("GOAT", -3, 2, position: 2))
+  expect layout.try_add(down("BAT", -2, 2, position: 3))
+  expect not layout.try_add(across("BEE", -2, 2, position: 4))
+  expect layout.try_add(across("CRAB", -2, -1, position: 5))
 }
 
 test "a word isn't added twice" {
   var layout = layout_of([across("CAT", 0, 0)])
-  expect not layout.try_add(down("CAT", 0, 0, index: 0))
-  expect layout.try_add(down("CAT", 0, 0, index: 1))
+  expect not layout.try_add(down("CAT", 0, 0, position: 0))
+  expect layout.try_add(down("CAT", 0, 0, position: 1))
 }
 
 test "the score counts words, crossings, rows and columns" {
@@ -32,10 +32,10 @@ test "the score counts words, crossings, rows and columns" {
 
 test "a spare is counted apart from the words, but its crossings and its size earn points" {
   var layout = layout_of([across("CAT", 0, 0)])
-  toad = spare(down("TOAD", 0, 2, index: 1))
+  toad = spare(down("TOAD", 0, 2, position: 1))
   promised = layout.score_with(toad.word, toad.place)
   expect layout.try_add(toad) and layout.score() == promised
-  expect layout.try_add(across("DOG", 3, 2, index: 2))
+  expect layout.try_add(across("DOG", 3, 2, position: 2))
   score = layout.score()
   expect (score.words, score.spares(), score.points) == (2, 1, 2 * 2 - 4 - 5)
 }
@@ -49,7 +49,7 @@ expect Score { words: 3, minus_spares: -1, points: -99 }
 test "a transposed layout has its rows and columns swapped, and the same score" {
   layout = layout_of([across("CAT", 0, 0), spare(down("ATOM", -1, 2))])
   transposed = layout.transposed() else panic("it has room")
-  expect transposed.board.entries == [down("CAT", 0, 0), spare(across("ATOM", 2, -1, index: 1))]
+  expect transposed.board.entries == [down("CAT", 0, 0), spare(across("ATOM", 2, -1, position: 1))]
   expect transposed.board.cells == layout_of([down("CAT", 0, 0), across("ATOM", 2, -1)]).board.cells
   expect transposed.frame() == Bounds { top: 0, left: -1, bottom: 3, right: 3 }
   expect transposed.score() == layout.score()
@@ -67,8 +67,8 @@ test "a layout with a pin isn't transposed" {
   expect Layout.new(Limits {}, [across("CAT", 0, 0)]).transposed() is none
 }
 
-fn left_by_a_spare(layout: Layout) -> List<Size>? {
-  layout.less_a_spare().map(rest => rest.board.entries.map(entry => entry.word.index))
+fn left_by_a_spare(layout: Layout) -> List<Int>? {
+  layout.less_a_spare().map(rest => placed_in(rest))
 }
 
 test "a spare is needed while an entry hangs on it" {
@@ -86,17 +86,18 @@ test "a spare isn't needed once a later word holds its branch" {
 }
 
 test "a spare isn't needed just to join two pins" {
-  pins = [across("CAT", 1, 1, index: 0), across("DOG", 4, 3, index: 1)]
+  pins = [across("CAT", 1, 1, position: 0), across("DOG", 4, 3, position: 1)]
   var layout = Layout.new(Limits {}, pins)
-  expect layout.try_add(spare(down("TOAD", 1, 3, index: 2)))
+  expect layout.try_add(spare(down("TOAD", 1, 3, position: 2)))
   rest = layout.less_a_spare() else panic("TOAD stayed")
   expect rest.board.entries == pins and rest.pins == pins
 }
 
 test "a spare is needed if two words touch inside it, though neither hangs on it" {
-  var layout = Layout.new(Limits {}, [down("COD", 0, 0, index: 0), down("LOG", 1, 4, index: 1)])
-  expect layout.try_add(across("CAT", 0, 0, index: 2))
-  expect layout.try_add(spare(down("TO", 0, 2, index: 3)))
-  expect layout.try_add(across("OWL", 1, 2, index: 4))
+  var layout =
+    Layout.new(Limits {}, [down("COD", 0, 0, position: 0), down("LOG", 1, 4, position: 1)])
+  expect layout.try_add(across("CAT", 0, 0, position: 2))
+  expect layout.try_add(spare(down("TO", 0, 2, position: 3)))
+  expect layout.try_add(across("OWL", 1, 2, position: 4))
   expect left_by_a_spare(layout) is none
 }

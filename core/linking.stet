@@ -94,7 +94,7 @@ pub fn could_gain_a_word(layout: Layout, words: [Word], spares: [Word]) -> Bool 
   var rng = random.new(0)
   anchors = anchors_of(layout, is_measured: false)
   for word in words {
-    if not layout.has(word.index) and best_place(layout, anchors, word, 0, edit rng) is not none {
+    if not layout.has(word.id) and best_place(layout, anchors, word, 0, edit rng) is not none {
       return true
     }
   }
@@ -121,7 +121,7 @@ fn with_a_link(
   if hooks.is_empty() { return none }
 
   hooked = spares.filter(
-    spare => not layout.has(spare.index) and spare.symbols.any(symbol => hooks.has(symbol))
+    spare => not layout.has(spare.id) and spare.symbols.any(symbol => hooks.has(symbol))
   )
   if hooked.is_empty() { return none }
 
@@ -163,7 +163,7 @@ fn hooks_of(layout: Layout, words: [Word]) -> Hooks {
     invariant are_of(hooks, words)
     invariant if layout.has_all(words) { hooks.is_empty() }
 
-    if layout.has(word.index) { continue }
+    if layout.has(word.id) { continue }
     for offset, symbol in word.symbols {
       invariant are_of(hooks, words)
 
@@ -215,7 +215,7 @@ fn might_hang(hook: Hook, place: Place, layout: Layout) -> Bool {
 }
 
 pub spec fn are_own(words: [Word]) -> Bool {
-  every word in words { not word.is_spare }
+  every word in words { not word.id.is_spare }
 }
 
 spec fn are_of(hooks: Hooks, words: [Word]) -> Bool {

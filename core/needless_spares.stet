@@ -18,7 +18,7 @@ pub fn Layout.less_a_spare(self) -> Layout? {
   if @spare_count == 0 { return none }
   crossers = crossers_of(@board.entries)
   for at in @pins.size..@board.entries.size {
-    if @board.entries[at].word.is_spare and @without(at, crossers) is some(rest) { return rest }
+    if @board.entries[at].word.id.is_spare and @without(at, crossers) is some(rest) { return rest }
   }
 
   none
@@ -26,7 +26,7 @@ pub fn Layout.less_a_spare(self) -> Layout? {
 
 // Returns the layout without the entry at this position, or none if that would break a rule.
 fn Layout.without(self, gone: Size, crossers: Crossers) -> Layout? {
-  proved require @pins.size <= gone < @board.entries.size and @board.entries[gone].word.is_spare
+  proved require @pins.size <= gone < @board.entries.size and @board.entries[gone].word.id.is_spare
   proved require are_crossers(crossers, @board.entries)
   claim if result is some(rest) { @has_one_spare_more_than(rest) } else { @needs(gone) }
 
@@ -194,7 +194,7 @@ pub spec fn Layout.has_one_spare_more_than(self, rest: Layout) -> Bool {
 // Whether every spare that isn't pinned is needed.
 pub spec fn Layout.needs_its_spares(self) -> Bool {
   every at in @pins.size..@board.entries.size {
-    if @board.entries[at].word.is_spare { @needs(at) }
+    if @board.entries[at].word.id.is_spare { @needs(at) }
   }
 }
 

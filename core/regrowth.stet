@@ -3,7 +3,7 @@
 part tandem, proofs/regrowth_scores
 
 import random { Rng }
-import ./board { Placed, Word, is_flanked }
+import ./board { Placed, Word, WordId, is_flanked }
 import ./geometry { Bounds }
 import ./growth { are_own }
 import ./layout { Layout, Score }
@@ -126,15 +126,15 @@ fn Search.attempt(edit self, spares: [Word]) {
   if regrown.score() >= @layout.score() { @layout = regrown }
 }
 
-// Returns the indexes of the words to take out.
-fn choose_cut(layout: Layout, word_count: Size, edit rng: Rng) -> Set<Size> {
+// Returns the words to take out.
+fn choose_cut(layout: Layout, word_count: Size, edit rng: Rng) -> Set<WordId> {
   claim never panics
 
   if layout.added().is_empty() { return Set() }
 
   // If most words are left out, the layout may have grown from a group that they can't cross.
   if 2 * layout.score().words < word_count and rng.chance(chance_to_start_over) {
-    return Set.of(layout.added().map(entry => entry.word.index))
+    return Set.of(layout.added().map(entry => entry.word.id))
   }
 
   if rng.chance(chance_to_trim_a_side) {
@@ -145,11 +145,11 @@ fn choose_cut(layout: Layout, word_count: Size, edit rng: Rng) -> Set<Size> {
 }
 
 // The grid only shrinks once every word that reaches one of its sides has gone.
-fn outermost(layout: Layout, side: Side) -> Set<Size> {
+fn outermost(layout: Layout, side: Side) -> Set<WordId> {
   bounds = layout.bounds else panic("only a layout with words is cut")
   reaching = layout.added()
     .filter(entry => edge(entry.place.bounds(entry.word.symbols.size), side) == edge(bounds, side))
-  Set.of(reaching.map(entry => entry.word.index))
+  Set.of(reaching.map(entry => entry.word.id))
 }
 
 fn edge(bounds: Bounds, side: Side) -> Int {
@@ -161,13 +161,13 @@ fn edge(bounds: Bounds, side: Side) -> Int {
   }
 }
 
-// Draws two words at random, and returns the index of the one with fewer crossings.
-fn weak_word(layout: Layout, edit rng: Rng) -> Size {
+// Draws two words at random, and returns the one with fewer crossings.
+fn weak_word(layout: Layout, edit rng: Rng) -> WordId {
   added = layout.added()
   one = added[rng.below(added.size)]
   other = added[rng.below(added.size)]
-  if crossings_of(layout, one) <= crossings_of(layout, other) { return one.word.index }
-  other.word.index
+  if crossings_of(layout, one) <= crossings_of(layout, other) { return one.word.id }
+  other.word.id
 }
 
 fn crossings_of(layout: Layout, entry: Placed) -> Int {
@@ -181,7 +181,7 @@ fn crossings_of(layout: Layout, entry: Placed) -> Int {
 
 // Returns the layout without the cut words and the branches that hung on them. It lays the others
 // again in place of erasing, since two words may touch only while a third runs through both.
-fn pruned(layout: Layout, cut: Set<Size>) -> Layout {
+fn pruned(layout: Layout, cut: Set<WordId>) -> Layout {
   claim result.limits == layout.limits and result.pins == layout.pins
   claim every entry in result.board.entries {
     any original in layout.board.entries { original.word == entry.word }
@@ -203,7 +203,7 @@ fn pruned(layout: Layout, cut: Set<Size>) -> Layout {
 
 // Returns the added entries that aren't cut. They're moved back to row 0 and column 0, or cut after
 // cut could walk the layout off the sheet.
-fn uncut_entries(cut: Set<Size>, layout: Layout) -> List<Placed> {
+fn uncut_entries(cut: Set<WordId>, layout: Layout) -> List<Placed> {
   claim every entry in result { entry.place.is_near_origin() }
   claim every entry in result {
     any original in layout.board.entries { original.word == entry.word }
@@ -213,7 +213,7 @@ fn uncut_entries(cut: Set<Size>, layout: Layout) -> List<Placed> {
   var uncut = List<Placed>()
   uncut.reserve(layout.added().size)
   for entry in layout.added() {
-    if not cut.has(entry.word.index) {
+    if not cut.has(entry.word.id) {
       uncut.push(Placed { ..entry, place: entry.place.within(frame) })
     }
   }

@@ -1,12 +1,13 @@
 import random
 import /test/support/made_up
-import ./encoding
+import ./board { own_id }
+import ./encoding { WordLists }
 import ./geometry { Direction, Place }
-import ./helpers { across, down, layout_of }
+import ./helpers { across, down, layout_of, placed_in }
 import ./layout { Limits, Score }
 
-fn left_after(layout: Layout, cut: [Size]) -> List<Size> {
-  pruned(layout, Set.of(cut)).board.entries.map(entry => entry.word.index)
+fn left_after(layout: Layout, cut: [Size]) -> List<Int> {
+  placed_in(pruned(layout, Set.of(cut.map(own_id))))
 }
 
 fn hook() -> List<Placed> {
@@ -23,26 +24,27 @@ test "the first word can be cut" { expect left_after(layout_of(hook()), [0]) == 
 
 test "what isn't cut goes back to the origin, unless there's a pin" {
   raised = layout_of([across("CAT", 0, 0), down("ARC", -2, 0), across("SEA", -2, -2)])
-  expect pruned(raised, Set.of([0])).board.entries
-    == [down("ARC", 0, 2, index: 1), across("SEA", 0, 0, index: 2)]
+  expect pruned(raised, Set.of([own_id(0)])).board.entries
+    == [down("ARC", 0, 2, position: 1), across("SEA", 0, 0, position: 2)]
 
-  var pinned = Layout.new(Limits {}, [across("CAT", 5, 5, index: 0)])
-  expect pinned.try_add(down("ARC", 3, 5, index: 1))
+  var pinned = Layout.new(Limits {}, [across("CAT", 5, 5, position: 0)])
+  expect pinned.try_add(down("ARC", 3, 5, position: 1))
   expect pruned(pinned, Set()).board.entries == pinned.board.entries
 }
 
 test "a cut leaves no two words touching" {
   // A pin holds CAT, and another holds OWL, but together they'd still spell TO once it's cut.
-  var layout = Layout.new(Limits {}, [down("COD", 0, 0, index: 0), down("LOG", 1, 4, index: 1)])
-  expect layout.try_add(across("CAT", 0, 0, index: 2))
-  expect layout.try_add(down("TO", 0, 2, index: 3))
-  expect layout.try_add(across("OWL", 1, 2, index: 4))
+  var layout =
+    Layout.new(Limits {}, [down("COD", 0, 0, position: 0), down("LOG", 1, 4, position: 1)])
+  expect layout.try_add(across("CAT", 0, 0, position: 2))
+  expect layout.try_add(down("TO", 0, 2, position: 3))
+  expect layout.try_add(across("OWL", 1, 2, position: 4))
   expect left_after(layout, [3]) == [0, 1, 2]
 }
 
 test "trimming a side takes every word that reaches it" {
-  expect outermost(layout_of(hook()), :right).keys() == [0, 2]
-  expect outermost(layout_of(hook()), :bottom).keys() == [1, 2]
+  expect outermost(layout_of(hook()), :right).keys() == [own_id(0), own_id(2)]
+  expect outermost(layout_of(hook()), :bottom).keys() == [own_id(1), own_id(2)]
 }
 
 test "a word with fewer crossings is likelier to be cut" {
@@ -51,7 +53,7 @@ test "a word with fewer crossings is likelier to be cut" {
 
   // COD is only cut when both draws are COD, which is one time in nine. The others share the rest.
   var rng = random.new(1), cuts = [0; 3]
-  for _ in 0..9000 { cuts[weak_word(layout, edit rng)] += 1 }
+  for _ in 0..9000 { cuts[weak_word(layout, edit rng).position] += 1 }
   expect 900 < cuts[1] < 1100 and cuts[0] > 3800 and cuts[2] > 3800
 }
 
@@ -102,15 +104,15 @@ fn places_for(word: Word, layout: Layout) -> List<Place> {
 test "no word that a long list leaves out has a place, even after adding one spare" {
   var rng = random.new(each(0..4))
   limits = each(Limits { rows: 18, columns: 18 }, Limits { rows: 6, columns: 40 })
-  (words, spares) =
+  WordLists { words, spares } =
     encoding.encode(made_up.words(120, edit rng), made_up.words(each(4, 80), edit rng))
   var first = Layout.new(limits)
   growth.attach_all(edit first, words, edit rng)
   layout = improved(first, words, spares, each(0, 5), edit rng)
-  left_out = words.filter(word => not layout.has(word.index))
+  left_out = words.filter(word => not layout.has(word.id))
   expect left_out.size > 50 and left_out.all(word => places_for(word, layout).is_empty())
 
-  for spare in spares.filter(spare => not layout.has(spare.index)) {
+  for spare in spares.filter(spare => not layout.has(spare.id)) {
     for place in places_for(spare, layout) {
       var linked = copy layout
       expect linked.try_add(Placed { word: spare, place })

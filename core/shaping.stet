@@ -1,6 +1,6 @@
 // Transposes a finished layout, for a caller who'd like it wide or tall.
 
-import ./board { Word }
+import ./board { Word, WordId }
 import ./growth { are_own }
 import ./layout { Layout, spares_stay_needed }
 
@@ -18,7 +18,7 @@ pub fn transposed_to(shape: Shape, layout: Layout, words: [Word], spares: [Word]
   }
 
   claim if result is some(transposed) {
-    every index: Int { transposed.times_placed(index) == layout.times_placed(index) }
+    every id: WordId { transposed.times_placed(id) == layout.times_placed(id) }
   }
 
   claim if result is some(transposed) {

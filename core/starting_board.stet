@@ -22,7 +22,10 @@ pub fn Board.new(pins: [Placed]) -> Board fails PinError {
       }
     }
 
-    if pin.word.symbols.size < 2 { fail PinError { word: pin.word.index, problem: :too_short } }
+    if pin.word.symbols.size < 2 {
+      fail PinError { word: pin.word.id.position, problem: :too_short }
+    }
+
     write(edit cells, pin)
   }
 
@@ -33,9 +36,12 @@ pub fn Board.new(pins: [Placed]) -> Board fails PinError {
     }
 
     proof if make_a_board(pins) { sound_pin_is_clear(pins, cells, passes, pin) }
-    if not spells(cells, pin) { fail PinError { word: pin.word.index, problem: :mismatch } }
+    if not spells(cells, pin) {
+      fail PinError { word: pin.word.id.position, problem: :mismatch }
+    }
+
     if makes_stray_run(cells, passes, pin) {
-      fail PinError { word: pin.word.index, problem: :stray_run }
+      fail PinError { word: pin.word.id.position, problem: :stray_run }
     }
   }
 
@@ -93,7 +99,10 @@ fn add_passes(edit passes: Passes, pin: Placed) fails PinError {
     }
 
     pass = (pin.place.cell(offset), pin.place.direction)
-    if passes.has(pass) { fail PinError { word: pin.word.index, problem: :overlap } }
+    if passes.has(pass) {
+      fail PinError { word: pin.word.id.position, problem: :overlap }
+    }
+
     passes.add(pass)
   }
 }

@@ -33,16 +33,8 @@ spec fn Anchors.account_for(self, entry: Placed, along: Size, cells: Cells) -> B
         @has(entry.word.symbols[along], anchor)
           and anchor.place.cell(0) == entry.place.cell(along)
           and anchor.place.direction != entry.place.direction
-          and (if anchor.before is some(free) {
-            is_blocked(cells, anchor.place, -Int(free) - 1)
-          } else {
-            true
-          })
-          and (if anchor.after is some(free) {
-            is_blocked(cells, anchor.place, Int(free) + 1)
-          } else {
-            true
-          })
+          and (anchor.before == sight or is_blocked(cells, anchor.place, -Int(anchor.before) - 1))
+          and (anchor.after == sight or is_blocked(cells, anchor.place, Int(anchor.after) + 1))
       })
 }
 

@@ -3,26 +3,26 @@
 
 part of crossword
 
-// A crossword, and all that it was made from. `words` is both lists, in the layout's order.
+// A crossword, and all that it was made from.
 spec data View<S: Key + Owned + Copy> {
   puzzle: Crossword<S>,
   layout: Layout,
   lists: Lists<S>,
-  words: List<List<S>>,
-  coded: List<Word>,
+  coded: WordLists,
 }
 
 // This is what `finish` does, and each lemma below starts from it.
 spec fn View.is_faithful(self) -> Bool {
   frame = @layout.frame()
   (entries, placed) = (@puzzle.entries, @layout.board.entries)
-  encodes(@coded, @words)
-    and @words.size == @lists.words.size + @lists.spares.size
+  encodes(@coded, @lists.words, @lists.spares)
     and (every entry in entries {
-      @lists.has(entry) and @lists.symbols_of(entry) == @words[@index_of(entry)]
+      @lists.has(entry) and @lists.symbols_of(entry).size == @coded.word(entry.id()).symbols.size
     })
     and entries.count(entry => entry.is_spare) == @layout.spare_count
-    and (every original in placed { @coded.get(original.word.index) == original.word })
+    and (every original in placed {
+      @coded.has(original.word.id) and @coded.word(original.word.id) == original.word
+    })
     and @puzzle.rows == frame.rows()
     and @puzzle.columns == frame.columns()
     and @puzzle.crossings == @layout.crossings
@@ -56,10 +56,29 @@ spec fn is_taken_from<S: Key + Owned + Copy>(
   }
 }
 
-spec fn View.index_of(self, entry: Entry) -> Int { entry.index(@lists.words.size) }
+spec fn Entry.id(self) -> WordId { WordId { position: @word, is_spare: @is_spare } }
+
+// Whether this is the placed word, in a grid whose first row and column are `top` and `left`.
+spec fn Entry.shows(self, placed: Placed, top: Int, left: Int) -> Bool {
+  @id() == placed.word.id
+    and @direction == placed.place.direction
+    and @row == placed.place.row - top
+    and @column == placed.place.column - left
+}
+
+// Returns the word in the caller's own symbols.
+spec fn View.given(self, id: WordId) -> List<S> {
+  require @knows(id)
+
+  as_given(id, @lists.words, @lists.spares)
+}
+
+spec fn View.knows(self, id: WordId) -> Bool {
+  id.position < if id.is_spare { @lists.spares.size } else { @lists.words.size }
+}
 
 spec fn View.shows(self, entry: Entry, original: Placed) -> Bool {
-  entry.shows(original, @lists.words.size, @layout.frame().top, @layout.frame().left)
+  entry.shows(original, @layout.frame().top, @layout.frame().left)
 }
 
 // Whether the crossword's cell is the layout's `original`.
@@ -91,16 +110,15 @@ proof fn same_symbol<S: Key + Owned + Copy>(
   view: View<S>,
   cell: Cell,
   original: Cell,
-  word: Size,
+  word: WordId,
   offset: Size,
 ) {
   require view.is_faithful(), view.lines_up(cell, original)
-  require word < view.words.size, offset < view.words[word].size
-  claim (view.puzzle.symbol_at(cell) == view.words[word][offset])
-    == (view.layout.board.cells.get(original) == view.coded[word].symbols[offset])
+  require view.knows(word), offset < view.given(word).size
+  claim (view.puzzle.symbol_at(cell) == view.given(word)[offset])
+    == (view.layout.board.cells.get(original) == view.coded.word(word).symbols[offset])
 
   same_square(view, cell, original)
-  words = view.words
   source = view.puzzle.entries.first_where(
     entry => entry.covers(cell, view.lists)
       and view.puzzle.symbol_at(cell) == view.lists.symbols_of(entry)[entry.place().offset_of(cell)]
@@ -110,9 +128,9 @@ proof fn same_symbol<S: Key + Owned + Copy>(
         is some(placed) {
     along = entry.place().offset_of(cell)
     prove placed.covers(original) and placed.place.offset_of(original) == along
-    prove view.layout.board.cells.get(original) == view.coded[placed.word.index].symbols[along]
-    prove (view.coded[placed.word.index].symbols[along] == view.coded[word].symbols[offset])
-      == (words[placed.word.index][along] == words[word][offset])
+    prove view.layout.board.cells.get(original) == view.coded.word(placed.word.id).symbols[along]
+    prove (view.coded.word(placed.word.id).symbols[along] == view.coded.word(word).symbols[offset])
+      == (view.given(placed.word.id)[along] == view.given(word)[offset])
   }
 }
 
@@ -133,7 +151,7 @@ proof fn entry_is_run<S: Key + Owned + Copy>(view: View<S>, entry: Entry, placed
   require view.is_faithful(), view.layout.board.entries.has(placed), view.shows(entry, placed)
   claim view.lists.has(entry) and view.puzzle.spells(entry.place(), view.lists.symbols_of(entry))
 
-  word = view.words[placed.word.index]
+  word = view.given(placed.word.id)
   prove is_run(view.layout.board.cells, placed)
   same_square(view, entry.place().cell(-1), placed.place.cell(-1))
   same_square(view, entry.place().cell(word.size), placed.place.cell(word.size))
@@ -143,7 +161,7 @@ proof fn entry_is_run<S: Key + Owned + Copy>(view: View<S>, entry: Entry, placed
     }
   } by {
     offset = entry.place().offset_of(cell)
-    same_symbol(view, cell, placed.place.cell(offset), placed.word.index, offset)
+    same_symbol(view, cell, placed.place.cell(offset), placed.word.id, offset)
   }
 }
 
@@ -209,7 +227,6 @@ spec fn View.entry_for(self, original: Placed) -> Entry {
 // The order is the one in which the layout was laid.
 proof fn entries_cross<S: Key + Owned + Copy>(view: View<S>, pins: [Pin]) {
   require view.is_faithful(), are_resolved(pins, view.layout.pins)
-  require every pin in view.layout.pins { pin.word.index < view.lists.words.size }
   claim view.puzzle.grows_from(pins, view.lists)
 
   (entries, placed) = (view.puzzle.entries, view.layout.board.entries)
@@ -242,23 +259,23 @@ proof fn entries_cross<S: Key + Owned + Copy>(view: View<S>, pins: [Pin]) {
 }
 
 // A word that has no place in the layout has none in the crossword.
-proof fn no_place_is_gained<S: Key + Owned + Copy>(view: View<S>, word: Size) {
+proof fn no_place_is_gained<S: Key + Owned + Copy>(view: View<S>, position: Size) {
   require view.is_faithful(),
-    word < view.lists.words.size,
-    view.words[word] == view.lists.words[word],
-    not view.layout.has_place_for(view.coded[word])
+    position < view.lists.words.size,
+    not view.layout.has_place_for(view.coded.words[position])
   claim not view.puzzle.has_place_for(
-    word,
+    position,
     view.lists,
     view.layout.limits,
     not view.layout.pins.is_empty(),
   )
 
+  word = own_id(position)
   prove every place: Place { not view.could_add(word, place) } by {
     if view.could_add(word, place) {
       if view.puzzle.entries.is_empty() {
         // A first word that fits anywhere fits at the origin.
-        prove view.layout.accepts(view.coded[word], Place { ..place, row: 0, column: 0 })
+        prove view.layout.accepts(view.coded.word(word), Place { ..place, row: 0, column: 0 })
       } else {
         same_place(view, word, place, view.original(place))
       }
@@ -266,24 +283,24 @@ proof fn no_place_is_gained<S: Key + Owned + Copy>(view: View<S>, word: Size) {
   }
 }
 
-spec fn View.could_add(self, word: Size, place: Place) -> Bool {
-  word < @words.size
-    and @puzzle.could_add(@words[word], place, @lists, @layout.limits, not @layout.pins.is_empty())
+spec fn View.could_add(self, word: WordId, place: Place) -> Bool {
+  @knows(word)
+    and @puzzle.could_add(@given(word), place, @lists, @layout.limits, not @layout.pins.is_empty())
 }
 
 // `grow` only needs one direction of this. The other shows that `could_add` isn't too strict, which
 // would make it easy to say that a word has no place.
 proof fn same_place<S: Key + Owned + Copy>(
   view: View<S>,
-  word: Size,
+  word: WordId,
   place: Place,
   original: Place,
 ) {
-  require view.is_faithful(), word < view.words.size, not view.puzzle.entries.is_empty()
+  require view.is_faithful(), view.knows(word), not view.puzzle.entries.is_empty()
   require view.lines_up(place.cell(0), original.cell(0)), place.direction == original.direction
-  claim view.could_add(word, place) == view.layout.accepts(view.coded[word], original)
+  claim view.could_add(word, place) == view.layout.accepts(view.coded.word(word), original)
 
-  (cells, size) = (view.layout.board.cells, view.words[word].size)
+  (cells, size) = (view.layout.board.cells, view.given(word).size)
   same_square(view, place.cell(-1), original.cell(-1))
   same_square(view, place.cell(size), original.cell(size))
   prove every offset in 0..size {
@@ -293,15 +310,15 @@ proof fn same_place<S: Key + Owned + Copy>(
   }
 
   prove every offset in 0..size {
-    if view.could_add(word, place) { symbol_fits(cells, view.coded[word], original, offset) }
+    if view.could_add(word, place) { symbol_fits(cells, view.coded.word(word), original, offset) }
   } by {
     same_fit(view, word, place, original, offset)
   }
 
   prove every offset in 0..size {
-    if view.layout.accepts(view.coded[word], original) {
+    if view.layout.accepts(view.coded.word(word), original) {
       view.puzzle.could_write(
-        view.words[word][offset],
+        view.given(word)[offset],
         place.cell(offset),
         place.direction,
         view.lists,
@@ -314,27 +331,30 @@ proof fn same_place<S: Key + Owned + Copy>(
 
 proof fn fit_can_be_written<S: Key + Owned + Copy>(
   view: View<S>,
-  word: Size,
+  word: WordId,
   place: Place,
   original: Place,
   offset: Size,
 ) {
-  require view.is_faithful(), word < view.words.size, offset < view.words[word].size
+  require view.is_faithful(), view.knows(word), offset < view.given(word).size
   require view.lines_up(place.cell(0), original.cell(0)), place.direction == original.direction
-  require fits(view.layout.board.cells, view.coded[word], original)
+  require fits(view.layout.board.cells, view.coded.word(word), original)
   claim view.puzzle.could_write(
-    view.words[word][offset],
+    view.given(word)[offset],
     place.cell(offset),
     place.direction,
     view.lists,
   )
 
   cells = view.layout.board.cells
-  prove symbol_fits(cells, view.coded[word], original, offset)
+  prove symbol_fits(cells, view.coded.word(word), original, offset)
   same_square(view, place.cell(offset), original.cell(offset))
   if view.puzzle.is_filled(place.cell(offset)) {
     same_symbol(view, place.cell(offset), original.cell(offset), word, offset)
-    prove if offset > 0 { symbol_fits(cells, view.coded[word], original, offset - 1) }
+    prove if offset > 0 {
+      symbol_fits(cells, view.coded.word(word), original, offset - 1)
+    }
+
     prove not cells.has(original.cell(offset - 1)) and not cells.has(original.cell(offset + 1))
     prove every placed in view.layout.board.entries {
       if placed.covers(original.cell(offset)) { placed.place.direction != original.direction }
@@ -347,20 +367,20 @@ proof fn fit_can_be_written<S: Key + Owned + Copy>(
 
 proof fn same_fit<S: Key + Owned + Copy>(
   view: View<S>,
-  word: Size,
+  word: WordId,
   place: Place,
   original: Place,
   offset: Size,
 ) {
-  require view.is_faithful(), word < view.words.size, offset < view.words[word].size
+  require view.is_faithful(), view.knows(word), offset < view.given(word).size
   require view.lines_up(place.cell(0), original.cell(0)), place.direction == original.direction
   require view.puzzle.could_write(
-    view.words[word][offset],
+    view.given(word)[offset],
     place.cell(offset),
     place.direction,
     view.lists,
   )
-  claim symbol_fits(view.layout.board.cells, view.coded[word], original, offset)
+  claim symbol_fits(view.layout.board.cells, view.coded.word(word), original, offset)
 
   same_square(view, place.cell(offset), original.cell(offset))
   if view.puzzle.is_filled(place.cell(offset)) {

@@ -4,8 +4,6 @@ part of crossword
 
 proof fn spares_are_needed<S: Key + Owned + Copy>(view: View<S>, pins: [Pin]) {
   require view.is_faithful(), view.layout.needs_its_spares(), are_resolved(pins, view.layout.pins)
-  require every pin in view.layout.pins { pin.word.index < view.lists.words.size }
-  require every word in view.coded { word.is_spare == (word.index >= view.lists.words.size) }
   claim view.puzzle.needs_its_spares(pins, view.lists)
 
   placed = view.layout.board.entries
@@ -100,7 +98,6 @@ proof fn same_cut<S: Key + Owned + Copy>(
     gone < view.layout.board.entries.size
   require view.puzzle.entries.has(spare), view.shows(spare, view.layout.board.entries[gone])
   require are_resolved(pins, view.layout.pins), held.size <= Size.max_items()
-  require every pin in view.layout.pins { pin.word.index < view.lists.words.size }
   claim view.puzzle.needs(spare, pins, view.lists)
 
   (entries, placed) = (view.puzzle.entries, view.layout.board.entries)

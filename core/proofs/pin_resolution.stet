@@ -1,7 +1,7 @@
 // Shows that a layout starts from just the pins that `grow` has to accept.
 
-import ../board { Placed, Word, agree, is_covered, leaves_gaps, lie_apart, make_a_board }
-import ../encoding { encodes }
+import ../board { Placed, agree, is_covered, leaves_gaps, lie_apart, make_a_board }
+import ../encoding { WordLists, encodes }
 import ../geometry { Cell, Direction }
 import ../layout { Limits, can_start }
 import ../pin { Pin }
@@ -11,7 +11,8 @@ import ../rules/valid_pins { are_sound, is_pinned, only_cross, pins_down, size_o
 pub spec fn are_resolved(pins: [Pin], resolved: [Placed]) -> Bool {
   pins.size == resolved.size and every i, pin in pins {
     (word, place) = (resolved[i].word, resolved[i].place)
-    pin.word == word.index
+    pin.word == word.id.position
+      and not word.id.is_spare
       and pin.row == place.row
       and pin.column == place.column
       and pin.direction == place.direction
@@ -22,11 +23,12 @@ pub proof fn sound_pins_start_a_layout<S: Key + Owned>(
   pins: [Pin],
   resolved: [Placed],
   words: [List<S>],
-  coded: [Word],
+  spares: [List<S>],
+  coded: WordLists,
   limits: Limits,
 ) {
-  require encodes(coded, words), are_resolved(pins, resolved)
-  require every pin in resolved { coded.get(pin.word.index) == pin.word }
+  require encodes(coded, words, spares), are_resolved(pins, resolved)
+  require every pin in resolved { coded.words.get(pin.word.id.position) == pin.word }
   claim are_sound(pins, words, limits) == can_start(limits, resolved)
 
   prove every i in 0..pins.size { size_of(pins[i], words) == resolved[i].word.symbols.size }

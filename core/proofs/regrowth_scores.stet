@@ -41,14 +41,14 @@ proof fn stays_stuck(start: Search, done: Size, attempts: Size) {
 
 // To a proof, these two are none if the call doesn't return.
 fn attempted(search: Search) -> Search? {
-  if not search.words.all(word => not word.is_spare) { return none }
+  if not search.words.all(word => not word.id.is_spare) { return none }
   var next = search
   next.attempt([])
   next
 }
 
 fn once_linked(search: Search, spares: [Word]) -> Search? {
-  if not search.words.all(word => not word.is_spare) { return none }
+  if not search.words.all(word => not word.id.is_spare) { return none }
   search.linked(spares)
 }
 

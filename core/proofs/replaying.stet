@@ -13,10 +13,24 @@ fn replayed<S: Key + Owned + Copy>(
   spares: [List<S>],
 ) -> Layout? {
   capped = limits.capped()
-  (own, offered) = encoding.encode(words, spares)
-  var rng = start, queue = own
-  var grown = Layout.new(capped, resolve_all(pins, own)) catch _ { return none }
-  grow_first(edit grown, edit queue, edit rng)
-  usable = growth.usable_spares(offered, queue, capped)
-  regrowth.improved(grown, queue, usable, budget, edit rng)
+  var rng = start, coded = encoding.encode(words, spares)
+  var grown = Layout.new(capped, resolve_all(pins, coded.words)) catch _ { return none }
+  grow_first(edit grown, edit coded.words, edit rng)
+  coded.spares = growth.usable_spares(coded.spares, coded.words, capped)
+  regrowth.improved(grown, coded.words, coded.spares, budget, edit rng)
+}
+
+// Two replays make the same search without spares, which the one with spares never falls behind.
+internal proof fn spares_lower_no_replay(
+  words: [List<Text>],
+  limits: Limits,
+  start: Rng,
+  pins: [Pin],
+  budget: Size,
+  spares: [List<Text>],
+) {
+  claim if replayed(words, limits, start, pins, budget, []) is some(plain)
+      and replayed(words, limits, start, pins, budget, spares) is some(offered) {
+    offered.score() >= plain.score()
+  }
 }

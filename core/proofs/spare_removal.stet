@@ -34,11 +34,11 @@ spec fn is_walk(order: [Size], start: Size, end: Size, gone: Size, crossers: Cro
 
 // Neither the spares nor the other words can be more than they were, and just one entry has gone.
 proof fn one_spare_fewer(rest: [Placed], layout: Layout, gone: Size, order: [Size]) {
-  require are_the_others(rest, layout, gone, order), rest.all_distinct(entry => entry.word.index)
-  require gone < layout.board.entries.size, layout.board.entries[gone].word.is_spare
+  require are_the_others(rest, layout, gone, order), rest.all_distinct(entry => entry.word.id)
+  require gone < layout.board.entries.size, layout.board.entries[gone].word.id.is_spare
   require rest.size >= layout.board.entries.size - 1
   claim rest.size == layout.board.entries.size - 1
-  claim rest.count(entry => entry.word.is_spare) == layout.spare_count - 1
+  claim rest.count(entry => entry.word.id.is_spare) == layout.spare_count - 1
 
   others = layout.board.entries.without(gone)
   prove every i in 0..rest.size {
@@ -52,20 +52,20 @@ proof fn one_spare_fewer(rest: [Placed], layout: Layout, gone: Size, order: [Siz
   counts_no_more(rest, others, false)
   counts_add_up(rest)
   counts_add_up(others)
-  prove others.count(entry => entry.word.is_spare) == layout.spare_count - 1
+  prove others.count(entry => entry.word.id.is_spare) == layout.spare_count - 1
 }
 
 proof fn counts_add_up(entries: [Placed]) {
   claim count_of_kind(entries, true) + count_of_kind(entries, false) == entries.size
-  claim count_of_kind(entries, true) == entries.count(entry => entry.word.is_spare)
+  claim count_of_kind(entries, true) == entries.count(entry => entry.word.id.is_spare)
 }
 
 spec fn count_of_kind(entries: [Placed], is_spare: Bool) -> Int {
-  entries.count(entry => entry.word.is_spare == is_spare)
+  entries.count(entry => entry.word.id.is_spare == is_spare)
 }
 
 proof fn counts_no_more(some_of: [Placed], all_of: [Placed], is_spare: Bool) {
-  require some_of.all_distinct(entry => entry.word.index)
+  require some_of.all_distinct(entry => entry.word.id)
   require every entry in some_of {
     any other in all_of { other.word == entry.word }
   }
@@ -73,9 +73,9 @@ proof fn counts_no_more(some_of: [Placed], all_of: [Placed], is_spare: Bool) {
   claim count_of_kind(some_of, is_spare) <= count_of_kind(all_of, is_spare)
 
   pigeonhole(
-    some_of.filter(entry => entry.word.is_spare == is_spare),
-    entry => entry.word.index,
-    all_of.filter(entry => entry.word.is_spare == is_spare).map(entry => entry.word.index),
+    some_of.filter(entry => entry.word.id.is_spare == is_spare),
+    entry => entry.word.id,
+    all_of.filter(entry => entry.word.id.is_spare == is_spare).map(entry => entry.word.id),
   )
 }
 
@@ -127,7 +127,7 @@ proof fn others_can_start(rest: [Placed], layout: Layout, gone: Size, order: [Si
   }
 
   words_are_distinct(layout)
-  prove rest.all_distinct(entry => entry.word.index)
+  prove rest.all_distinct(entry => entry.word.id)
   prove every i in 0..rest.size {
     every j in 0..rest.size { get_along(rest[i], rest[j], i == j) }
   } by {
@@ -146,14 +146,14 @@ proof fn others_can_start(rest: [Placed], layout: Layout, gone: Size, order: [Si
 }
 
 proof fn words_are_distinct(layout: Layout) {
-  claim layout.board.entries.all_distinct(entry => entry.word.index)
+  claim layout.board.entries.all_distinct(entry => entry.word.id)
 
   entries = layout.board.entries
   prove every j in 0..entries.size {
-    every i in 0..j { entries[i].word.index != entries[j].word.index }
+    every i in 0..j { entries[i].word.id != entries[j].word.id }
   } by {
-    index = entries[j].word.index
-    prove layout.times_placed(index) <= 1
+    id = entries[j].word.id
+    prove layout.times_placed(id) <= 1
   }
 }
 

@@ -9,11 +9,10 @@ proof fn sides_stay_reached(entries: [Placed], transposed: [Placed], bounds: Bou
 
 proof fn words_stay_counted(entries: [Placed], transposed: [Placed]) {
   require transposed == entries.map(entry => entry.transposed())
-  claim transposed.count(entry => entry.word.is_spare)
-    == entries.count(entry => entry.word.is_spare)
-  claim every index: Size {
-    transposed.count(entry => entry.word.index == index)
-      == entries.count(entry => entry.word.index == index)
+  claim transposed.count(entry => entry.word.id.is_spare)
+    == entries.count(entry => entry.word.id.is_spare)
+  claim every id: WordId {
+    transposed.count(entry => entry.word.id == id) == entries.count(entry => entry.word.id == id)
   }
 }
 

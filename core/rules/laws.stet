@@ -92,6 +92,7 @@ fn without_and_with_spares(
     every entry in result.0.entries { not entry.is_spare }
   }
 
+  proof crosswise.spares_lower_no_replay(words, limits, rng, pins, budget, spares)
   var one = rng, other = rng
   plain = crosswise.grow(words, limits, edit one, pins, budget, [], shape)
   (plain, crosswise.grow(words, limits, edit other, pins, budget, spares, shape))
