@@ -6,9 +6,13 @@ part of growth
 // `before` and `after` are the most symbols that the word has room for on each side.
 data Anchor { place: Place, before: Room = sight, after: Room = sight }
 
-// Each symbol's anchors are in the order of their entries. Measured anchors rule out most of a
-// word's places at a glance, but take longer to make.
-type Anchors { is_measured: Bool, by_symbol: Map<Symbol, List<Anchor>> = Map() }
+// The anchors of a layout's first `entry_count` entries, in their order. Measured anchors rule out
+// most of a word's places at a glance, but take longer to make.
+type Anchors {
+  is_measured: Bool,
+  entry_count: Size = 0,
+  by_symbol: Map<Symbol, List<Anchor>> = Map(),
+}
 
 // Most alphabets fit in a table of this size, which then needn't grow.
 const usual_symbol_count = 26
@@ -24,18 +28,30 @@ fn anchors_of(layout: Layout, is_measured: Bool) -> Anchors {
   claim result.are_up_to_date(layout)
 
   var anchors = Anchors { is_measured }
-  anchors.by_symbol.reserve(usual_symbol_count)
-  for at, entry in layout.board.entries {
-    invariant anchors.lie_on(layout)
-    invariant every done in layout.board.entries[..at] { anchors.admit_crossers(done, layout) }
+  anchors.catch_up(layout)
+  anchors
+}
 
-    spec before = anchors
-    anchors.add(entry, layout)
-    proof admitted_places_stay(before, anchors)
+// Adds the anchors of the entries that the layout has gained.
+fn Anchors.catch_up(edit self, layout: Layout) {
+  proved require @trail(layout)
+  claim @are_up_to_date(layout) and @trail(layout)
+
+  entries = layout.board.entries
+  if @entry_count == 0 { @by_symbol.reserve(usual_symbol_count) }
+  for at in @entry_count..entries.size {
+    invariant @lie_on(layout) and @include(old self)
+    invariant every done in old @entry_count..at { @admit_crossers(entries[done], layout) }
+
+    spec before = self
+    @add(entries[at], layout)
+    proof admitted_places_stay(before, self)
   }
 
-  proof if not layout.board.entries.is_empty() { every_place_crosses(anchors, layout) }
-  anchors
+  proof anchors_catch_up(old self, self, layout)
+  spec added = self
+  @entry_count = entries.size
+  proof admitted_places_stay(added, self)
 }
 
 // Adds the anchors of one of the layout's entries. Older ones needn't be measured again, since any

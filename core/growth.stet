@@ -53,11 +53,11 @@ pub fn attach_all(edit layout: Layout, words: [Word], edit rng: Rng, jitter: Siz
   claim never panics
   claim layout.limits == old layout.limits and layout.pins == old layout.pins
 
-  var anchors = anchors_of(layout, is_measured: false)
+  var anchors = Anchors { is_measured: false }
 
   // Each round but the last places a word, so there are enough of them.
   for round in 0..words.size {
-    invariant anchors.are_up_to_date(layout)
+    invariant anchors.trail(layout)
     invariant words.count(word => layout.has(word.id)) >= round
 
     placed_before = layout.board.entries.size
@@ -74,8 +74,8 @@ fn attach_each(
   jitter: Size,
   edit rng: Rng,
 ) {
-  proved require anchors.are_up_to_date(layout)
-  claim anchors.are_up_to_date(layout)
+  proved require anchors.trail(layout)
+  claim anchors.trail(layout)
   claim extends(layout, old layout, words)
   claim if layout.board.entries.size == old layout.board.entries.size {
     identical(layout, old layout) and layout.is_full(words)
@@ -85,7 +85,7 @@ fn attach_each(
 
   var misses: Size = 0
   for at, word in words {
-    invariant anchors.are_up_to_date(layout)
+    invariant anchors.trail(layout)
     invariant extends(layout, old layout, words)
     invariant if layout.board.entries.size == old layout.board.entries.size {
       identical(layout, old layout) and layout.is_full(words[..at])
@@ -93,25 +93,19 @@ fn attach_each(
       any other in words { layout.has(other.id) and not (old layout).has(other.id) }
     }
 
-    if layout.has(word.id) or anchors.rule_out(word, layout) { continue }
+    if layout.has(word.id) { continue }
+    anchors.catch_up(layout)
+    if anchors.rule_out(word, layout) { continue }
     if best_place(layout, anchors, word, jitter, edit rng) is some(place) {
-      attach(edit layout, edit anchors, Placed { word, place })
+      entry = Placed { word, place }
+      spec earlier = layout
+      if not layout.try_add(entry) { panic("the layout refused a place that it had scored") }
+      proof anchors_still_trail(anchors, earlier, entry, layout)
     } else {
       misses.increment_capped()
-      if misses == misses_before_measuring { anchors = anchors_of(layout, is_measured: true) }
+      if misses == misses_before_measuring { anchors = Anchors { is_measured: true } }
     }
   }
-}
-
-fn attach(edit layout: Layout, edit anchors: Anchors, entry: Placed) {
-  proved require anchors.are_up_to_date(layout)
-  proved require not layout.has(entry.word.id) and layout.accepts(entry.word, entry.place)
-  proved require if layout.board.entries.is_empty() { entry.place.is_near_origin() }
-  claim anchors.are_up_to_date(layout)
-
-  if not layout.try_add(entry) { panic("the layout refused a place that it had scored") }
-  anchors.add(entry, layout)
-  proof anchors_keep_up(old anchors, anchors, old layout, entry, layout)
 }
 
 // This tries every anchor, whatever its room. An old measurement may rule out a place that a later

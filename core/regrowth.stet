@@ -164,10 +164,10 @@ fn edge(bounds: Bounds, side: Side) -> Int {
 // Draws two words at random, and returns the one with fewer crossings.
 fn weak_word(layout: Layout, edit rng: Rng) -> WordId {
   added = layout.added()
-  one = added[rng.below(added.size)]
-  other = added[rng.below(added.size)]
-  if crossings_of(layout, one) <= crossings_of(layout, other) { return one.word.id }
-  other.word.id
+  one = rng.below(added.size)
+  other = rng.below(added.size)
+  is_weaker = one == other or crossings_of(layout, added[one]) <= crossings_of(layout, added[other])
+  added[if is_weaker { one } else { other }].word.id
 }
 
 fn crossings_of(layout: Layout, entry: Placed) -> Int {

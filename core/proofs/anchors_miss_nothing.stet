@@ -87,6 +87,19 @@ spec fn Anchors.are_up_to_date(self, layout: Layout) -> Bool {
   @lie_on(layout) and (layout.board.entries.is_empty() or @admit_every_place(layout))
 }
 
+// Whether any place that the anchors miss crosses an entry that they don't have yet.
+spec fn Anchors.trail(self, layout: Layout) -> Bool {
+  entries = layout.board.entries
+  @entry_count <= entries.size
+    and @lie_on(layout)
+    and (@entry_count == 0 or every word: Word, place: Place {
+      if layout.accepts(word, place) {
+        @admit(word, place)
+          or any at in @entry_count..entries.size { Placed { word, place }.crosses(entries[at]) }
+      }
+    })
+}
+
 proof fn admitted_places_stay(before: Anchors, after: Anchors) {
   require after.include(before)
   claim every word: Word, place: Place {
@@ -118,13 +131,19 @@ proof fn crosser_is_admitted(
   }
 }
 
-proof fn every_place_crosses(anchors: Anchors, layout: Layout) {
-  require not layout.board.entries.is_empty()
-  require every entry in layout.board.entries { anchors.admit_crossers(entry, layout) }
-  claim anchors.admit_every_place(layout)
+proof fn anchors_catch_up(before: Anchors, anchors: Anchors, layout: Layout) {
+  require before.trail(layout), anchors.include(before)
+  require every at in before.entry_count..layout.board.entries.size {
+    anchors.admit_crossers(layout.board.entries[at], layout)
+  }
 
+  claim layout.board.entries.is_empty() or anchors.admit_every_place(layout)
+
+  admitted_places_stay(before, anchors)
   prove every word: Word, place: Place {
-    if layout.accepts(word, place) { anchors.admit(word, place) }
+    if not layout.board.entries.is_empty() and layout.accepts(word, place) {
+      anchors.admit(word, place)
+    }
   } by {
     meeting_is_crossing(layout.board, Placed { word, place })
   }
@@ -140,24 +159,20 @@ spec fn adds(earlier: Layout, entry: Placed, layout: Layout) -> Bool {
     }
 }
 
-// Adding just the new entry's anchors keeps them all up to date.
-proof fn anchors_keep_up(
-  before: Anchors,
-  anchors: Anchors,
-  earlier: Layout,
-  entry: Placed,
-  layout: Layout,
-) {
-  require adds(earlier, entry, layout), before.are_up_to_date(earlier)
-  require anchors.include(before), anchors.admit_crossers(entry, layout)
-  claim anchors.admit_every_place(layout)
+proof fn anchors_still_trail(anchors: Anchors, earlier: Layout, entry: Placed, layout: Layout) {
+  require adds(earlier, entry, layout), anchors.trail(earlier)
+  claim anchors.trail(layout)
 
+  entries = layout.board.entries
   prove every word: Word, place: Place {
-    if layout.accepts(word, place) { anchors.admit(word, place) }
+    if anchors.entry_count > 0 and layout.accepts(word, place) {
+      anchors.admit(word, place) or any at in anchors.entry_count..entries.size {
+        Placed { word, place }.crosses(entries[at])
+      }
+    }
   } by {
-    if earlier.board.entries.is_empty() {
-      every_place_crosses(anchors, layout)
-    } else if not Placed { word, place }.crosses(entry) {
+    prove entries[entries.size - 1] == entry
+    if not Placed { word, place }.crosses(entry) {
       place_is_old(earlier, entry, layout, word, place)
     }
   }
