@@ -52,7 +52,7 @@ pub fn Board.crossings_at(self, word: Word, place: Place) -> Size? {
 
 // Whether nothing is in the word's way, except perhaps at its symbol at `offset`. If something is,
 // laying another word through that symbol won't make it fit.
-pub fn Board.is_clear_apart_from(self, offset: Size, word: Word, place: Place) -> Bool {
+pub inline fn Board.is_clear_apart_from(self, offset: Size, word: Word, place: Place) -> Bool {
   require offset < word.symbols.size
 
   has_gaps_at_ends(@cells, word, place)
@@ -61,7 +61,7 @@ pub fn Board.is_clear_apart_from(self, offset: Size, word: Word, place: Place) -
 }
 
 // This is `crossings_at`, for just the word's symbols from `start` up to `end`. The search spends
-// most of its time here, and is about 4% slower unless this and the next two are inline.
+// most of its time here, and is about 4% slower unless this and its neighbors are inline.
 inline fn Board.crossings_between(self, start: Size, end: Size, word: Word, place: Place) -> Size? {
   proved require start <= end <= word.symbols.size
   claim (result is not none) == every at in start..end { symbol_fits(@cells, word, place, at) }
