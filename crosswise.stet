@@ -147,7 +147,7 @@ pub fn grow<S: Key + Owned + Copy>(
 
   capped = limits.capped()
   var coded = encoding.encode(words, spares)
-  spec whole = coded
+  spec whole = coded  // The search drops what it can't use from `coded`.
   resolved = resolve_all(pins, coded.words)
   proof pin_resolution.sound_pins_start_a_layout(pins, resolved, words, spares, whole, capped)
   var grown = Layout.new(capped, resolved)

@@ -2,8 +2,8 @@
 
 part of growth
 
-// A filled square that isn't crossed yet, with the direction in which a word would cross it.
-// `before` and `after` are the most symbols that the word has room for on each side.
+// A filled square, with the direction in which a word would cross it. `before` and `after` are the
+// most symbols that the word has room for on each side.
 data Anchor { place: Place, before: Room = sight, after: Room = sight }
 
 // The anchors of a layout's first `entry_count` entries, in their order. Measured anchors rule out
@@ -68,6 +68,7 @@ fn Anchors.add(edit self, entry: Placed, layout: Layout) {
     invariant if (old self).lie_on(layout) { @lie_on(layout) }
     invariant every done in 0..offset { @account_for(entry, done, cells) }
 
+    // A square that's already crossed can't be crossed again.
     if is_flanked(cells, entry.place, offset) { continue }
     var anchor = Anchor { place: entry.place.moved(offset).perpendicular() }
     if @is_measured {

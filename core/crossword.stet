@@ -3,7 +3,7 @@
 part proofs/crossword_matches_layout, proofs/crossword_needs_spares, proofs/finished_crossword
 part rules/valid_crossword
 
-import ./board { Placed, WordId, own_id, spare_id, fits, symbol_fits, run_starts_an_entry, is_run }
+import ./board { Placed, WordId, fits, is_run, own_id, run_starts_an_entry, spare_id, symbol_fits }
 import ./encoding { WordLists, as_given, encodes }
 import ./geometry { Bounds, Cell, Direction, Place }
 import ./layout { Layout, Limits, Score, fits_alone }
@@ -110,7 +110,7 @@ pub fn finish<S: Key + Owned + Copy>(
 }
 
 fn numbered_entries(placed: [Placed], frame: Bounds) -> List<Entry> {
-  proved require frame.is_measurable()
+  proved require frame.has_sizes_for_sides()
   proved require every entry in placed { frame.contains(entry.place.cell(0)) }
   claim result.size == placed.size
   claim if placed.all_distinct(entry => entry.place) { result.all_distinct(entry => entry.place()) }

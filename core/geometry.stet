@@ -74,7 +74,7 @@ pub fn Bounds.transposed(self) -> Bounds {
 
 // Returns the same place, counted from the frame's top left corner.
 pub fn Place.within(self, frame: Bounds) -> Place {
-  proved require frame.contains(@cell(0)) and frame.is_measurable()
+  proved require frame.contains(@cell(0)) and frame.has_sizes_for_sides()
 
   Place { ..self, row: @row - frame.top, column: @column - frame.left }
 }
@@ -104,7 +104,7 @@ pub spec fn Bounds.contains(self, cell: Cell) -> Bool {
 }
 
 // Whether a position inside it can be given as a Size.
-pub spec fn Bounds.is_measurable(self) -> Bool {
+pub spec fn Bounds.has_sizes_for_sides(self) -> Bool {
   @rows() <= Size.largest() and @columns() <= Size.largest()
 }
 
