@@ -16,7 +16,6 @@
 13. With up to 100 words, the same symbols, arguments and seed give the same crossword from one version of the package to the next.
 
 ## Other rules
-- Pins are judged by themselves. Two that touch are refused even if an unpinned word could have covered the run that they make.
 - Of several bad pins, one is reported. When two pins clash, the error names only one of them.
 - A word that's supplied twice among my own is two words, since a family can have two Annas.
 - A word never lies along another: CAT isn't hidden inside CATS.

@@ -6,7 +6,7 @@ import ./support/timing { Call, square }
 const school = Call { words: 1000, limits: square(70) }
 const large_school = Call { words: 2000, limits: square(100) }
 
-// These take about 5, 13 and 5 times as long as with no limits, and are allowed at least twice that
+// These take about 4, 13 and 4 times as long as with no limits, and are allowed at least twice that
 // for a busy machine. They place 594, 583 and 1,204 words, and a new search has to place 99% of
 // those, so that it can't gain speed by giving up.
 fn main() -> u8 {

@@ -105,6 +105,12 @@ test "another seed or a larger budget may do with fewer spares" {
     == [(8, 1), (8, 0), (8, 0)]
 }
 
+test "offering more spares can place fewer words than offering some" {
+  limits = Limits { rows: 8, columns: 8 }
+  expect grown(eight_names, 4, limits, spares: four_spares[..2]).score.words == 7
+  expect grown(eight_names, 4, limits, spares: four_spares).score.words == 6
+}
+
 test "a year that no name can cross is only linked in by a spare that has one of its digits" {
   (texts, seed) = (["CAT", "TIGER", "1066"], each(1..=5))
   unhelped = grown(texts, seed, spares: four_spares)
