@@ -41,6 +41,8 @@ fn Anchors.catch_up(edit self, layout: Layout) {
   if @entry_count == 0 { @by_symbol.reserve(usual_symbol_count) }
   for at in @entry_count..entries.size {
     invariant @lie_on(layout) and @include(old self)
+
+    // The entries that have been added cover the places that the old anchors missed.
     invariant every done in old @entry_count..at { @admit_crossers(entries[done], layout) }
 
     spec before = self

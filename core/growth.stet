@@ -57,6 +57,7 @@ pub fn attach_all(edit layout: Layout, words: [Word], edit rng: Rng, jitter: Siz
 
   // Each round but the last places a word, so there are enough of them.
   for round in 0..words.size {
+    // The anchors carry over from one round to the next.
     invariant anchors.trail(layout)
     invariant words.count(word => layout.has(word.id)) >= round
 
@@ -86,7 +87,6 @@ fn attach_each(
   var misses: Size = 0
   for at, word in words {
     invariant anchors.trail(layout)
-    invariant extends(layout, old layout, words)
     invariant if layout.board.entries.size == old layout.board.entries.size {
       identical(layout, old layout) and layout.is_full(words[..at])
     } else {

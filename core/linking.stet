@@ -128,15 +128,9 @@ fn with_a_link(
   anchors = anchors_of(layout, is_measured: hooked.size >= spares_worth_measuring_for)
   var best: Layout? = none, best_points = Int.min_value()
   for spare in hooked {
-    invariant if best is some(linked) { is_linked(linked, layout, words, spares) }
-
     for offset, symbol in spare.symbols {
-      invariant if best is some(linked) { is_linked(linked, layout, words, spares) }
-
       matching = anchors.by_symbol.get(symbol) else continue
       for anchor in matching {
-        invariant if best is some(linked) { is_linked(linked, layout, words, spares) }
-
         prove anchors.has(symbol, anchor)
         if not anchor.has_room_for(spare.symbols.size, offset) { continue }
         place = anchor.place.moved(-offset)

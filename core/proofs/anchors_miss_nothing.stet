@@ -171,7 +171,6 @@ proof fn anchors_still_trail(anchors: Anchors, earlier: Layout, entry: Placed, l
       }
     }
   } by {
-    prove entries[entries.size - 1] == entry
     if not Placed { word, place }.crosses(entry) {
       place_is_old(earlier, entry, layout, word, place)
     }

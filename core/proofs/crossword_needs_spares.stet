@@ -155,6 +155,4 @@ proof fn same_cross<S: Key + Owned + Copy>(
   require view.puzzle.entries.has(one), view.puzzle.entries.has(other)
   require view.layout.board.entries.has(a), view.layout.board.entries.has(b)
   claim a.crosses(b)
-
-  prove view.lists.symbols_of(one).size == a.word.symbols.size
 }

@@ -5,7 +5,7 @@ import ../encoding { WordLists, encodes }
 import ../geometry { Cell, Direction }
 import ../layout { Limits, can_start }
 import ../pin { Pin }
-import ../rules/valid_pins { are_sound, is_pinned, only_cross, pins_down, size_of }
+import ../rules/valid_pins { are_sound, only_cross, pins_down, size_of }
 
 // Whether these are the caller's pins, as the layout keeps them.
 pub spec fn are_resolved(pins: [Pin], resolved: [Placed]) -> Bool {
@@ -36,7 +36,6 @@ pub proof fn sound_pins_start_a_layout<S: Key + Owned>(
     every cell: Cell { pins_down(pins[i], cell, words) == resolved[i].covers(cell) }
   }
 
-  prove every cell: Cell { is_pinned(cell, pins, words) == is_covered(resolved, cell) }
   prove every j in 0..pins.size {
     every i in 0..pins.size {
       only_cross(pins[i], pins[j], words)

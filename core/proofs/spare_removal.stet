@@ -41,6 +41,8 @@ proof fn one_spare_fewer(rest: [Placed], layout: Layout, gone: Size, order: [Siz
   claim rest.count(entry => entry.word.id.is_spare) == layout.spare_count - 1
 
   others = layout.board.entries.without(gone)
+
+  // An importer's release has needed these steps, though this project's proofs pass without them.
   prove every i in 0..rest.size {
     any other in others { other.word == rest[i].word }
   } by {

@@ -36,7 +36,7 @@ pub spec fn only_cross<S: Key + Owned>(a: Pin, b: Pin, words: [List<S>]) -> Bool
   }
 }
 
-pub spec fn is_pinned<S: Owned>(cell: Cell, pins: [Pin], words: [List<S>]) -> Bool {
+spec fn is_pinned<S: Owned>(cell: Cell, pins: [Pin], words: [List<S>]) -> Bool {
   any pin in pins { pins_down(pin, cell, words) }
 }
 
